@@ -1,0 +1,151 @@
+// Exact fractions that are zero or more, of any size.
+//
+// Each new tempo multiplies the denominator of a reel's running time, so a few dozen tempo changes
+// would overflow any fixed width.
+import big { Nat }
+
+// A fraction needn't be in lowest terms, so compare two with `compare` and not `==`.
+pub type Fraction { top: Nat, bottom: Nat }
+  claim @bottom.value() > 0
+
+pub spec fn Fraction.numerator(self) -> Int { @top.value() }
+pub spec fn Fraction.denominator(self) -> Int { @bottom.value() }
+
+// Whether the fraction's value is top / bottom.
+pub spec fn Fraction.equals(self, top: Int, bottom: Int) -> Bool {
+  @numerator() * bottom == top * @denominator()
+}
+
+pub fn Fraction.new(top: Int, bottom: Int = 1) -> Fraction {
+  require top >= 0, bottom > 0
+  claim result.numerator() == top and result.denominator() == bottom
+
+  Fraction { top: Nat.from_u64(u64(top)), bottom: Nat.from_u64(u64(bottom)) }
+}
+
+// Reads a number such as 120, 93.75 or 24000/1001.
+pub fn Fraction.parse(text: Str) -> Fraction? {
+  if text.cut('/') is (top, some(bottom)) {
+    divisor = try Nat.parse_decimal(bottom)
+    if divisor.is_zero() { return none }
+    return Fraction { top: try Nat.parse_decimal(top), bottom: divisor }
+  }
+
+  (whole, after_point) = text.cut('.')
+  if whole.is_empty() or after_point == "" { return none }
+  places = after_point else ""
+  Fraction {
+    top: try Nat.parse_decimal("{whole}{places}"),
+    bottom: Nat.from_u64(10).pow(places.size),
+  }
+}
+
+pub fn Fraction.is_zero(self) -> Bool { @top.is_zero() }
+
+// Returns -1, 0 or 1 if this fraction is less than, equal to or greater than the other.
+pub fn Fraction.compare(self, other: Fraction) -> Int {
+  spec difference = @numerator() * other.denominator() - other.numerator() * @denominator()
+  claim result == if difference < 0 { -1 } else if difference == 0 { 0 } else { 1 }
+
+  @top.mul(other.bottom).compare(other.top.mul(@bottom))
+}
+
+pub fn Fraction.plus(self, other: Fraction) -> Fraction {
+  claim result.equals(
+    @numerator() * other.denominator() + other.numerator() * @denominator(),
+    @denominator() * other.denominator(),
+  )
+
+  (mine, theirs) = common_scales(@bottom, other.bottom)
+  Fraction { top: @top.mul(mine).add(other.top.mul(theirs)), bottom: @bottom.mul(mine) }
+}
+
+// Returns none if the other fraction is the greater.
+pub fn Fraction.minus(self, other: Fraction) -> Fraction? {
+  spec difference = @numerator() * other.denominator() - other.numerator() * @denominator()
+  claim (result is none) == (difference < 0)
+  claim if result is some(found) {
+    found.equals(difference, @denominator() * other.denominator())
+  }
+
+  (mine, theirs) = common_scales(@bottom, other.bottom)
+  proof scaling_keeps_order(
+    @numerator(),
+    @denominator(),
+    other.numerator(),
+    other.denominator(),
+    mine.value(),
+    theirs.value(),
+  )
+  Fraction { top: try @top.mul(mine).checked_sub(other.top.mul(theirs)), bottom: @bottom.mul(mine) }
+}
+
+pub fn Fraction.times(self, other: Fraction) -> Fraction {
+  claim result.equals(@numerator() * other.numerator(), @denominator() * other.denominator())
+
+  Fraction { top: @top.mul(other.top), bottom: @bottom.mul(other.bottom) }
+}
+
+pub fn Fraction.over(self, other: Fraction) -> Fraction {
+  require not other.is_zero()
+  claim result.equals(@numerator() * other.denominator(), @denominator() * other.numerator())
+
+  Fraction { top: @top.mul(other.bottom), bottom: @bottom.mul(other.top) }
+}
+
+// Returns the nearest whole number, or the greater of two that are as near. It's none if that
+// doesn't fit in an Int.
+pub fn Fraction.nearest(self) -> Int? {
+  claim if result is some(whole) {
+    -@denominator() < 2 * (whole * @denominator() - @numerator()) <= @denominator()
+  }
+
+  claim (result is none) == (2 * @numerator() >= (2 * Int.max_value() + 1) * @denominator())
+
+  whole_part(@top.add(@top).add(@bottom), @bottom.add(@bottom))
+}
+
+// Rounds up. It's none if the result doesn't fit in an Int.
+pub fn Fraction.ceiling(self) -> Int? {
+  claim if result is some(whole) { 0 <= whole * @denominator() - @numerator() < @denominator() }
+  claim (result is none) == (@numerator() > Int.max_value() * @denominator())
+
+  raised = @top.add(@bottom).checked_sub(Nat.from_u64(1)) else panic("a denominator is positive")
+  whole_part(raised, @bottom)
+}
+
+fn whole_part(top: Nat, bottom: Nat) -> Int? {
+  claim (result is none) == (top.value() >= (Int.max_value() + 1) * bottom.value())
+  claim if result is some(whole) { 0 <= top.value() - whole * bottom.value() < bottom.value() }
+
+  Int.of(try divide(top, bottom).quotient.to_u64())
+}
+
+fn divide(top: Nat, bottom: Nat) -> big.NatDivision {
+  top.div_rem(bottom) else panic("a divisor is positive")
+}
+
+// Returns what to multiply each denominator by to make the least common one. That keeps a long sum
+// small when its tempos repeat.
+fn common_scales(first: Nat, second: Nat) -> (Nat, Nat) {
+  proved require first.value() > 0 and second.value() > 0
+  claim result.0.value() > 0 and result.1.value() > 0
+  claim first.value() * result.0.value() == second.value() * result.1.value()
+
+  // The library doesn't prove its gcd, so the remainders are checked.
+  shared = first.gcd(second)
+  (of_first, of_second) = (divide(first, shared), divide(second, shared))
+  if not (of_first.remainder.is_zero() and of_second.remainder.is_zero()) {
+    panic("a common divisor leaves no remainder")
+  }
+
+  (of_second.quotient, of_first.quotient)
+}
+
+// a/b and c/d are in the same order as their numerators over a common denominator.
+proof fn scaling_keeps_order(a: Int, b: Int, c: Int, d: Int, b_scale: Int, d_scale: Int) {
+  require d > 0, b_scale > 0, b * b_scale == d * d_scale
+  claim (a * d < c * b) == (a * b_scale < c * d_scale)
+
+  prove (a * d - c * b) * b_scale == (a * b_scale - c * d_scale) * d
+}
