@@ -1,0 +1,47 @@
+// Converts between bars and a running count of beats, across changes of meter.
+//
+// A beat is the note that the meter's lower number names, so a bar of 6/8 has six. Bars and the
+// beats within them count from 1, as musicians do, and the running count from 0.
+
+pub const last_bar = 1_000_000_000
+
+pub type Bar = Int where 1 <= it <= last_bar
+pub type MeterNumber = Int where 1 <= it <= 9999
+pub data Meter { beats: MeterNumber, unit: MeterNumber }
+pub data Count { bar: Bar, beat: Int }
+
+// A run of bars in one meter, which lasts until the next run.
+pub data Run { first_bar: Bar, first_beat: Int, meter: Meter }
+
+pub type Meters { pub readonly runs: List<Run> }
+
+// The music is in 4/4 until the first change.
+pub fn Meters.new(changes: Map<Int, Meter>) -> Meters {
+  opening = changes.get(1) else Meter { beats: 4, unit: 4 }
+  var runs: List<Run> = [Run { first_bar: 1, first_beat: 0, meter: opening }]
+  for bar in changes.keys().sorted() {
+    if bar == 1 { continue }
+    first_beat = runs[runs.size - 1].beats_before(bar)
+    runs.push(Run { first_bar: bar, first_beat, meter: changes[bar] })
+  }
+
+  Meters { runs }
+}
+
+pub fn Meters.run_of(self, bar: Bar) -> Run {
+  @runs[@runs.partition_point(run => run.first_bar <= bar) - 1]
+}
+
+// Returns how many beats the music has before this bar, which is in the run or just after it.
+pub fn Run.beats_before(self, bar: Bar) -> Int { @first_beat + (bar - @first_bar) * @meter.beats }
+
+// Returns the bar and beat that a conductor would call this beat, or none past the last bar.
+pub fn Meters.count(self, beat: Int) -> Count? {
+  require beat >= 0
+
+  run = @runs[@runs.partition_point(each_run => each_run.first_beat <= beat) - 1]
+  (bars, beats) =
+    ((beat - run.first_beat) / run.meter.beats, (beat - run.first_beat) % run.meter.beats)
+  if bars > last_bar - run.first_bar { return none }
+  Count { bar: run.first_bar + bars, beat: beats + 1 }
+}

@@ -1,0 +1,26 @@
+type EarlyBar = Int where 1 <= it <= 12
+type FewBeats = Int where 1 <= it <= 7
+
+test "it counts as a conductor would, a beat at a time" (written: List<(EarlyBar, FewBeats)>) {
+  var changes = Map<Int, Meter>()
+  for (bar, beats) in written { changes[bar] = Meter { beats, unit: 8 } }
+  meters = Meters(changes)
+
+  var meter = Meter { beats: 4, unit: 4 }, beats_so_far = 0
+  for bar in 1..=15 {
+    meter = changes.get(bar) else meter
+    expect meters.run_of(bar).meter == meter
+    expect meters.run_of(bar).beats_before(bar) == beats_so_far
+    for beat in 1..=meter.beats {
+      expect meters.count(beats_so_far) == Count { bar, beat }
+      beats_so_far += 1
+    }
+  }
+}
+
+test "counting stops after the last bar" {
+  meters = Meters(Map())
+  expect meters.count(4 * last_bar - 1) == Count { bar: last_bar, beat: 4 }
+  expect meters.count(4 * last_bar) is none
+  expect meters.count(Int.max_value()) is none
+}
