@@ -1,0 +1,172 @@
+// Reads a cue sheet: the tempo map and the cue points. README.md describes the format.
+import ./fraction { Fraction }
+import ./meters { Bar, Meter, MeterNumber, Meters }
+
+pub type Color = white | red | green | blue | yellow
+pub type Span = seconds(Fraction) | frames(Fraction)
+pub type Signal = streamer(length: Span, color: Color) | flash
+
+// Here and below, `beat` is the number of beats since the music began. `place` is as it's written.
+pub data Cue { line: Int, place: Text, beat: Fraction, signal: Signal }
+pub data Tempo { line: Int, beat: Fraction, whole_notes_per_minute: Fraction }
+
+// The tempos and the cues are in order of their beats, and the first tempo is at beat 0.
+pub type Sheet {
+  pub readonly start: Span,
+  pub readonly meters: Meters,
+  pub readonly tempos: List<Tempo>,
+  pub readonly cues: List<Cue>,
+  pub readonly end: Fraction?,
+}
+
+pub table Mistake  | message: Str {
+  unknown_line     | "expected `start`, or a place and then `meter`, `tempo`, `streamer`, `flash` or `end`"
+  bad_place        | "expected a place such as 12, 12:3 or 12:2.5, where bars and beats count from 1"
+  no_such_beat     | "that bar doesn't have so many beats"
+  bad_start        | "expected a start such as `start 2.5s` or `start 48f`"
+  bad_meter        | "expected a meter such as `meter 3/4`"
+  meter_inside_bar | "a meter can only change at the start of a bar"
+  bad_tempo        | "expected a tempo above 0, such as `tempo 92.5` or `tempo 3/8=60`"
+  bad_streamer     | "expected a length such as 2s or 48f, and then white, red, green, blue or yellow"
+  extra_words      | "there's more on this line than expected"
+  repeated         | "an earlier line has already set this"
+}
+
+pub type Error = at_line(line: Int, Mistake) | no_opening_tempo
+
+pub Error is Shown {
+  fn text(self) -> Text {
+    match self {
+      :at_line(line, mistake) => "line {line}: {mistake.message}"
+      :no_opening_tempo => "bar 1 needs a tempo, such as `1 tempo 120`"
+    }
+  }
+}
+
+// The lines may come in any order.
+pub fn parse(text: Str) -> Sheet {
+  lines = text.trim_prefix("\u{feff}").lines()
+
+  // The meters come first, since they say which beat each place is.
+  var changes = Map<Int, Meter>()
+  each_line(lines, (_, words) => {
+    if words is [place, "meter", ..] { add_meter(edit changes, place, words[2..]) }
+  })
+
+  var draft = Draft { meters: Meters(changes) }
+  each_line(lines, (line, words) => draft.add(line, words))
+  draft.finish()
+}
+
+fn each_line(lines: [Str], handle: fn(Int, [Str]) fails Mistake) {
+  for index, line in lines {
+    (before_comment, _) = line.cut('#')
+    handle(index + 1, before_comment.words().list()) catch mistake {
+      fail Error.at_line(index + 1, mistake)
+    }
+  }
+}
+
+fn add_meter(edit changes: Map<Int, Meter>, place: Str, words: [Str]) {
+  (bar, beats_in) = parse_place(place) else fail Mistake.bad_place
+  if not beats_in.is_zero() { fail Mistake.meter_inside_bar }
+  if changes.has(bar) { fail Mistake.repeated }
+  changes[bar] = parse_meter(words) else fail Mistake.bad_meter
+}
+
+type Draft {
+  meters: Meters,
+  start: Span? = none,
+  tempos: List<Tempo> = [],
+  cues: List<Cue> = [],
+  end: Fraction? = none,
+}
+
+fn Draft.add(edit self, line: Int, words: [Str]) {
+  match words {
+    [] | [_, "meter", ..] => {}
+    ["start", ..] => {
+      if @start is not none { fail Mistake.repeated }
+      [_, span] = words else fail Mistake.bad_start
+      @start = parse_span(span) else fail Mistake.bad_start
+    }
+    [place, "tempo", ..] => {
+      whole_notes_per_minute = parse_tempo(words[2..]) else fail Mistake.bad_tempo
+      @tempos.push(Tempo { line, beat: @beat_at(place), whole_notes_per_minute })
+    }
+    [place, "streamer", ..] => {
+      signal = parse_streamer(words[2..]) else fail Mistake.bad_streamer
+      @cues.push(Cue { line, place, beat: @beat_at(place), signal })
+    }
+    [place, "flash"] => @cues.push(Cue { line, place, beat: @beat_at(place), signal: :flash })
+    [place, "end"] => {
+      if @end is not none { fail Mistake.repeated }
+      @end = @beat_at(place)
+    }
+    [_, "flash" | "end", ..] => fail Mistake.extra_words
+    else => fail Mistake.unknown_line
+  }
+}
+
+fn Draft.beat_at(self, place: Str) -> Fraction {
+  (bar, beats_in) = parse_place(place) else fail Mistake.bad_place
+  run = @meters.run_of(bar)
+  if beats_in.compare(Fraction(run.meter.beats)) >= 0 { fail Mistake.no_such_beat }
+  Fraction(run.beats_before(bar)).plus(beats_in)
+}
+
+fn Draft.finish(take self) -> Sheet {
+  Draft { meters, start, end, .. } = self
+  var tempos = take @tempos, cues = take @cues
+  tempos.sort_with((a, b) => a.beat.compare(b.beat) < 0)
+  cues.sort_with((a, b) => a.beat.compare(b.beat) < 0)
+
+  if tempos.is_empty() or not tempos[0].beat.is_zero() { fail Error.no_opening_tempo }
+  for i in 1..tempos.size {
+    if tempos[i].beat.compare(tempos[i - 1].beat) == 0 {
+      fail Error.at_line(tempos[i].line, :repeated)
+    }
+  }
+
+  Sheet { start: start else :frames(Fraction(0)), meters, tempos, cues, end }
+}
+
+// Reads BAR or BAR:BEAT, and returns the bar and how many beats into it the place is.
+fn parse_place(word: Str) -> (Bar, Fraction)? {
+  (bar, beat) = word.cut(':')
+  beats_in = try (try Fraction.parse(beat else "1")).minus(Fraction(1))
+  (try Bar.of(try bar.parse_digits(10)), beats_in)
+}
+
+fn parse_meter(words: [Str]) -> Meter? {
+  [word] = words else return none
+  (beats, some(unit)) = word.cut('/') else return none
+  Meter {
+    beats: try MeterNumber.of(try beats.parse_digits(10)),
+    unit: try MeterNumber.of(try unit.parse_digits(10)),
+  }
+}
+
+// Reads quarter notes a minute, or NOTE=COUNT, and returns whole notes a minute.
+fn parse_tempo(words: [Str]) -> Fraction? {
+  [word] = words else return none
+  (note, count) = if word.cut('=') is (left, some(right)) { (left, right) } else { ("1/4", word) }
+  tempo = (try Fraction.parse(note)).times(try Fraction.parse(count))
+  if tempo.is_zero() { none } else { tempo }
+}
+
+fn parse_span(word: Str) -> Span? {
+  if word.strip_suffix("s") is some(number) { return :seconds(try Fraction.parse(number)) }
+  :frames(try Fraction.parse(try word.strip_suffix("f")))
+}
+
+fn parse_streamer(words: [Str]) -> Signal? {
+  usual_length = Span.seconds(Fraction(2))
+  match words {
+    [] => :streamer(usual_length, :white)
+    [word] if Color.from_name(word) is some(color) => :streamer(usual_length, color)
+    [length] => :streamer(try parse_span(length), :white)
+    [length, color] => :streamer(try parse_span(length), try Color.from_name(color))
+    else => none
+  }
+}

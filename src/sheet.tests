@@ -1,0 +1,78 @@
+fn has_value(number: Fraction, top: Int, bottom: Int = 1) -> Bool {
+  number.compare(Fraction(top, bottom)) == 0
+}
+
+test "lines come in any order, and places follow the meters" {
+  sheet = parse("""
+    # Main title
+    4:2.5 flash
+    3 streamer 36f red  # the door opens
+    2:4/3 tempo 3/8=60
+
+    2 meter 6/8
+    5 end
+    1 tempo 92.5
+    start 1.5s
+    """)
+
+  expect sheet.start is :seconds(start) and has_value(start, 3, 2)
+  expect sheet.end is some(end) and has_value(end, 22)
+
+  [opening, change] = sheet.tempos else panic("expected two tempos")
+  expect has_value(opening.beat, 0) and has_value(opening.whole_notes_per_minute, 185, 8)
+  expect has_value(change.beat, 13, 3) and has_value(change.whole_notes_per_minute, 45, 2)
+
+  [door, flash] = sheet.cues else panic("expected two cues")
+  expect door.line == 3 and has_value(door.beat, 10)
+  expect door.signal is :streamer(:frames(length), :red) and has_value(length, 36)
+  expect flash.place == "4:2.5" and has_value(flash.beat, 35, 2) and flash.signal is :flash
+}
+
+test "a streamer is white and two seconds long unless it says otherwise" {
+  cues = parse("1 tempo 60\n2 streamer\n3 streamer blue\n4 streamer 3s").cues
+  expect cues[0].signal is :streamer(:seconds(first), :white) and has_value(first, 2)
+  expect cues[1].signal is :streamer(:seconds(second), :blue) and has_value(second, 2)
+  expect cues[2].signal is :streamer(:seconds(third), :white) and has_value(third, 3)
+}
+
+test "a sheet that was saved on Windows" {
+  expect parse("\u{feff}1 tempo 60\r\n2 flash\r\n").cues.size == 1
+}
+
+const mistakes: List<(Text, Mistake)> = [
+  ("2 stremer", :unknown_line),
+  ("flash", :unknown_line),
+  ("0 flash", :bad_place),
+  ("2:0.5 flash", :bad_place),
+  ("2: flash", :bad_place),
+  ("99999999999999999999 flash", :bad_place),
+  ("2:5 flash", :no_such_beat),
+  ("3:4 flash", :no_such_beat),
+  ("2 meter 0/4", :bad_meter),
+  ("2 meter 3", :bad_meter),
+  ("2:2 meter 3/4", :meter_inside_bar),
+  ("2 tempo 0", :bad_tempo),
+  ("2 tempo 0=60", :bad_tempo),
+  ("2 tempo -60", :bad_tempo),
+  ("2 streamer 2", :bad_streamer),
+  ("2 streamer 2s mauve", :bad_streamer),
+  ("start 48", :bad_start),
+  ("2 flash red", :extra_words),
+  ("1:1.0 tempo 61", :repeated),
+  ("3 meter 5/4", :repeated),
+  ("8 end", :repeated),
+]
+
+test "a mistake is refused with its line" {
+  (line, expected) = mistakes[each(0..mistakes.size)]
+  _ = parse("1 tempo 60\n3 meter 3/4\n9 end\n{line}") catch e {
+    expect e == :at_line(4, expected)
+    return
+  }
+
+  panic("the sheet was accepted")
+}
+
+expect parse("start 1s\nstart 2s") fails :at_line(2, :repeated)
+expect parse("") fails :no_opening_tempo
+expect parse("1:2 tempo 60") fails :no_opening_tempo
