@@ -1,0 +1,93 @@
+// Reads film in the YUV4MPEG2 format: a header line, and then a FRAME line and the samples for each
+// frame. The lines are kept as they're written, so that a reel can be put back byte for byte.
+import io
+import ./fraction { Fraction }
+import ./picture { Sampling, Shape, Side }
+import ./playhead { Rate }
+import ./reading
+
+// `pixel_aspect` is a pixel's width over its height, as it's projected.
+pub data Format { shape: Shape, rate: Rate, pixel_aspect: F32 }
+pub data Frame { line: List<u8> = [], samples: List<u8> = [] }
+
+pub type Error = not_y4m | bad_size | bad_rate | unknown_sampling | damaged(frame: Int)
+
+pub Error is Shown {
+  fn text(self) -> Text {
+    match self {
+      :not_y4m => "the reel isn't in the YUV4MPEG2 format"
+      :bad_size => "the reel needs a width and a height from 1 to 65535"
+      :bad_rate => "the reel doesn't state a frame rate above 0"
+      :unknown_sampling => "the reel's samples aren't 8-bit 420, 422, 444 or mono"
+      :damaged(frame) => "the reel is cut short or damaged at frame {frame}"
+    }
+  }
+}
+
+pub type Reel {
+  input: io.Reader,
+  pub readonly header: List<u8>,
+  pub readonly format: Format,
+  pub readonly frames_read: Size = 0,
+}
+
+pub fn Reel.new(take input: io.Reader) -> Reel {
+  var rest = input
+  if not reading.is_next(edit rest, "YUV4MPEG2 ") { fail Error.not_y4m }
+  header = reading.line(edit rest) else fail Error.not_y4m
+  Reel { input: rest, format: parse_header(header), header }
+}
+
+// Reads the next frame into `frame`, or returns false at the end of the reel.
+pub fn Reel.next(edit self, edit frame: Frame) -> Bool {
+  if reading.is_at_end(edit @input) { return false }
+  damaged = Error.damaged(@frames_read)
+  if not (reading.is_next(edit @input, "FRAME\n") or reading.is_next(edit @input, "FRAME ")) {
+    fail damaged
+  }
+
+  frame.line = reading.line(edit @input) else fail damaged
+  if not reading.exactly(edit @input, @format.shape.frame_size(), edit frame.samples) {
+    fail damaged
+  }
+
+  @frames_read += 1
+  true
+}
+
+fn parse_header(header: [u8]) -> Format {
+  tags = header.words().list()[1..]
+  width = side(value_of(tags, 'W')) else fail Error.bad_size
+  height = side(value_of(tags, 'H')) else fail Error.bad_size
+  (frames, seconds) = ratio(value_of(tags, 'F')) else fail Error.bad_rate
+  sampling = sampling_named(value_of(tags, 'C') else "420") else fail Error.unknown_sampling
+  (across, down) = ratio(value_of(tags, 'A')) else (1, 1)  // 0:0 means that it's unknown.
+  Format {
+    shape: Shape { width, height, sampling },
+    rate: Fraction(frames, seconds),
+    pixel_aspect: F32(across) / F32(down),
+  }
+}
+
+fn value_of(tags: [[u8]], letter: u8) -> [u8]? {
+  (try tags.last_where(tag => tag[0] == letter))[1..]
+}
+
+fn side(value: [u8]?) -> Side? { Side.of(try (try value).parse_digits(10)) }
+
+// Reads two positive numbers with a colon between them.
+fn ratio(value: [u8]?) -> (Int, Int)? {
+  (left, some(right)) = (try value).cut(':') else return none
+  (top, bottom) = (try left.to_int(), try right.to_int())
+  if top > 0 and bottom > 0 { (top, bottom) } else { none }
+}
+
+fn sampling_named(name: [u8]) -> Sampling? {
+  match try name.utf8() {
+    "420" | "420jpeg" | "420mpeg2" | "420paldv" => :yuv420
+    "422" => :yuv422
+    "444" => :yuv444
+    "mono" => :gray
+    else => none
+  }
+}
