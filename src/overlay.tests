@@ -1,0 +1,89 @@
+import ./picture { Sampling }
+
+// At 24 frames a second, a beat is four frames.
+const tempo = "1 tempo 360\n"
+
+fn overlay_for(
+  text: Str,
+  shape: Shape = Shape { width: 240, height: 8, sampling: :yuv420 },
+) -> Overlay {
+  Overlay(sheet.parse(tempo + text), Format { shape, rate: Fraction(24), pixel_aspect: 1.0 })
+}
+
+// Returns what `look` finds among the marks of each frame.
+fn watch<T: Owned>(text: Str, frames: Size, look: fn(Mark) -> T?) -> List<List<T>> {
+  var overlay = overlay_for(text)
+  seen = List.filled_by(frames, _ => overlay.next().filter_map(mark => look(mark)))
+  overlay.finish()
+  seen
+}
+
+fn bar_in(mark: Mark) -> (Int, Int, Int)? {
+  :bar(bar) = mark.figure else return none
+  (Int(bar.right), Int(mark.area.top), Int(mark.area.bottom))
+}
+
+fn opacity_in(mark: Mark) -> Int? {
+  if mark.figure is :disc(disc) { Int(disc.opacity) } else { none }
+}
+
+fn count_in(mark: Mark) -> Text? {
+  :label(label) = mark.figure else return none
+  label.glyphs.map(glyph => if glyph == font.divider { "|" } else { "{glyph}" }).join("")
+}
+
+test "a streamer crosses in equal steps, and is gone after its beat" {
+  expect watch("1:2 streamer 3f", 6, mark => bar_in(mark))
+    == [[], [(512, 0, 8)], [(20_821, 0, 8)], [(41_130, 0, 8)], [(240 * parts, 0, 8)], []]
+}
+
+test "a streamer that set off before the reel is already on its way" {
+  expect watch("1:1.25 streamer 2f", 3, mark => bar_in(mark))
+    == [[(30_976, 0, 8)], [(240 * parts, 0, 8)], []]
+}
+
+test "streamers that land together are both seen" {
+  expect watch("1 streamer 0f\n1 streamer", 1, mark => bar_in(mark))
+    == [[(240 * parts, 0, 4), (240 * parts, 4, 8)]]
+}
+
+test "a flash fades, unless another follows" {
+  expect watch("1:1.25 flash\n1:1.75 flash", 7, mark => opacity_in(mark))
+    == [[], [256], [128], [256], [128], [51], []]
+}
+
+test "the counter runs from the start to the end" {
+  seen = watch("start 2f\n1 meter 2/4\n2 meter 3/8\n3 end", 17, mark => count_in(mark))
+  expect seen.map(counts => counts.first() else "-").join(" ")
+    == "- - 1|1 1|1 1|1 1|1 1|2 1|2 1|2 1|2 2|1 2|1 2|2 2|2 2|3 2|3 -"
+}
+
+test "a cue after the last frame is refused" {
+  text = each("1:2 streamer", "1:2 flash")
+  _ = watch(text, 5, mark => bar_in(mark))
+  expect watch(text, 4, mark => bar_in(mark)) fails Undrawable.past_the_end(
+    Landing { line: 2, .. },
+    4,
+  )
+}
+
+test "more streamers than there's room for are refused" {
+  _ = overlay_for("2 streamer\n".repeat(4))
+  expect overlay_for("2 streamer\n".repeat(5)) fails Undrawable.crowded(
+    Landing { line: 6, .. },
+    5,
+    4,
+  )
+}
+
+test "everything is drawn on a picture of any size" (
+  width: Side,
+  height: Side,
+  sampling: Sampling,
+) {
+  shape = Shape { width, height, sampling }
+  var overlay = overlay_for("1:2 streamer 4f\n1 flash", shape)
+  for _ in 0..3 {
+    expect overlay.next().count(mark => shape.contains(mark.area)) == 3
+  }
+}
