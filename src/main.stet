@@ -1,20 +1,36 @@
 import cli
+import error
 import io
 import system
+import ./burned { Footage }
 import ./fraction { Fraction }
+import ./overlay
 import ./playhead { Rate }
+import ./reel
 import ./schedule { Schedule }
 import ./sheet
 
 // Burns a conductor's streamers, flashes and bar counts into YUV4MPEG2 film.
 type Command =
-  | plan(cues: cli.File, Plan)  // list the frame that each cue lands on
+  | plan(cues: cli.File, Plan)                            // list the frame that each cue lands on
+  | burn(cues: cli.File, reel: cli.FileOrDash, ToFolder)  // draw the cues on a raw reel
+  | remove(burned: cli.File, ToFile)                      // restore the raw reel from a burned one
 
 data Plan {
   rate: Text,  // frames a second, such as 25 or 24000/1001
 }
 
+data ToFolder {
+  out: cli.File,  // a new folder, for reel.y4m and the pixels that were covered
+}
+
+data ToFile {
+  out: cli.FileOrDash,  // a new file, or - for standard output
+}
+
 Command is cli.Cli
+ToFolder is cli.Cli { out as "-o --out FOLDER" }
+ToFile is cli.Cli { out as "-o --out FILE" }
 Plan is cli.Cli { rate as "--rate RATE" }
 
 data BadRate {}
@@ -23,14 +39,36 @@ BadRate is Shown {
   fn text(self) -> Text { "--rate takes a number above 0, such as 25 or 24000/1001" }
 }
 
+fn read_sheet(cues: Path) -> sheet.Sheet { sheet.parse(io.read_text(cues)) }
+
 fn plan(cues: Path, options: Plan) {
   rate = Rate.of(Fraction.parse(options.rate) else fail BadRate {}) else fail BadRate {}
-  io.write_stdout(Schedule(sheet.parse(io.read_text(cues)), rate).report())
+  io.write_stdout(Schedule(read_sheet(cues), rate).report())
+}
+
+fn remove(folder: Path, out: Path?) {
+  var footage = Footage.of_burned(folder)
+  refuse_to_replace(out)
+  io.save_or_print(out, add => {
+    footage.write(add)
+    refuse_to_replace(out)  // A reel takes minutes, and the name may have been taken since.
+  })
+}
+
+// A pipe or a device may be written to.
+fn refuse_to_replace(out: Path?) {
+  if out is some(path) and io.stat(path)?.kind is :file { fail io.error(path, :exists) }
 }
 
 fn run(command: Command) {
   match command {
     :plan(cues, options) => plan(cues.path(), options)
+    :burn(cues, raw, to) => {
+      music = read_sheet(cues.path())
+      var footage = Footage.of_raw(io.reader_or_stdin(raw.path()))
+      burned.save(edit footage, music, to.out.path())
+    }
+    :remove(folder, to) => remove(folder.path(), to.out.path())
   }
 }
 
@@ -39,8 +77,12 @@ fn main() -> u8 {
   run(command) catch e {
     return match e {
       io.Error(reason) => report(2, reason.unquoted())
+      error.Error(reason) => report(2, "{reason.subject}: {reason}")
       BadRate(reason) => report(2, reason.text())
       sheet.Error(reason) => report(1, reason.text())
+      overlay.Undrawable(reason) => report(1, reason.text())
+      reel.Error(reason) => report(1, reason.text())
+      burned.Error(reason) => report(1, reason.text())
       schedule.OutOfReach(reason) => report(1, reason.text())
     }
   }

@@ -1,5 +1,6 @@
 // These tests run the real main on a simulated machine.
-import server/scenarios { CommandResult, run_command, write_file }
+import random
+import server/scenarios { CommandResult, read_file_bytes, run_command, write_file }
 
 const cues = """
   start 2f
@@ -9,8 +10,28 @@ const cues = """
   2 flash
   """
 
+const header = "YUV4MPEG2 W17 H11 F24000:1001 C420jpeg XNOTE=kept\n"
+const frame_size = 17 * 11 + 2 * 9 * 6
+
+// Returns a reel of noise. One of its frames has a tag.
+fn noise(frames: Int) -> List<u8> {
+  var bytes = copy header.bytes, rng = random.new(3)
+  for number in 0..frames {
+    bytes.extend(if number == 1 { "FRAME Ip\n" } else { "FRAME\n" })
+    for _ in 0..frame_size { bytes.push(u8(rng.below(256))) }
+  }
+
+  bytes
+}
+
+const raw = noise(13)
+
+fn contents(path: Str) -> List<u8> { read_file_bytes(path) else panic("there's no {path}") }
+
+fn expect_success(arguments: Str) { expect run_command(arguments) == CommandResult {} }
+
 fn with_tool(scene: fn()) {
-  scenarios.run(main, autostart: false, files: [("cues", cues)], scene)
+  scenarios.run(main, autostart: false, files: [("cues", cues), ("raw", raw)], scene)
 }
 
 fn refusal(exit_code: Int, message: Str) -> CommandResult {
@@ -38,5 +59,36 @@ test "plan says what's wrong with its input" with scenarios {
     expect run_command("plan lost --rate 24") == refusal(2, "lost: no such file or folder")
     expect run_command("plan cues --rate 0")
       == refusal(2, "--rate takes a number above 0, such as 25 or 24000/1001")
+  })
+}
+
+test "removing the overlays restores every byte" with scenarios {
+  with_tool(() => {
+    expect run_command("burn cues - -o first", input: raw) == CommandResult {}
+    expect contents("first/reel.y4m") != raw and contents("first/reel.y4m").size == raw.size
+    expect_success("remove first -o restored")
+    expect contents("restored") == raw
+  })
+}
+
+test "a burn that can't be finished leaves nothing" with scenarios {
+  with_tool(() => {
+    expect run_command("burn cues - -o first", input: noise(12))
+      == refusal(1, "line 4: this cue lands on frame 12, but the reel ends before frame 12")
+    expect run_command("burn cues - -o first", input: raw[..raw.size - 1])
+      == refusal(1, "the reel is cut short or damaged at frame 12")
+    expect run_command("burn cues cues -o first")
+      == refusal(1, "the reel isn't in the YUV4MPEG2 format")
+    expect read_file_bytes("first/reel.y4m") is none and read_file_bytes("first/covered") is none
+  })
+}
+
+test "nothing is overwritten" with scenarios {
+  with_tool(() => {
+    expect_success("burn cues raw -o first")
+    expect run_command("burn cues raw -o first") == refusal(2, "first: it already exists")
+    expect run_command("burn cues raw -o raw") == refusal(2, "raw: it already exists")
+    expect run_command("remove first -o first/covered")
+      == refusal(2, "first/covered: it already exists")
   })
 }

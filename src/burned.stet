@@ -1,0 +1,126 @@
+// A burned reel is a folder of two files, which appears whole or not at all:
+//
+//   reel.y4m  the film with its overlays, for any player
+//   covered   the pixels that the overlays cover
+//
+// `covered` is a signature line and then entries, each after its size in 8 bytes, little-endian.
+// They're the reel's header line, a record for each frame (see covering.stet), and an empty one.
+import file_changes { Spool }
+import file_trees
+import io
+import system
+import ./covering
+import ./overlay { Overlay }
+import ./reading
+import ./reel { Frame, Reel }
+import ./sheet { Sheet }
+
+const signature = "streamers covered 1\n"
+
+// A tree's files are written one after the other, so the covered pixels wait in a spool, which
+// moves to a temporary file at this size.
+const spool_memory = 16 << 20
+
+pub type Error =
+  | unknown_format
+  | other_reel
+  | cut_short
+  | mismatch(frame: Int)
+  | lost_frames(from: Int)
+
+pub Error is Shown {
+  fn text(self) -> Text {
+    match self {
+      :unknown_format => "the file `covered` isn't in a format that this program wrote"
+      :other_reel => "the covered pixels were saved from a reel with another header"
+      :cut_short => "the file of covered pixels is cut short or damaged"
+      :mismatch(frame) => "frame {frame} can't be restored: it or its covered pixels have changed"
+      :lost_frames(from) => "the burned reel has lost its frames from {from} on"
+    }
+  }
+}
+
+// Frames with no overlays: a raw reel's, or a burned one's as they're restored.
+pub type Footage { reel: Reel, covered: io.Reader? }
+
+pub fn Footage.of_raw(take input: io.Reader) -> Footage {
+  Footage { reel: Reel(input), covered: none }
+}
+
+pub fn Footage.of_burned(folder: Path) -> Footage {
+  reel = Reel(io.reader("{folder}/reel.y4m"))
+  var covered = io.reader("{folder}/covered")
+  if not reading.is_next(edit covered, signature) { fail Error.unknown_format }
+  covered.skip(signature.size)
+  if read_entry(edit covered) != reel.header { fail Error.other_reel }
+  Footage { reel, covered }
+}
+
+fn Footage.next(edit self, edit frame: Frame) -> Bool {
+  number = @reel.frames_read
+  has_frame = @reel.next(edit frame)
+  edit covered = @covered else return has_frame
+
+  record = read_entry(edit covered)
+  if has_frame {
+    covering.uncover(edit frame, @reel.format.shape, record) catch _ { fail Error.mismatch(number) }
+  } else if not record.is_empty() {
+    fail Error.lost_frames(number)
+  }
+
+  has_frame
+}
+
+// Passes `add` the bytes of the reel as it was before any burning.
+pub fn Footage.write<E>(edit self, add: fn([u8]) fails E) {
+  add(@reel.header)
+  var frame = Frame {}
+  while @next(edit frame) {
+    add(frame.line)
+    add(frame.samples)
+  }
+}
+
+// Makes a new folder with the footage burned to this sheet. It fails if anything has that name.
+pub fn save(edit footage: Footage, music: Sheet, folder: Path) {
+  var marks = Overlay(music, footage.reel.format)
+  options = system.TreeOptions { max_total_bytes: Size.largest(), mode: 0o666 }
+  file_changes.spool_with(io.temp_folder(), spool_memory, (edit covered) => {
+    file_trees.save_tree_with(folder, options, (edit tree) => {
+      tree.add_file("reel.y4m", add => burn(edit footage, edit marks, edit covered, add))
+      tree.add_file("covered", add => {
+        var at: Size = 0
+        while covered.next(edit at) is some(piece) { add(piece) }
+      })
+    })
+  })
+}
+
+fn burn<E>(edit footage: Footage, edit marks: Overlay, edit covered: Spool, add: fn([u8]) fails E) {
+  add(footage.reel.header)
+  covered.add(signature)
+  add_entry(edit covered, footage.reel.header)
+
+  var frame = Frame {}
+  while footage.next(edit frame) {
+    add_entry(edit covered, covering.cover(edit frame, footage.reel.format.shape, marks.next()))
+    add(frame.line)
+    add(frame.samples)
+  }
+
+  marks.finish()
+  add_entry(edit covered, [])
+}
+
+fn add_entry(edit covered: Spool, entry: [u8]) {
+  covered.add(u64(entry.size).le_bytes())
+  covered.add(entry)
+}
+
+fn read_entry(edit covered: io.Reader) -> List<u8> {
+  var bytes = List<u8>()
+  if not reading.exactly(edit covered, 8, edit bytes) { fail Error.cut_short }
+  size = Int.of(bytes.load_le64(0)) else fail Error.cut_short
+  if not reading.exactly(edit covered, size, edit bytes) { fail Error.cut_short }
+  bytes
+}
