@@ -14,6 +14,7 @@ import ./sheet
 type Command =
   | plan(cues: cli.File, Plan)                            // list the frame that each cue lands on
   | burn(cues: cli.File, reel: cli.FileOrDash, ToFolder)  // draw the cues on a raw reel
+  | redraw(cues: cli.File, burned: cli.File, ToFolder)    // draw revised cues on a burned reel
   | remove(burned: cli.File, ToFile)                      // restore the raw reel from a burned one
 
 data Plan {
@@ -66,6 +67,11 @@ fn run(command: Command) {
     :burn(cues, raw, to) => {
       music = read_sheet(cues.path())
       var footage = Footage.of_raw(io.reader_or_stdin(raw.path()))
+      burned.save(edit footage, music, to.out.path())
+    }
+    :redraw(cues, folder, to) => {
+      music = read_sheet(cues.path())
+      var footage = Footage.of_burned(folder.path())
       burned.save(edit footage, music, to.out.path())
     }
     :remove(folder, to) => remove(folder.path(), to.out.path())

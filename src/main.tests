@@ -1,6 +1,6 @@
 // These tests run the real main on a simulated machine.
 import random
-import server/scenarios { CommandResult, read_file_bytes, run_command, write_file }
+import server/scenarios { CommandResult, read_file_bytes, remove_file, run_command, write_file }
 
 const cues = """
   start 2f
@@ -90,5 +90,21 @@ test "nothing is overwritten" with scenarios {
     expect run_command("burn cues raw -o raw") == refusal(2, "raw: it already exists")
     expect run_command("remove first -o first/covered")
       == refusal(2, "first/covered: it already exists")
+  })
+}
+
+test "a redraw needs no original, and matches a fresh burn" with scenarios {
+  with_tool(() => {
+    write_file("revised", "1 tempo 500\n2 streamer 9f green\n1:2 flash")
+    expect_success("burn cues raw -o first")
+    expect_success("burn revised raw -o fresh")
+    remove_file("raw")
+
+    expect_success("redraw revised first -o second")
+    expect contents("second/reel.y4m") != contents("first/reel.y4m")
+    expect contents("second/reel.y4m") == contents("fresh/reel.y4m")
+    expect contents("second/covered") == contents("fresh/covered")
+    expect_success("remove second -o restored")
+    expect contents("restored") == raw
   })
 }
