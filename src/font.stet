@@ -3,17 +3,17 @@
 pub const width = 5
 pub const height = 7
 
-pub type Glyph = Int where 0 <= it <= 10  // A digit, or the divider.
-pub const divider: Glyph = 10
+pub type Glyph = Int where 0 <= it <= 10  // A digit, or the colon.
+pub const colon: Glyph = 10
 
 const drawing: List<Text> = [
-  ".###. ..#.. .###. .###. ...#. ##### .###. ##### .###. .###. ..#..",
+  ".###. ..#.. .###. .###. ...#. ##### .###. ##### .###. .###. .....",
   "#...# .##.. #...# #...# ..##. #.... #.... ....# #...# #...# ..#..",
   "#...# ..#.. ....# ....# .#.#. ####. #.... ...#. #...# #...# ..#..",
-  "#...# ..#.. ...#. ..##. #..#. ....# ####. ..#.. .###. .#### ..#..",
+  "#...# ..#.. ...#. ..##. #..#. ....# ####. ..#.. .###. .#### .....",
   "#...# ..#.. ..#.. ....# ##### ....# #...# .#... #...# ....# ..#..",
   "#...# ..#.. .#... #...# ...#. #...# #...# .#... #...# ....# ..#..",
-  ".###. .###. ##### .###. ...#. .###. .###. .#... .###. .###. ..#..",
+  ".###. .###. ##### .###. ...#. .###. .###. .#... .###. .###. .....",
 ]
 
 pub fn is_lit(glyph: Glyph, column: Int, row: Int) -> Bool {

@@ -49,16 +49,16 @@ test "a disc is round, and narrower where pixels are wide" {
 }
 
 test "a label is drawn on a plate, as far as the picture's edge" {
-  glyphs = font.digits(42) + [font.divider, 3]
+  glyphs = font.digits(42) + [font.colon, 3]
   expect sketch(painted(Label { left: 0, top: 1, cell: 1, glyphs }.mark(shape, :white))) == """
     ....................
-    ....#...###....#....
+    ....#...###.........
     ...##..#...#...#...#
     ..#.#......#...#....
-    .#..#.....#....#....
+    .#..#.....#.........
     .#####...#.....#....
     ....#...#......#...#
-    ....#..#####...#....
+    ....#..#####........
     ....................
     """
 }

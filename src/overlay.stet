@@ -138,7 +138,7 @@ fn flash_mark(opacity: Opacity, format: Format) -> Mark {
 
 // The counter is at the bottom left, and is yellow on a downbeat.
 fn counter_mark(count: Count, shape: Shape) -> Mark {
-  glyphs = font.digits(count.bar) + [font.divider] + font.digits(count.beat)
+  glyphs = font.digits(count.bar) + [font.colon] + font.digits(count.beat)
   columns = marks.label_columns(glyphs.size)
   cell: Side = max(min(shape.height / 108, shape.width / (2 * columns)), 1)
   margin = min(shape.width, shape.height) / 24

@@ -29,7 +29,7 @@ fn opacity_in(mark: Mark) -> Int? {
 
 fn count_in(mark: Mark) -> Text? {
   :label(label) = mark.figure else return none
-  label.glyphs.map(glyph => if glyph == font.divider { "|" } else { "{glyph}" }).join("")
+  label.glyphs.map(glyph => if glyph == font.colon { ":" } else { "{glyph}" }).join("")
 }
 
 test "a streamer crosses in equal steps, and is gone after its beat" {
@@ -55,7 +55,7 @@ test "a flash fades, unless another follows" {
 test "the counter runs from the start to the end" {
   seen = watch("start 2f\n1 meter 2/4\n2 meter 3/8\n3 end", 17, mark => count_in(mark))
   expect seen.map(counts => counts.first() else "-").join(" ")
-    == "- - 1|1 1|1 1|1 1|1 1|2 1|2 1|2 1|2 2|1 2|1 2|2 2|2 2|3 2|3 -"
+    == "- - 1:1 1:1 1:1 1:1 1:2 1:2 1:2 1:2 2:1 2:1 2:2 2:2 2:3 2:3 -"
 }
 
 test "a cue after the last frame is refused" {
