@@ -84,9 +84,8 @@ pub fn Footage.write<E>(edit self, add: fn([u8]) fails E) {
 // Makes a new folder with the footage burned to this sheet. It fails if anything has that name.
 pub fn save(edit footage: Footage, music: Sheet, folder: Path) {
   var marks = Overlay(music, footage.reel.format)
-  options = system.TreeOptions { max_total_bytes: Size.largest(), mode: 0o666 }
   file_changes.spool_with(io.temp_folder(), spool_memory, (edit covered) => {
-    file_trees.save_tree_with(folder, options, (edit tree) => {
+    file_trees.save_tree_with(folder, tree_options(), (edit tree) => {
       tree.add_file("reel.y4m", add => burn(edit footage, edit marks, edit covered, add))
       tree.add_file("covered", add => {
         var at: Size = 0
@@ -94,6 +93,18 @@ pub fn save(edit footage: Footage, music: Sheet, folder: Path) {
       })
     })
   })
+}
+
+// Makes a new folder with just the footage. Unlike a plain file's save, a folder's never replaces
+// what another run has put there meanwhile.
+pub fn save_restored(edit footage: Footage, folder: Path) {
+  file_trees.save_tree_with(folder, tree_options(), (edit tree) => {
+    tree.add_file("reel.y4m", add => footage.write(add))
+  })
+}
+
+fn tree_options() -> system.TreeOptions {
+  system.TreeOptions { max_total_bytes: Size.largest(), mode: 0o666 }
 }
 
 fn burn<E>(edit footage: Footage, edit marks: Overlay, edit covered: Spool, add: fn([u8]) fails E) {

@@ -15,7 +15,7 @@ type Command =
   | plan(cues: cli.File, Plan)                            // list the frame that each cue lands on
   | burn(cues: cli.File, reel: cli.FileOrDash, ToFolder)  // draw the cues on a raw reel
   | redraw(cues: cli.File, burned: cli.File, ToFolder)    // draw revised cues on a burned reel
-  | remove(burned: cli.File, ToFile)                      // restore the raw reel from a burned one
+  | remove(burned: cli.File, ToFolderOrPipe)              // restore the raw reel from a burned one
 
 data Plan {
   rate: Text,  // frames a second, such as 25 or 24000/1001
@@ -25,13 +25,13 @@ data ToFolder {
   out: cli.File,  // a new folder, for reel.y4m and the pixels that were covered
 }
 
-data ToFile {
-  out: cli.FileOrDash,  // a new file, or - for standard output
+data ToFolderOrPipe {
+  out: cli.FileOrDash,  // a new folder for reel.y4m, or - for standard output
 }
 
 Command is cli.Cli
 ToFolder is cli.Cli { out as "-o --out FOLDER" }
-ToFile is cli.Cli { out as "-o --out FILE" }
+ToFolderOrPipe is cli.Cli { out as "-o --out FOLDER" }
 Plan is cli.Cli { rate as "--rate RATE" }
 
 data BadRate {}
@@ -49,16 +49,11 @@ fn plan(cues: Path, options: Plan) {
 
 fn remove(folder: Path, out: Path?) {
   var footage = Footage.of_burned(folder)
-  refuse_to_replace(out)
-  io.save_or_print(out, add => {
-    footage.write(add)
-    refuse_to_replace(out)  // A reel takes minutes, and the name may have been taken since.
-  })
-}
-
-// A pipe or a device may be written to.
-fn refuse_to_replace(out: Path?) {
-  if out is some(path) and io.stat(path)?.kind is :file { fail io.error(path, :exists) }
+  if out is some(new_folder) {
+    burned.save_restored(edit footage, new_folder)
+  } else {
+    io.with_stdout(add => footage.write(add))
+  }
 }
 
 fn run(command: Command) {
@@ -78,12 +73,21 @@ fn run(command: Command) {
   }
 }
 
+// A failure to save a folder has only the last part of its name.
+fn Command.output_name(self) -> Str {
+  match self {
+    :plan(_, _) => "-"
+    :burn(_, _, to) | :redraw(_, _, to) => to.out.text()
+    :remove(_, to) => to.out.text()
+  }
+}
+
 fn main() -> u8 {
   command = cli.read<Command>("streamers") catch e { return cli.report(e) }
   run(command) catch e {
     return match e {
       io.Error(reason) => report(2, reason.unquoted())
-      error.Error(reason) => report(2, "{reason.subject}: {reason}")
+      error.Error(reason) => report(2, "{command.output_name()}: {reason}")
       BadRate(reason) => report(2, reason.text())
       sheet.Error(reason) => report(1, reason.text())
       overlay.Undrawable(reason) => report(1, reason.text())

@@ -1,6 +1,9 @@
 // These tests run the real main on a simulated machine.
 import random
-import server/scenarios { CommandResult, read_file_bytes, remove_file, run_command, write_file }
+import server/scenarios {
+  CommandResult, check_all_or_nothing, check_concurrent, read_file_bytes, remove_file, run_command,
+  write_file,
+}
 
 const cues = """
   start 2f
@@ -67,7 +70,7 @@ test "removing the overlays restores every byte" with scenarios {
     expect run_command("burn cues - -o first", input: raw) == CommandResult {}
     expect contents("first/reel.y4m") != raw and contents("first/reel.y4m").size == raw.size
     expect_success("remove first -o restored")
-    expect contents("restored") == raw
+    expect contents("restored/reel.y4m") == raw
   })
 }
 
@@ -105,6 +108,100 @@ test "a redraw needs no original, and matches a fresh burn" with scenarios {
     expect contents("second/reel.y4m") == contents("fresh/reel.y4m")
     expect contents("second/covered") == contents("fresh/covered")
     expect_success("remove second -o restored")
-    expect contents("restored") == raw
+    expect contents("restored/reel.y4m") == raw
   })
+}
+
+// Burns the reel, changes one of the folder's files, and expects both commands to refuse it.
+fn expect_refusal_after(file: Str, message: Str, change: fn(edit List<u8>)) {
+  with_tool(() => {
+    expect_success("burn cues raw -o first")
+    var bytes = contents("first/{file}")
+    change(edit bytes)
+    write_file("first/{file}", bytes)
+
+    expect run_command("remove first -o restored") == refusal(1, message)
+    expect run_command("redraw cues first -o second") == refusal(1, message)
+    expect read_file_bytes("restored/reel.y4m") is none
+      and read_file_bytes("second/reel.y4m") is none
+  })
+}
+
+fn changed(frame: Int) -> Text {
+  "frame {frame} can't be restored: it or its covered pixels have changed"
+}
+
+test "a burned reel that was edited is refused" with scenarios {
+  match each(0..5) {
+    0 => expect_refusal_after("reel.y4m", changed(0), (edit bytes) => {
+      bytes[header.size + 6] ^= 1
+    })
+    1 => expect_refusal_after("reel.y4m", changed(1), (edit bytes) => {
+      bytes[header.size + 6 + frame_size + 7] = 't'
+    })
+    2 => expect_refusal_after(
+      "reel.y4m",
+      changed(13),
+      (edit bytes) => bytes.extend(noise(1)[header.size..]),
+    )
+    3 => expect_refusal_after(
+      "reel.y4m",
+      "the burned reel has lost its frames from 12 on",
+      (edit bytes) => bytes.truncate(bytes.size - frame_size - 6),
+    )
+    else => expect_refusal_after(
+      "reel.y4m",
+      "the covered pixels were saved from a reel with another header",
+      (edit bytes) => { bytes[header.size - 2] = 'x' },
+    )
+  }
+}
+
+test "damaged covered pixels are refused" with scenarios {
+  cut_short = "the file of covered pixels is cut short or damaged"
+  match each(0..4) {
+    0 => expect_refusal_after(
+      "covered",
+      "the file `covered` isn't in a format that this program wrote",
+      (edit bytes) => bytes.clear(),
+    )
+    1 => expect_refusal_after("covered", cut_short, (edit bytes) => bytes.truncate(bytes.size - 8))
+    // A huge size.
+    2 => expect_refusal_after("covered", cut_short, (edit bytes) => { bytes[27] = 0x7f })
+    else => expect_refusal_after("covered", changed(12), (edit bytes) => {
+      bytes[bytes.size - 12] ^= 0xff
+    })
+  }
+}
+
+test "a reel with no frames" with scenarios {
+  with_tool(() => {
+    write_file("quiet", "1 tempo 60")
+    expect run_command("burn quiet - -o first", input: header) == CommandResult {}
+    expect run_command("remove first -o -") == CommandResult { stdout: header }
+  })
+}
+
+// The commands that write, once there's a burned reel called `first`.
+table Writing | arguments: Str {
+  burn        | "burn cues raw -o out"
+  redraw      | "redraw revised first -o out"
+  remove      | "remove first -o out"
+}
+
+fn with_burned_reel(scene: fn()) {
+  with_tool(() => {
+    write_file("revised", "1 tempo 60\n1 flash")
+    expect_success("burn cues raw -o first")
+    scene()
+  })
+}
+
+test "whatever fails, the output is whole or absent" with scenarios {
+  with_burned_reel(() => check_all_or_nothing(each(Writing.all).arguments))
+}
+
+test "of two commands with the same output, only one writes it" with scenarios {
+  (first, second) = (each(Writing.all), each(Writing.all))
+  with_burned_reel(() => check_concurrent(first.arguments, second.arguments, busy: ["busy"]))
 }
