@@ -1,7 +1,31 @@
 #!/bin/sh
-# Runs the built program, $PROGRAM, in an empty folder.
+# Takes five seconds of grainy HD through each command of the built program, $PROGRAM.
 set -eu
 
-printf '1 tempo 120\n1001 flash\n' > cues
-"$PROGRAM" plan cues --rate 24000/1001 | grep -q '^1001  *47952  flash$'
+python3 - > raw.y4m <<'END'
+import random, sys
+size = 1920 * 1080 * 3 // 2
+grain = random.Random(1).randbytes(size + 120).translate(bytes(100 + n % 6 for n in range(256)))
+sys.stdout.buffer.write(b"YUV4MPEG2 W1920 H1080 F24000:1001 Ip A1:1 C420mpeg2\n")
+for frame in range(120):
+    sys.stdout.buffer.write(b"FRAME\n" + grain[frame : frame + size])
+END
+
+printf '1 tempo 120\n2 streamer red\n2 flash\n2:3 streamer\n' > cues
+printf '1 tempo 96.5\n2:2 streamer 3s blue\n' > revised
+"$PROGRAM" plan cues --rate 24000/1001 | grep -q '^2  *48  flash$'
+
+original=$(cksum < raw.y4m)
+"$PROGRAM" burn cues raw.y4m -o first
+rm raw.y4m
+test "$(cksum < first/reel.y4m)" != "$original"
+
+# The covered pixels take under a hundredth of the reel's space.
+test $(($(wc -c < first/covered) * 100)) -lt "$(wc -c < first/reel.y4m)"
+
+"$PROGRAM" redraw revised first -o second
+rm -r first
+"$PROGRAM" remove second -o restored
+test "$(cksum < restored/reel.y4m)" = "$original"
+
 "$PROGRAM" --help | grep -q usage
