@@ -17,3 +17,24 @@
 5. Redrawing a burned reel gives just what burning the original would.
 6. No run destroys footage or saved pixels, and a burned reel's file never appears without its saved
    pixels.
+
+## Other rules
+- A streamer's length is rounded to whole frames. One that would set off before the reel begins is
+  already partway across on frame 0.
+- A streamer that's alone has the picture's full height. A chain of overlapping ones splits it into as
+  few equal lanes as will do, and each keeps its lane. A lane needs two rows, apart from the last.
+- A flash is solid on its frame, and fades over the next two. It's round as projected, by the reel's
+  pixel aspect.
+- The counter shows BAR:BEAT at the bottom left, and is yellow on a downbeat. It's cut off on a picture
+  too small to hold it. Streamers are drawn over it and over flashes.
+- `end` stops only the counter, and later cues are still drawn.
+- When the meter changes, a quarter note keeps its length. A tempo changes at once, so an accelerando
+  is written as a tempo on each beat.
+- Two tempos or meters at one place are refused. Two cues at one place are both kept.
+- An interlaced reel is drawn on by whole frames. Colors are in BT.709's video range, whatever the
+  reel's are.
+- The limits are 65,535 pixels a side, a billion bars, 9,999 in a meter's numbers, 5,000 digits in a
+  number, and 2^32 frames to a cue.
+- While burning, covered pixels beyond 16 MB wait in a temporary file, in $TMPDIR or /tmp.
+- `remove -o -` may have written some frames before it fails, but only correct ones.
+- A reel that's cut short exactly between frames looks complete, unless a cue lands after the cut.
