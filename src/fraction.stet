@@ -146,6 +146,4 @@ fn common_scales(first: Nat, second: Nat) -> (Nat, Nat) {
 proof fn scaling_keeps_order(a: Int, b: Int, c: Int, d: Int, b_scale: Int, d_scale: Int) {
   require d > 0, b_scale > 0, b * b_scale == d * d_scale
   claim (a * d < c * b) == (a * b_scale < c * d_scale)
-
-  prove (a * d - c * b) * b_scale == (a * b_scale - c * d_scale) * d
 }

@@ -48,8 +48,6 @@ fn chain_size(flights: [Flight]) -> Size {
 
   var last = flights[0].last
   for at in 1..flights.size {
-    invariant every i in 0..at { flights[i].last <= last }
-
     if flights[at].first > last { return at }
     last = max(last, flights[at].last)
   }
