@@ -74,6 +74,22 @@ test "removing the overlays restores every byte" with scenarios {
   })
 }
 
+const archive = embed "../test/archive/"
+
+test "a folder that an earlier version burned still comes off" with scenarios {
+  name = each("420", "422", "444", "mono")
+  scenarios.run(main, autostart: false, files: archive, () => {
+    expect_success("remove {name} -o restored")
+    expect contents("restored/reel.y4m") == contents("{name}.y4m")
+
+    write_file("revised", "1 tempo 720\n1:2 streamer green")
+    expect_success("redraw revised {name} -o redrawn")
+    expect_success("burn revised {name}.y4m -o fresh")
+    expect contents("redrawn/reel.y4m") == contents("fresh/reel.y4m")
+    expect contents("redrawn/covered") == contents("fresh/covered")
+  })
+}
+
 test "a burn that can't be finished leaves nothing" with scenarios {
   with_tool(() => {
     expect run_command("burn cues - -o first", input: noise(12))
