@@ -87,3 +87,14 @@ test "everything is drawn on a picture of any size" (
     expect overlay.next().count(mark => shape.contains(mark.area)) == 3
   }
 }
+
+test "the counter is yellow on each downbeat, and on no other beat" {
+  seen = watch("1 meter 3/8\n2 meter 1/8\n3 meter 2/8", 14, mark => {
+    "{try count_in(mark)} {mark.color.name}"
+  })
+
+  expect seen.chunks(2).map(frames => frames.join([]).join(" = "))
+    == [
+      "1:1 yellow", "1:2 white", "1:3 white", "2:1 yellow", "3:1 yellow", "3:2 white", "4:1 yellow",
+    ].map(count => "{count} = {count}")
+}
