@@ -3,6 +3,7 @@
 // Each new tempo multiplies the denominator of a reel's running time, so a few dozen tempo changes
 // would overflow any fixed width.
 import big { Nat }
+import ./ratio { Ratio }
 
 // A fraction needn't be in lowest terms, so compare two with `compare` and not `==`.
 pub type Fraction { top: Nat, bottom: Nat }
@@ -10,6 +11,11 @@ pub type Fraction { top: Nat, bottom: Nat }
 
 pub spec fn Fraction.numerator(self) -> Int { @top.value() }
 pub spec fn Fraction.denominator(self) -> Int { @bottom.value() }
+
+pub spec fn Fraction.value(self) -> Ratio {
+  opaque
+  ratio.of(@numerator(), @denominator())
+}
 
 // Whether the fraction's value is top / bottom.
 pub spec fn Fraction.equals(self, top: Int, bottom: Int) -> Bool {
@@ -19,6 +25,8 @@ pub spec fn Fraction.equals(self, top: Int, bottom: Int) -> Bool {
 pub fn Fraction.new(top: Int, bottom: Int = 1) -> Fraction {
   require top >= 0, bottom > 0
   claim result.numerator() == top and result.denominator() == bottom
+  claim result.value() == ratio.of(top, bottom)
+  claim if bottom == 1 { result.value() == ratio.whole(top) }
 
   Fraction { top: Nat.from_u64(u64(top)), bottom: Nat.from_u64(u64(bottom)) }
 }
@@ -40,13 +48,23 @@ pub fn Fraction.parse(text: Str) -> Fraction? {
   }
 }
 
-pub fn Fraction.is_zero(self) -> Bool { @top.is_zero() }
+pub fn Fraction.is_zero(self) -> Bool {
+  claim result == (@value() == ratio.whole(0))
+
+  proof ratio.cross_multiply(@numerator(), @denominator(), 0, 1)
+  @top.is_zero()
+}
 
 // Returns -1, 0 or 1 if this fraction is less than, equal to or greater than the other.
 pub fn Fraction.compare(self, other: Fraction) -> Int {
   spec difference = @numerator() * other.denominator() - other.numerator() * @denominator()
   claim result == if difference < 0 { -1 } else if difference == 0 { 0 } else { 1 }
+  claim (result < 0) == @value().is_below(other.value())
+  claim (result == 0) == (@value() == other.value())
+  claim (result > 0) == other.value().is_below(@value())
 
+  proof ratio.cross_multiply(@numerator(), @denominator(), other.numerator(), other.denominator())
+  proof ratio.cross_multiply(other.numerator(), other.denominator(), @numerator(), @denominator())
   @top.mul(other.bottom).compare(other.top.mul(@bottom))
 }
 
@@ -55,6 +73,10 @@ pub fn Fraction.plus(self, other: Fraction) -> Fraction {
     @numerator() * other.denominator() + other.numerator() * @denominator(),
     @denominator() * other.denominator(),
   )
+
+  claim result.value() == @value().plus(other.value()) by {
+    ratio.sum_rule(@numerator(), @denominator(), other.numerator(), other.denominator())
+  }
 
   (mine, theirs) = common_scales(@bottom, other.bottom)
   Fraction { top: @top.mul(mine).add(other.top.mul(theirs)), bottom: @bottom.mul(mine) }
@@ -66,6 +88,14 @@ pub fn Fraction.minus(self, other: Fraction) -> Fraction? {
   claim (result is none) == (difference < 0)
   claim if result is some(found) {
     found.equals(difference, @denominator() * other.denominator())
+  }
+
+  claim (result is none) == @value().is_below(other.value()) by {
+    ratio.cross_multiply(@numerator(), @denominator(), other.numerator(), other.denominator())
+  }
+
+  claim if result is some(found) { found.value() == @value().minus(other.value()) } by {
+    ratio.difference_rule(@numerator(), @denominator(), other.numerator(), other.denominator())
   }
 
   (mine, theirs) = common_scales(@bottom, other.bottom)
@@ -82,6 +112,9 @@ pub fn Fraction.minus(self, other: Fraction) -> Fraction? {
 
 pub fn Fraction.times(self, other: Fraction) -> Fraction {
   claim result.equals(@numerator() * other.numerator(), @denominator() * other.denominator())
+  claim result.value() == @value().times(other.value()) by {
+    ratio.product_rule(@numerator(), @denominator(), other.numerator(), other.denominator())
+  }
 
   Fraction { top: @top.mul(other.top), bottom: @bottom.mul(other.bottom) }
 }
@@ -89,6 +122,9 @@ pub fn Fraction.times(self, other: Fraction) -> Fraction {
 pub fn Fraction.over(self, other: Fraction) -> Fraction {
   require not other.is_zero()
   claim result.equals(@numerator() * other.denominator(), @denominator() * other.numerator())
+  claim result.value() == @value().over(other.value()) by {
+    ratio.quotient_rule(@numerator(), @denominator(), other.numerator(), other.denominator())
+  }
 
   Fraction { top: @top.mul(other.bottom), bottom: @bottom.mul(other.top) }
 }
@@ -101,7 +137,13 @@ pub fn Fraction.nearest(self) -> Int? {
   }
 
   claim (result is none) == (2 * @numerator() >= (2 * Int.max_value() + 1) * @denominator())
+  claim if result is some(whole) {
+    whole == @value().nearest()
+  } else {
+    @value().nearest() > Int.max_value()
+  }
 
+  proof ratio.rounding_rule(@numerator(), @denominator())
   whole_part(@top.add(@top).add(@bottom), @bottom.add(@bottom))
 }
 
@@ -146,4 +188,13 @@ fn common_scales(first: Nat, second: Nat) -> (Nat, Nat) {
 proof fn scaling_keeps_order(a: Int, b: Int, c: Int, d: Int, b_scale: Int, d_scale: Int) {
   require d > 0, b_scale > 0, b * b_scale == d * d_scale
   claim (a * d < c * b) == (a * b_scale < c * d_scale)
+}
+
+proof fn equal_terms_give_value(number: Fraction, top: Int, bottom: Int) {
+  about number.equals(top, bottom)
+  claim if top >= 0 and bottom > 0 and number.equals(top, bottom) {
+    number.value() == ratio.of(top, bottom)
+  } by {
+    ratio.cross_multiply(number.numerator(), number.denominator(), top, bottom)
+  }
 }

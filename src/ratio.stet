@@ -1,0 +1,181 @@
+// Rational numbers that are zero or more, for claims. None of this is compiled.
+//
+// A Ratio is what a Fraction stands for. It's always in lowest terms, so `==` compares values, and
+// a proof can put one in place of another that's equal.
+
+pub spec type Ratio { pub readonly top: Int, pub readonly bottom: Int }
+  claim @top >= 0 and @bottom > 0 and lowest_terms(@top, @bottom) == (@top, @bottom)
+
+// top / bottom. So that claims needn't rule them out, other arguments give 0.
+pub spec fn of(top: Int, bottom: Int) -> Ratio {
+  opaque
+  if top < 0 or bottom <= 0 { return Ratio { top: 0, bottom: 1 } }
+  lowest = lowest_terms(top, bottom)
+  proof lowest_terms_keep_value(top, bottom)
+  proof lowest_terms_are_unique(top, bottom, lowest.0, lowest.1)
+  Ratio { top: lowest.0, bottom: lowest.1 }
+}
+
+pub spec fn whole(number: Int) -> Ratio {
+  opaque
+
+  claim if number >= 0 { result.top == number and result.bottom == 1 }
+
+  of(number, 1)
+}
+
+pub spec fn Ratio.is_below(self, other: Ratio) -> Bool {
+  opaque
+  @top * other.bottom < other.top * @bottom
+}
+
+pub spec fn Ratio.plus(self, other: Ratio) -> Ratio {
+  opaque
+  of(@top * other.bottom + other.top * @bottom, @bottom * other.bottom)
+}
+
+pub spec fn Ratio.minus(self, other: Ratio) -> Ratio {
+  opaque
+  of(@top * other.bottom - other.top * @bottom, @bottom * other.bottom)
+}
+
+pub spec fn Ratio.times(self, other: Ratio) -> Ratio {
+  opaque
+  of(@top * other.top, @bottom * other.bottom)
+}
+
+pub spec fn Ratio.over(self, other: Ratio) -> Ratio {
+  opaque
+  of(@top * other.bottom, @bottom * other.top)
+}
+
+// The nearest whole number, or the greater of two that are as near.
+pub spec fn Ratio.nearest(self) -> Int {
+  opaque
+  (2 * @top + @bottom) / (2 * @bottom)
+}
+
+// ## Lowest terms
+
+// Euclid's algorithm takes the fraction apart, and the quotients alone put it together again.
+spec fn lowest_terms(top: Int, bottom: Int) -> (Int, Int) {
+  opaque
+
+  decreases max(bottom, 0)
+
+  if top < 0 or bottom <= 0 { return (1, 0) }
+  rest = lowest_terms(bottom, top % bottom)
+  (top / bottom * rest.0 + rest.1, rest.0)
+}
+
+proof fn lowest_terms_keep_value(top: Int, bottom: Int) {
+  require top >= 0, bottom > 0
+  decreases bottom
+
+  spec lowest = lowest_terms(top, bottom)
+  claim lowest.0 >= 0 and lowest.1 > 0 and lowest.0 * bottom == top * lowest.1
+
+  unfold lowest_terms(top, bottom) 2
+  if top % bottom > 0 { lowest_terms_keep_value(bottom, top % bottom) }
+}
+
+proof fn lowest_terms_are_unique(a: Int, b: Int, c: Int, d: Int) {
+  require a >= 0, b > 0, c >= 0, d > 0, a * d == c * b
+  decreases b
+  claim lowest_terms(a, b) == lowest_terms(c, d)
+
+  quotient_keeps_order(a, b, c, d)
+  quotient_keeps_order(c, d, a, b)
+  prove b * (c % d) == d * (a % b)
+  prove (a % b > 0) == (c % d > 0)
+  unfold lowest_terms(a, b) 2
+  unfold lowest_terms(c, d) 2
+  if a % b > 0 { lowest_terms_are_unique(b, a % b, d, c % d) }
+}
+
+proof fn quotient_keeps_order(a: Int, b: Int, c: Int, d: Int) {
+  require a >= 0, b > 0, c >= 0, d > 0, a * d <= c * b
+  claim a / b <= c / d
+
+  prove a / b * b * d <= a * d
+  prove a / b * d <= c
+}
+
+proof fn has_value(top: Int, bottom: Int) {
+  require top >= 0, bottom > 0
+  claim of(top, bottom).top * bottom == top * of(top, bottom).bottom
+
+  lowest_terms_keep_value(top, bottom)
+}
+
+// a/b and c/d compare as they do when they're multiplied out.
+pub proof fn cross_multiply(a: Int, b: Int, c: Int, d: Int) {
+  require a >= 0, b > 0, c >= 0, d > 0
+  claim (of(a, b) == of(c, d)) == (a * d == c * b)
+  claim of(a, b).is_below(of(c, d)) == (a * d < c * b)
+
+  has_value(a, b)
+  has_value(c, d)
+  (x, y) = (of(a, b), of(c, d))
+  prove (x.top * y.bottom - y.top * x.bottom) * (b * d) == (a * d - c * b) * (x.bottom * y.bottom)
+  scaling_keeps_sign(x.top * y.bottom - y.top * x.bottom, b * d, a * d - c * b, x.bottom * y.bottom)
+  if a * d == c * b { lowest_terms_are_unique(a, b, c, d) }
+}
+
+proof fn scaling_keeps_sign(a: Int, a_scale: Int, b: Int, b_scale: Int) {
+  require a_scale > 0, b_scale > 0, a * a_scale == b * b_scale
+  claim (a < 0) == (b < 0) and (a == 0) == (b == 0)
+}
+
+// ## The schoolbook rules, for terms that needn't be the lowest
+
+pub proof fn sum_rule(a: Int, b: Int, c: Int, d: Int) {
+  require a >= 0, b > 0, c >= 0, d > 0
+  claim of(a, b).plus(of(c, d)) == of(a * d + c * b, b * d)
+
+  has_value(a, b)
+  has_value(c, d)
+  (x, y) = (of(a, b), of(c, d))
+  cross_multiply(x.top * y.bottom + y.top * x.bottom, x.bottom * y.bottom, a * d + c * b, b * d)
+}
+
+pub proof fn difference_rule(a: Int, b: Int, c: Int, d: Int) {
+  require a >= 0, b > 0, c >= 0, d > 0, a * d >= c * b
+  claim of(a, b).minus(of(c, d)) == of(a * d - c * b, b * d)
+
+  has_value(a, b)
+  has_value(c, d)
+  cross_multiply(a, b, c, d)
+  (x, y) = (of(a, b), of(c, d))
+  cross_multiply(x.top * y.bottom - y.top * x.bottom, x.bottom * y.bottom, a * d - c * b, b * d)
+}
+
+pub proof fn product_rule(a: Int, b: Int, c: Int, d: Int) {
+  require a >= 0, b > 0, c >= 0, d > 0
+  claim of(a, b).times(of(c, d)) == of(a * c, b * d)
+
+  has_value(a, b)
+  has_value(c, d)
+  (x, y) = (of(a, b), of(c, d))
+  cross_multiply(x.top * y.top, x.bottom * y.bottom, a * c, b * d)
+}
+
+pub proof fn quotient_rule(a: Int, b: Int, c: Int, d: Int) {
+  require a >= 0, b > 0, c > 0, d > 0
+  claim of(a, b).over(of(c, d)) == of(a * d, b * c)
+
+  has_value(a, b)
+  has_value(c, d)
+  (x, y) = (of(a, b), of(c, d))
+  cross_multiply(x.top * y.bottom, x.bottom * y.top, a * d, b * c)
+}
+
+pub proof fn rounding_rule(top: Int, bottom: Int) {
+  require top >= 0, bottom > 0
+  claim of(top, bottom).nearest() == (2 * top + bottom) / (2 * bottom)
+
+  has_value(top, bottom)
+  x = of(top, bottom)
+  quotient_keeps_order(2 * top + bottom, 2 * bottom, 2 * x.top + x.bottom, 2 * x.bottom)
+  quotient_keeps_order(2 * x.top + x.bottom, 2 * x.bottom, 2 * top + bottom, 2 * bottom)
+}
