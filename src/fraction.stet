@@ -68,6 +68,22 @@ pub fn Fraction.compare(self, other: Fraction) -> Int {
   @top.mul(other.bottom).compare(other.top.mul(@bottom))
 }
 
+pub spec fn are_in_order(numbers: [Fraction]) -> Bool {
+  numbers.sorted((a, b) => a.value().is_below(b.value()))
+}
+
+// Panics unless the numbers are in order. Call it after a sort, whose order can't be proved, since
+// the library doesn't claim that a multiplication returns.
+pub fn confirm_order(numbers: [Fraction]) {
+  claim are_in_order(numbers)
+
+  for at, number in numbers {
+    invariant are_in_order(numbers[..at])
+
+    if at > 0 and number.compare(numbers[at - 1]) < 0 { panic("a sorted list is in order") }
+  }
+}
+
 pub fn Fraction.plus(self, other: Fraction) -> Fraction {
   claim result.equals(
     @numerator() * other.denominator() + other.numerator() * @denominator(),

@@ -14,12 +14,34 @@ pub data Count { bar: Bar, beat: Int }
 pub data Run { first_bar: Bar, first_beat: Int, meter: Meter }
 
 pub type Meters { pub readonly runs: List<Run> }
+  claim @runs.size > 0 and @runs[0].first_bar == 1 and @runs[0].first_beat == 0
+  claim every run in @runs { run.first_beat >= 0 }
+  claim every j in 0..@runs.size {
+    every i in 0..j {
+      @runs[i].first_bar < @runs[j].first_bar and @runs[i].first_beat < @runs[j].first_beat
+    }
+  }
 
 // The music is in 4/4 until the first change.
 pub fn Meters.new(changes: Map<Int, Meter>) -> Meters {
   opening = changes.get(1) else Meter { beats: 4, unit: 4 }
   var runs: List<Run> = [Run { first_bar: 1, first_beat: 0, meter: opening }]
-  for bar in changes.keys().sorted() {
+  bars = changes.keys().sorted()
+  prove every j in 0..bars.size {
+    every i in 0..j { bars[i] < bars[j] }
+  }
+
+  for at, bar in bars {
+    invariant runs.size > 0 and runs[0].first_bar == 1 and runs[0].first_beat == 0
+    invariant every run in runs { run.first_beat >= 0 }
+    invariant every j in 0..runs.size {
+      every i in 0..j {
+        runs[i].first_bar < runs[j].first_bar and runs[i].first_beat < runs[j].first_beat
+      }
+    }
+
+    invariant runs.size == 1 or (at > 0 and runs[runs.size - 1].first_bar <= bars[at - 1])
+
     if bar == 1 { continue }
     first_beat = runs[runs.size - 1].beats_before(bar)
     runs.push(Run { first_bar: bar, first_beat, meter: changes[bar] })

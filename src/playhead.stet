@@ -3,7 +3,9 @@
 // Time is measured in frames, with frame n shown at time n. It's never rounded until a frame is
 // asked for, so no error can build up.
 import ./fraction { Fraction }
+import ./ratio { Ratio }
 import ./sheet { Sheet, Span }
+import ./tempo_map { TempoMap }
 
 pub type Rate = Fraction where not it.is_zero()  // Frames a second.
 
@@ -18,9 +20,19 @@ pub type Playhead {
   index: Size,
   begins: Fraction,
   ends: Fraction?,
+  pub readonly map: ProofOnly<TempoMap>,
 }
+  claim follows(@sections, @map) and @start.value() == @map.time_of(ratio.whole(0))
+  // The times that it keeps are never stale.
+  claim @index < @sections.size and @begins.value() == @map.time_of(@sections[@index].beat.value())
+  claim (@ends is none) == (@index + 1 == @sections.size)
+  claim if @ends is some(ends) and @sections.get(@index + 1) is some(next) {
+    ends.value() == @map.time_of(next.beat.value())
+  }
 
 pub fn frames_in(span: Span, rate: Rate) -> Fraction {
+  claim result.value() == tempo_map.frames_in(span, rate.value())
+
   match span {
     :seconds(seconds) => seconds.times(rate)
     :frames(frames) => frames
@@ -28,26 +40,33 @@ pub fn frames_in(span: Span, rate: Rate) -> Fraction {
 }
 
 pub fn Playhead.new(music: Sheet, rate: Rate) -> Playhead {
-  start = frames_in(music.start, rate)
-  var playhead = Playhead {
-    sections: sections_of(music, rate),
-    start,
-    index: 0,
-    begins: start,
-    ends: none,
-  }
+  spec map = tempo_map.of(music, rate.value())
+  claim identical(result.map, map)
 
-  playhead.enter(0, start)
-  playhead
+  proof tempo_map.begins_at_start(map)
+  (sections, start) = (sections_of(music, rate), frames_in(music.start, rate))
+  ends = end_of(sections, 0, start, proof_only(map))
+  Playhead { sections, start, index: 0, begins: start, ends, map: proof_only(map) }
 }
 
 // Returns the frame nearest this many beats into the music, or none if that's beyond an Int.
 pub fn Playhead.frame_of(edit self, beat: Fraction) -> Int? {
+  claim identical(@map, old @map)
+  claim if result is some(frame) {
+    frame == @map.frame_of(beat.value())
+  } else {
+    @map.frame_of(beat.value()) > Int.max_value()
+  }
+
   if beat.compare(@sections[@index].beat) < 0 { @enter(0, @start) }
   while @ends is some(ends) and @sections[@index + 1].beat.compare(beat) <= 0 {
+    invariant identical(@map, old @map)
+      and not beat.value().is_below(@sections[@index].beat.value())
+
     @enter(@index + 1, ends)
   }
 
+  proof is_steady_in_section(@sections, @map, @index, beat.value())
   @sections[@index].time_of(beat, @begins).nearest()
 }
 
@@ -64,9 +83,33 @@ pub fn Playhead.beats_reached(edit self, frame: Size) -> Fraction {
 }
 
 fn Playhead.enter(edit self, index: Size, take begins: Fraction) {
-  @ends = @sections.get(index + 1).map(next => @sections[index].time_of(next.beat, begins))
+  proved require index < @sections.size
+    and begins.value() == @map.time_of(@sections[index].beat.value())
+  claim @index == index and identical(@map, old @map) and identical(@sections, old @sections)
+
+  @ends = end_of(@sections, index, begins, @map)
   @index = index
   @begins = begins
+}
+
+// Returns the time at which a section ends, unless it's the last.
+fn end_of(
+  sections: [Section],
+  index: Size,
+  begins: Fraction,
+  map: ProofOnly<TempoMap>,
+) -> Fraction? {
+  proved require follows(sections, map)
+    and index < sections.size
+    and begins.value() == map.time_of(sections[index].beat.value())
+  claim (result is none) == (index + 1 == sections.size)
+  claim if result is some(ends) {
+    ends.value() == map.time_of(sections[index + 1].beat.value())
+  }
+
+  next = try sections.get(index + 1)
+  proof is_steady_in_section(sections, map, index, next.beat.value())
+  sections[index].time_of(next.beat, begins)
 }
 
 fn Section.time_of(self, beat: Fraction, begins: Fraction) -> Fraction {
@@ -77,15 +120,95 @@ fn Section.time_of(self, beat: Fraction, begins: Fraction) -> Fraction {
 // A change of meter starts a section too, since the tempo carries on in the same notes while the
 // beat may become another.
 fn sections_of(music: Sheet, rate: Rate) -> List<Section> {
+  spec map = tempo_map.of(music, rate.value())
+  claim follows(result, map)
+
   (tempos, runs) = (music.tempos, music.meters.runs)
-  var beats = tempos.map(tempo => tempo.beat) + runs.map(run => Fraction(run.first_beat))
-  beats.sort_with((a, b) => a.compare(b) < 0)
+  tempo_beats = tempos.map(tempo => tempo.beat)
+  run_beats = runs.map(run => Fraction(run.first_beat))
+  prove (tempo_beats + run_beats).map(beat => beat.value()) == map.changes()
+  prove fraction.are_in_order(tempo_beats) and fraction.are_in_order(run_beats)
+  prove (tempo_beats + run_beats)[0].value() == ratio.whole(0)
+  beats = in_order(tempo_beats + run_beats)
+  prove beats.size > 0 and beats[0].value() == ratio.whole(0)
 
   frames_per_minute = rate.times(Fraction(60))
-  beats.map(beat => {
-    tempo = tempos[tempos.partition_point(it => it.beat.compare(beat) <= 0) - 1]
-    run = runs[runs.partition_point(it => Fraction(it.first_beat).compare(beat) <= 0) - 1]
-    beats_per_minute = tempo.whole_notes_per_minute.times(Fraction(run.meter.unit))
-    Section { beat, frames_per_beat: frames_per_minute.over(beats_per_minute) }
-  })
+  var sections = List<Section>()
+  for at, beat in beats {
+    invariant sections.size == at
+    invariant every i in 0..at {
+      sections[i].beat.value() == beats[i].value()
+        and sections[i].frames_per_beat.value() == map.frames_per_beat(beats[i].value())
+    }
+
+    (tempo, run) = (last_up_to(tempo_beats, beat), last_up_to(run_beats, beat))
+    proof tempo_map.last_settings_apply(map, beat.value(), tempo, run)
+    beats_per_minute = tempos[tempo].whole_notes_per_minute.times(Fraction(runs[run].meter.unit))
+    sections.push(Section { beat, frames_per_beat: frames_per_minute.over(beats_per_minute) })
+  }
+
+  sections
+}
+
+fn in_order(beats: [Fraction]) -> List<Fraction> {
+  claim is_permutation(result, beats) and fraction.are_in_order(result)
+  claim is_permutation(result.map(beat => beat.value()), beats.map(beat => beat.value()))
+
+  var sorted = copy beats
+  sorted.sort_with((a, b) => a.compare(b) < 0)
+  fraction.confirm_order(sorted)
+  proof permutation_map(sorted, beats, beat => beat.value())
+  sorted
+}
+
+// Returns the index of the last of `beats` that isn't after `limit`, or -1. A proof can't follow
+// `compare` through `partition_point`, for the reason given at `fraction.confirm_order`.
+fn last_up_to(beats: [Fraction], limit: Fraction) -> Int {
+  proved require fraction.are_in_order(beats)
+  claim -1 <= result < beats.size
+  claim every i in 0..beats.size { limit.value().is_below(beats[i].value()) == (i > result) }
+
+  var low = 0, high = beats.size
+  while low < high {
+    invariant 0 <= low <= high <= beats.size
+    invariant every i in 0..low { not limit.value().is_below(beats[i].value()) }
+    invariant every i in high..beats.size { limit.value().is_below(beats[i].value()) }
+
+    middle = (low + high) / 2
+    if limit.compare(beats[middle]) < 0 { high = middle } else { low = middle + 1 }
+  }
+
+  low - 1
+}
+
+// Whether there's a section for each of the map's changes, in order and at the map's pace.
+spec fn follows(sections: [Section], map: TempoMap) -> Bool {
+  sections.size > 0
+    and sections[0].beat.value() == ratio.whole(0)
+    and sections.sorted((a, b) => a.beat.value().is_below(b.beat.value()))
+    and (every change in map.changes() {
+      any section in sections { section.beat.value() == change }
+    })
+    and every section in sections {
+      map.changes().has(section.beat.value())
+        and section.frames_per_beat.value() == map.frames_per_beat(section.beat.value())
+    }
+}
+
+proof fn is_steady_in_section(sections: [Section], map: TempoMap, index: Int, beat: Ratio) {
+  require follows(sections, map), 0 <= index < sections.size
+
+  spec first = sections[index].beat.value()
+
+  require not beat.is_below(first)
+  require index + 1 == sections.size or not sections[index + 1].beat.value().is_below(beat)
+
+  claim map.time_of(beat)
+    == map.time_of(first).plus(beat.minus(first).times(sections[index].frames_per_beat.value()))
+
+  prove every section in sections {
+    not (first.is_below(section.beat.value()) and section.beat.value().is_below(beat))
+  }
+
+  tempo_map.is_steady(map, first, beat)
 }

@@ -179,3 +179,41 @@ pub proof fn rounding_rule(top: Int, bottom: Int) {
   quotient_keeps_order(2 * top + bottom, 2 * bottom, 2 * x.top + x.bottom, 2 * x.bottom)
   quotient_keeps_order(2 * x.top + x.bottom, 2 * x.bottom, 2 * top + bottom, 2 * bottom)
 }
+
+// ## Order
+
+pub proof fn order_is_total(a: Ratio, b: Ratio) {
+  about a.is_below(b)
+  claim a.is_below(b) == (a != b and not b.is_below(a))
+
+  if a.top * b.bottom == b.top * a.bottom {
+    lowest_terms_are_unique(a.top, a.bottom, b.top, b.bottom)
+  }
+}
+
+pub proof fn order_is_transitive(a: Ratio, b: Ratio, c: Ratio) {
+  about a.is_below(b), b.is_below(c)
+  claim if a.is_below(b) and b.is_below(c) { a.is_below(c) }
+}
+
+pub proof fn zero_is_least(a: Ratio) {
+  about a.is_below(whole(0))
+  claim not a.is_below(whole(0))
+}
+
+pub proof fn whole_keeps_order(a: Int, b: Int) {
+  about whole(a), whole(b)
+  claim if a >= 0 and b >= 0 { whole(a).is_below(whole(b)) == (a < b) }
+}
+
+// ## Moving at a steady pace
+
+pub proof fn no_distance_takes_no_time(time: Ratio, place: Ratio, pace: Ratio) {
+  claim time.plus(place.minus(place).times(pace)) == time
+
+  has_value(0, place.bottom * place.bottom)
+  distance = place.minus(place)
+  prove distance.top == 0
+  cross_multiply(0, distance.bottom * pace.bottom, 0, 1)
+  prove distance.times(pace) == whole(0)
+}

@@ -1,6 +1,7 @@
 // Reads a cue sheet: the tempo map and the cue points. README.md describes the format.
 import ./fraction { Fraction }
 import ./meters { Bar, Meter, MeterNumber, Meters }
+import ./ratio
 
 pub type Color = white | red | green | blue | yellow
 pub type Span = seconds(Fraction) | frames(Fraction)
@@ -10,7 +11,6 @@ pub type Signal = streamer(length: Span, color: Color) | flash
 pub data Cue { line: Int, place: Text, beat: Fraction, signal: Signal }
 pub data Tempo { line: Int, beat: Fraction, whole_notes_per_minute: Fraction }
 
-// The tempos and the cues are in order of their beats, and the first tempo is at beat 0.
 pub type Sheet {
   pub readonly start: Span,
   pub readonly meters: Meters,
@@ -18,6 +18,12 @@ pub type Sheet {
   pub readonly cues: List<Cue>,
   pub readonly end: Fraction?,
 }
+  // There's a tempo from beat 0 on, and the music never stands still.
+  claim @tempos.size > 0 and @tempos[0].beat.value() == ratio.whole(0)
+  claim every tempo in @tempos { tempo.whole_notes_per_minute.value() != ratio.whole(0) }
+  // The tempos and the cues are in order of their beats.
+  claim @tempos.sorted((a, b) => a.beat.value().is_below(b.beat.value()))
+  claim @cues.sorted((a, b) => a.beat.value().is_below(b.beat.value()))
 
 pub table Mistake  | message: Str {
   unknown_line     | "expected `start`, or a place and then `meter`, `tempo`, `streamer`, `flash` or `end`"
@@ -81,6 +87,7 @@ type Draft {
   cues: List<Cue> = [],
   end: Fraction? = none,
 }
+  claim every tempo in @tempos { tempo.whole_notes_per_minute.value() != ratio.whole(0) }
 
 fn Draft.add(edit self, line: Int, words: [Str]) {
   match words {
@@ -120,6 +127,8 @@ fn Draft.finish(take self) -> Sheet {
   var tempos = take @tempos, cues = take @cues
   tempos.sort_with((a, b) => a.beat.compare(b.beat) < 0)
   cues.sort_with((a, b) => a.beat.compare(b.beat) < 0)
+  fraction.confirm_order(tempos.map(tempo => tempo.beat))
+  fraction.confirm_order(cues.map(cue => cue.beat))
 
   if tempos.is_empty() or not tempos[0].beat.is_zero() { fail Error.no_opening_tempo }
   for i in 1..tempos.size {

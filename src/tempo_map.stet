@@ -1,0 +1,108 @@
+// What a tempo map means, for claims. None of this is compiled.
+//
+// It's written from the sheet alone, and shares nothing with playhead.stet, which is proved to
+// agree with it. Time is in frames, with frame n shown at time n.
+import ./meters { Run }
+import ./ratio { Ratio, whole }
+import ./sheet { Sheet, Span, Tempo }
+
+pub spec data TempoMap { start: Span, tempos: List<Tempo>, runs: List<Run>, rate: Ratio }
+
+pub spec fn of(music: Sheet, rate: Ratio) -> TempoMap {
+  TempoMap { start: music.start, tempos: music.tempos, runs: music.meters.runs, rate }
+}
+
+// The frame that a beat belongs on.
+pub spec fn TempoMap.frame_of(self, beat: Ratio) -> Int { @time_of(beat).nearest() }
+
+// A beat sounds at the time of the last change before it, plus the beats since then.
+pub spec fn TempoMap.time_of(self, beat: Ratio) -> Ratio {
+  opaque
+
+  decreases count_below(@changes(), beat)
+
+  change = greatest_below(@changes(), beat) else return frames_in(@start, @rate)
+  proof fewer_are_below(@changes(), change, beat)
+  @time_of(change).plus(beat.minus(change).times(@frames_per_beat(change)))
+}
+
+// The beats at which the tempo or the meter is set.
+pub spec fn TempoMap.changes(self) -> [Ratio] {
+  opaque
+  @tempos.map(tempo => tempo.beat.value()) + @runs.map(run => whole(run.first_beat))
+}
+
+// The length of a beat, under the last tempo and meter that were set at or before this one.
+pub spec fn TempoMap.frames_per_beat(self, beat: Ratio) -> Ratio {
+  opaque
+  tempo = @tempos.last_where(it => not beat.is_below(it.beat.value())) else return whole(0)
+  run = @runs.last_where(it => not beat.is_below(whole(it.first_beat))) else return whole(0)
+  beat_length(tempo, run, @rate)
+}
+
+pub spec fn beat_length(tempo: Tempo, run: Run, rate: Ratio) -> Ratio {
+  rate.times(whole(60)).over(tempo.whole_notes_per_minute.value().times(whole(run.meter.unit)))
+}
+
+pub spec fn frames_in(span: Span, rate: Ratio) -> Ratio {
+  match span {
+    :seconds(seconds) => seconds.value().times(rate)
+    :frames(frames) => frames.value()
+  }
+}
+
+spec fn greatest_below(beats: [Ratio], limit: Ratio) -> Ratio? {
+  opaque
+
+  claim if result is some(found) { beats.has(found) and found.is_below(limit) }
+  claim every beat in beats {
+    if beat.is_below(limit) { result is some(found) and not found.is_below(beat) }
+  }
+
+  last = try beats.last()
+  rest = greatest_below(beats[..beats.size - 1], limit)
+  if not last.is_below(limit) or (rest is some(other) and last.is_below(other)) {
+    rest
+  } else {
+    last
+  }
+}
+
+// ## What follows from it
+
+pub proof fn begins_at_start(map: TempoMap) {
+  claim map.time_of(whole(0)) == frames_in(map.start, map.rate)
+}
+
+pub proof fn last_settings_apply(map: TempoMap, beat: Ratio, tempo: Int, run: Int) {
+  require 0 <= tempo < map.tempos.size, 0 <= run < map.runs.size
+  require every i in 0..map.tempos.size { beat.is_below(map.tempos[i].beat.value()) == (i > tempo) }
+  require every i in 0..map.runs.size { beat.is_below(whole(map.runs[i].first_beat)) == (i > run) }
+  claim map.frames_per_beat(beat) == beat_length(map.tempos[tempo], map.runs[run], map.rate)
+}
+
+// Time passes steadily from one change until the next.
+pub proof fn is_steady(map: TempoMap, change: Ratio, beat: Ratio) {
+  require map.changes().has(change), not beat.is_below(change)
+  require every other in map.changes() { not (change.is_below(other) and other.is_below(beat)) }
+  claim map.time_of(beat)
+    == map.time_of(change).plus(beat.minus(change).times(map.frames_per_beat(change)))
+
+  if beat == change {
+    ratio.no_distance_takes_no_time(map.time_of(change), change, map.frames_per_beat(change))
+  } else {
+    prove greatest_below(map.changes(), beat) == change
+    unfold map.time_of(beat)
+  }
+}
+
+spec fn count_below(beats: [Ratio], limit: Ratio) -> Int {
+  beats.count(beat => beat.is_below(limit))
+}
+
+proof fn fewer_are_below(beats: [Ratio], lower: Ratio, higher: Ratio) {
+  require lower.is_below(higher)
+  claim count_below(beats, lower) + Int(beats.has(lower)) <= count_below(beats, higher)
+
+  if beats.size > 0 { fewer_are_below(beats[..beats.size - 1], lower, higher) }
+}
