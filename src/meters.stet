@@ -15,12 +15,27 @@ pub data Run { first_bar: Bar, first_beat: Int, meter: Meter }
 
 pub type Meters { pub readonly runs: List<Run> }
   claim @runs.size > 0 and @runs[0].first_bar == 1 and @runs[0].first_beat == 0
-  claim every run in @runs { run.first_beat >= 0 }
+  claim every run in @runs { run.first_beat >= run.first_bar - 1 }
+  claim every i in 1..@runs.size {
+    @runs[i].first_beat == @runs[i - 1].downbeat(@runs[i].first_bar)
+  }
   claim every j in 0..@runs.size {
     every i in 0..j {
       @runs[i].first_bar < @runs[j].first_bar and @runs[i].first_beat < @runs[j].first_beat
     }
   }
+
+spec fn Run.downbeat(self, bar: Int) -> Int { @first_beat + (bar - @first_bar) * @meter.beats }
+
+// Whether `count` is a beat that its bar has, and is this many beats into the music.
+pub spec fn Meters.names(self, count: Count, beat: Int) -> Bool {
+  any i, run in @runs {
+    run.first_bar <= count.bar
+      and (i + 1 == @runs.size or count.bar < @runs[i + 1].first_bar)
+      and 1 <= count.beat <= run.meter.beats
+      and run.downbeat(count.bar) + count.beat - 1 == beat
+  }
+}
 
 // The music is in 4/4 until the first change.
 pub fn Meters.new(changes: Map<Int, Meter>) -> Meters {
@@ -33,7 +48,11 @@ pub fn Meters.new(changes: Map<Int, Meter>) -> Meters {
 
   for at, bar in bars {
     invariant runs.size > 0 and runs[0].first_bar == 1 and runs[0].first_beat == 0
-    invariant every run in runs { run.first_beat >= 0 }
+    invariant every run in runs { run.first_beat >= run.first_bar - 1 }
+    invariant every i in 1..runs.size {
+      runs[i].first_beat == runs[i - 1].downbeat(runs[i].first_bar)
+    }
+
     invariant every j in 0..runs.size {
       every i in 0..j {
         runs[i].first_bar < runs[j].first_bar and runs[i].first_beat < runs[j].first_beat
@@ -60,6 +79,7 @@ pub fn Run.beats_before(self, bar: Bar) -> Int { @first_beat + (bar - @first_bar
 // Returns the bar and beat that a conductor would call this beat, or none past the last bar.
 pub fn Meters.count(self, beat: Int) -> Count? {
   require beat >= 0
+  claim if result is some(count) { @names(count, beat) } else { beat >= last_bar }
 
   run = @runs[@runs.partition_point(each_run => each_run.first_beat <= beat) - 1]
   (bars, beats) =

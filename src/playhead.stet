@@ -23,6 +23,7 @@ pub type Playhead {
   pub readonly map: ProofOnly<TempoMap>,
 }
   claim follows(@sections, @map) and @start.value() == @map.time_of(ratio.whole(0))
+  claim @map.keeps_moving()
   // The times that it keeps are never stale.
   claim @index < @sections.size and @begins.value() == @map.time_of(@sections[@index].beat.value())
   claim (@ends is none) == (@index + 1 == @sections.size)
@@ -44,6 +45,7 @@ pub fn Playhead.new(music: Sheet, rate: Rate) -> Playhead {
   claim identical(result.map, map)
 
   proof tempo_map.begins_at_start(map)
+  proof tempo_map.sheets_keep_moving(music, rate.value())
   (sections, start) = (sections_of(music, rate), frames_in(music.start, rate))
   ends = end_of(sections, 0, start, proof_only(map))
   Playhead { sections, start, index: 0, begins: start, ends, map: proof_only(map) }
@@ -73,11 +75,25 @@ pub fn Playhead.frame_of(edit self, beat: Fraction) -> Int? {
 // Returns how far the music has got by this frame: the beats below the result are those for which
 // `frame_of` gives this frame or an earlier one.
 pub fn Playhead.beats_reached(edit self, frame: Size) -> Fraction {
+  claim identical(@map, old @map)
+  claim every beat: Ratio {
+    beat.is_below(result.value()) == (@map.frame_of(beat) <= frame)
+  } by {
+    tempo_map.time_keeps_order(@map, beat, result.value())
+    ratio.rounds_down_below_half(@map.time_of(beat), frame)
+  }
+
   time = Fraction(2 * frame + 1, 2)  // From here on, the next frame is the nearest.
   if @index > 0 and time.compare(@begins) < 0 { @enter(0, @start) }
-  while @ends is some(ends) and ends.compare(time) <= 0 { @enter(@index + 1, ends) }
+  while @ends is some(ends) and ends.compare(time) <= 0 {
+    invariant identical(@map, old @map)
+      and (@index == 0 or not time.value().is_below(@begins.value()))
+
+    @enter(@index + 1, ends)
+  }
 
   elapsed = time.minus(@begins) else return Fraction(0)  // The music hasn't begun.
+  proof finds_beat_in_section(@sections, @map, @index, time.value())
   section = @sections[@index]
   section.beat.plus(elapsed.over(section.frames_per_beat))
 }
@@ -211,4 +227,26 @@ proof fn is_steady_in_section(sections: [Section], map: TempoMap, index: Int, be
   }
 
   tempo_map.is_steady(map, first, beat)
+}
+
+proof fn finds_beat_in_section(sections: [Section], map: TempoMap, index: Int, time: Ratio) {
+  require follows(sections, map), map.keeps_moving(), 0 <= index < sections.size
+
+  spec first = sections[index].beat.value()
+  spec pace = sections[index].frames_per_beat.value()
+  spec begins = map.time_of(first)
+  spec reached = first.plus(time.minus(begins).over(pace))
+
+  require not time.is_below(begins)
+  require index + 1 == sections.size or time.is_below(map.time_of(sections[index + 1].beat.value()))
+
+  claim map.time_of(reached) == time
+
+  ratio.place_at_time(begins, first, pace, time)
+  if sections.get(index + 1) is some(next) and next.beat.value().is_below(reached) {
+    is_steady_in_section(sections, map, index, next.beat.value())
+    ratio.further_is_later(begins, first, pace, next.beat.value(), reached)
+  }
+
+  is_steady_in_section(sections, map, index, reached)
 }

@@ -217,3 +217,112 @@ pub proof fn no_distance_takes_no_time(time: Ratio, place: Ratio, pace: Ratio) {
   cross_multiply(0, distance.bottom * pace.bottom, 0, 1)
   prove distance.times(pace) == whole(0)
 }
+
+pub proof fn further_is_later(time: Ratio, place: Ratio, pace: Ratio, near: Ratio, far: Ratio) {
+  require pace != whole(0), not near.is_below(place), near.is_below(far)
+
+  spec to_near = near.minus(place)
+  spec to_far = far.minus(place)
+  claim time.plus(to_near.times(pace)).is_below(time.plus(to_far.times(pace)))
+
+  plus_undoes_minus(place, near)
+  plus_undoes_minus(place, far)
+  plus_keeps_order(place, to_near, to_far)
+  times_keeps_order(to_near, to_far, pace)
+  plus_keeps_order(time, to_near.times(pace), to_far.times(pace))
+}
+
+pub proof fn place_at_time(time: Ratio, place: Ratio, pace: Ratio, later: Ratio) {
+  require pace != whole(0), not later.is_below(time)
+
+  spec distance = later.minus(time).over(pace)
+  spec reached = place.plus(distance)
+  claim not reached.is_below(place) and time.plus(reached.minus(place).times(pace)) == later
+
+  minus_undoes_plus(place, distance)
+  times_undoes_over(later.minus(time), pace)
+  plus_undoes_minus(time, later)
+}
+
+pub proof fn rounds_down_below_half(number: Ratio, limit: Int) {
+  require limit >= 0
+  claim (number.nearest() <= limit) == number.is_below(of(2 * limit + 1, 2))
+
+  is_of_its_terms(number)
+  cross_multiply(number.top, number.bottom, 2 * limit + 1, 2)
+}
+
+pub proof fn stays_above_zero(a: Ratio, b: Ratio) {
+  require a != whole(0), b != whole(0)
+  claim a.times(b) != whole(0) and a.over(b) != whole(0)
+
+  prove whole(0).is_below(a) and whole(0).is_below(b)
+  prove a.top > 0 and b.top > 0
+
+  has_value(a.top * b.top, a.bottom * b.bottom)
+  has_value(a.top * b.bottom, a.bottom * b.top)
+}
+
+proof fn is_of_its_terms(a: Ratio) { claim a == of(a.top, a.bottom) }
+
+proof fn plus_keeps_order(base: Ratio, a: Ratio, b: Ratio) {
+  claim base.plus(a).is_below(base.plus(b)) == a.is_below(b)
+
+  (a_top, a_bottom) = (base.top * a.bottom + a.top * base.bottom, base.bottom * a.bottom)
+  (b_top, b_bottom) = (base.top * b.bottom + b.top * base.bottom, base.bottom * b.bottom)
+  cross_multiply(a_top, a_bottom, b_top, b_bottom)
+  scaling_keeps_sign(
+    a_top * b_bottom - b_top * a_bottom,
+    1,
+    a.top * b.bottom - b.top * a.bottom,
+    base.bottom * base.bottom,
+  )
+}
+
+proof fn times_keeps_order(a: Ratio, b: Ratio, scale: Ratio) {
+  require scale != whole(0), a.is_below(b)
+  claim a.times(scale).is_below(b.times(scale))
+
+  prove whole(0).is_below(scale)
+  prove scale.top > 0
+
+  cross_multiply(
+    a.top * scale.top,
+    a.bottom * scale.bottom,
+    b.top * scale.top,
+    b.bottom * scale.bottom,
+  )
+}
+
+proof fn plus_undoes_minus(a: Ratio, b: Ratio) {
+  require not b.is_below(a)
+  claim a.plus(b.minus(a)) == b
+
+  is_of_its_terms(a)
+  is_of_its_terms(b)
+  (top, bottom) = (b.top * a.bottom - a.top * b.bottom, b.bottom * a.bottom)
+  sum_rule(a.top, a.bottom, top, bottom)
+  cross_multiply(a.top * bottom + top * a.bottom, a.bottom * bottom, b.top, b.bottom)
+}
+
+proof fn minus_undoes_plus(a: Ratio, b: Ratio) {
+  claim not a.plus(b).is_below(a) and a.plus(b).minus(a) == b
+
+  is_of_its_terms(a)
+  cross_multiply(a.top * b.bottom + b.top * a.bottom, a.bottom * b.bottom, a.top, a.bottom)
+  plus_undoes_minus(a, a.plus(b))
+  plus_keeps_order(a, b, a.plus(b).minus(a))
+  plus_keeps_order(a, a.plus(b).minus(a), b)
+}
+
+proof fn times_undoes_over(a: Ratio, b: Ratio) {
+  require b != whole(0)
+  claim a.over(b).times(b) == a
+
+  is_of_its_terms(a)
+  is_of_its_terms(b)
+  prove whole(0).is_below(b)
+  prove b.top > 0
+  product_rule(a.top * b.bottom, a.bottom * b.top, b.top, b.bottom)
+  cross_multiply(a.top * b.bottom * b.top, a.bottom * b.top * b.bottom, a.top, a.bottom)
+}

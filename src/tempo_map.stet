@@ -96,6 +96,64 @@ pub proof fn is_steady(map: TempoMap, change: Ratio, beat: Ratio) {
   }
 }
 
+// Whether the music has a tempo from its first beat, and no beat takes no time.
+pub spec fn TempoMap.keeps_moving(self) -> Bool {
+  opaque
+  @changes().has(whole(0)) and every beat in @changes() { @frames_per_beat(beat) != whole(0) }
+}
+
+pub proof fn sheets_keep_moving(music: Sheet, rate: Ratio) {
+  require rate != whole(0)
+  claim of(music, rate).keeps_moving()
+
+  map = of(music, rate)
+  prove map.changes().first() == whole(0)
+  prove every beat in map.changes() { map.frames_per_beat(beat) != whole(0) } by {
+    beats_take_time(music, rate, beat)
+  }
+}
+
+proof fn beats_take_time(music: Sheet, rate: Ratio, beat: Ratio) {
+  require rate != whole(0)
+  claim of(music, rate).frames_per_beat(beat) != whole(0)
+
+  if music.tempos.last_where(it => not beat.is_below(it.beat.value())) is some(tempo)
+      and music.meters.runs.last_where(it => not beat.is_below(whole(it.first_beat))) is some(run) {
+    (notes, unit) = (tempo.whole_notes_per_minute.value(), whole(run.meter.unit))
+    ratio.stays_above_zero(rate, whole(60))
+    ratio.stays_above_zero(notes, unit)
+    ratio.stays_above_zero(rate.times(whole(60)), notes.times(unit))
+  }
+}
+
+// No change of tempo or meter can make a later beat sound before an earlier one, or with it.
+pub proof fn time_moves_forward(map: TempoMap, earlier: Ratio, later: Ratio) {
+  require map.keeps_moving(), earlier.is_below(later)
+  decreases count_below(map.changes(), later)
+  claim map.time_of(earlier).is_below(map.time_of(later))
+
+  prove whole(0).is_below(later)
+
+  if greatest_below(map.changes(), later) is some(change) {
+    near = if earlier.is_below(change) { change } else { earlier }
+    is_steady(map, change, near)
+    is_steady(map, change, later)
+    ratio.further_is_later(map.time_of(change), change, map.frames_per_beat(change), near, later)
+    if earlier.is_below(change) {
+      fewer_are_below(map.changes(), change, later)
+      time_moves_forward(map, earlier, change)
+    }
+  }
+}
+
+pub proof fn time_keeps_order(map: TempoMap, a: Ratio, b: Ratio) {
+  require map.keeps_moving()
+  claim a.is_below(b) == map.time_of(a).is_below(map.time_of(b))
+
+  if a.is_below(b) { time_moves_forward(map, a, b) }
+  if b.is_below(a) { time_moves_forward(map, b, a) }
+}
+
 spec fn count_below(beats: [Ratio], limit: Ratio) -> Int {
   beats.count(beat => beat.is_below(limit))
 }
