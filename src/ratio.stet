@@ -52,6 +52,9 @@ pub spec fn Ratio.over(self, other: Ratio) -> Ratio {
 // The nearest whole number, or the greater of two that are as near.
 pub spec fn Ratio.nearest(self) -> Int {
   opaque
+
+  claim result >= 0
+
   (2 * @top + @bottom) / (2 * @bottom)
 }
 

@@ -154,6 +154,15 @@ pub proof fn time_keeps_order(map: TempoMap, a: Ratio, b: Ratio) {
   if b.is_below(a) { time_moves_forward(map, b, a) }
 }
 
+pub proof fn frames_keep_order(map: TempoMap, earlier: Ratio, later: Ratio) {
+  require map.keeps_moving(), not later.is_below(earlier)
+  claim map.frame_of(earlier) <= map.frame_of(later)
+
+  time_keeps_order(map, later, earlier)
+  ratio.rounds_down_below_half(map.time_of(earlier), map.frame_of(later))
+  ratio.rounds_down_below_half(map.time_of(later), map.frame_of(later))
+}
+
 spec fn count_below(beats: [Ratio], limit: Ratio) -> Int {
   beats.count(beat => beat.is_below(limit))
 }
