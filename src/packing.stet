@@ -1,7 +1,6 @@
 // Compresses a rectangle of samples without loss.
 //
-// Each sample is predicted from its neighbors to the left and above, as in JPEG-LS. The errors
-// 0, -1, 1, -2… have the codes 0, 1, 2, 3…, which are written in blocks of 32, lowest bit first.
+// The samples become codes (see prediction.stet), written in blocks of 32, lowest bit first.
 // A block begins with a mode of four bits:
 //
 //   0       every code is 0, and nothing follows
@@ -9,6 +8,7 @@
 //   8       eight bits for each code, so that noise grows by only half a byte in each block
 import cursor/low_bits
 import ./picture { Side }
+import ./prediction
 
 const block_size = 32
 const flat_mode = 0
@@ -22,7 +22,7 @@ pub data Damaged {}
 pub fn pack(samples: [u8], width: Side, edit out: List<u8>) {
   require samples.size % width == 0
 
-  codes = to_codes(samples, width)
+  codes = prediction.to_codes(samples, width)
   var bits = low_bits.Writer.append_to(replace(edit out, []))
   for block in codes.chunks(block_size) { write_block(block, edit bits) }
   out = bits.finish()
@@ -39,64 +39,8 @@ pub fn unpack(packed: [u8], width: Side, edit samples: [u8]) -> Size fails Damag
     }
   }
 
-  from_codes(edit samples, width)
+  prediction.from_codes(edit samples, width)
   bits.bytes_read().size
-}
-
-// Follows an edge if the three neighbors show one, and otherwise their slope.
-inline fn predict(left: u8, above: u8, corner: u8) -> u8 {
-  (low, high) = (min(left, above), max(left, above))
-  low +% high -% min(max(corner, low), high)
-}
-
-inline fn to_code(sample: u8, predicted: u8) -> u8 {
-  claim from_code(result, predicted) == sample by bits
-
-  error = sample -% predicted
-  (error <<% 1) ^ (u8(0) -% (error >> 7))
-}
-
-inline fn from_code(code: u8, predicted: u8) -> u8 {
-  predicted +% ((code >> 1) ^ (u8(0) -% (code & 1)))
-}
-
-simd fn to_codes(samples: [u8], width: Side) -> List<u8> {
-  var codes = List.filled(samples.size, u8(0))
-  if samples.is_empty() { return codes }
-
-  codes[0] = samples[0]
-  for at in 1..width { codes[at] = to_code(samples[at], samples[at - 1]) }
-
-  // One loop over all the other rows stays in vectors even if they're as narrow as a streamer. It
-  // gets each row's first code wrong, and the next loop puts those right.
-  for at in width + 1..samples.size {
-    predicted = predict(samples[at - 1], samples[at - width], samples[at - width - 1])
-    codes[at] = to_code(samples[at], predicted)
-  }
-
-  for at in width..samples.size by width { codes[at] = to_code(samples[at], samples[at - width]) }
-  codes
-}
-
-// Turns codes into samples where they lie.
-fn from_codes(edit samples: [u8], width: Side) {
-  if samples.is_empty() { return }
-
-  for at in 1..width { samples[at] = from_code(samples[at], samples[at - 1]) }
-  for at in width..samples.size by width {
-    restore_row(samples[at - width..at], edit samples[at..at + width])
-  }
-}
-
-inline fn restore_row(above: [u8], edit row: [u8]) {
-  require above.size == row.size, row.size > 0
-
-  var left = above[0], corner = above[0]
-  for x in 0..row.size {
-    left = from_code(row[x], predict(left, above[x], corner))
-    corner = above[x]
-    row[x] = left
-  }
 }
 
 // Returns the mode in which the block is shortest.
