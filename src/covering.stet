@@ -40,7 +40,7 @@ pub fn cover(edit frame: Frame, shape: Shape, all_marks: [Mark]) -> List<u8> {
         mark.paint(plane, area.left, y, edit row)
       }
 
-      packing.pack(before, area.width(), edit record)
+      record.extend(packing.pack(before, area.width()))
     }
 
     record.store_le64(start - 8, u64(record.size - start))

@@ -1,11 +1,5 @@
 import random
 
-fn packed(samples: [u8], width: Side) -> List<u8> {
-  var out = List<u8>()
-  pack(samples, width, edit out)
-  out
-}
-
 // Follows the format's description a sample and a bit at a time.
 fn plain_pack(samples: [u8], width: Side) -> List<u8> {
   codes = List.filled_by(samples.size, at => plain_code(samples, width, at))
@@ -51,7 +45,7 @@ fn plain_block(codes: [Int], mode: Int) -> List<Int> {
 fn low(number: Int, count: Int) -> List<Int> { List.filled_by(count, i => (number >> i) & 1) }
 
 fn check(samples: [u8], width: Side) {
-  bytes = packed(samples, width)
+  bytes = pack(samples, width)
   expect bytes == plain_pack(samples, width)
   expect bytes.size <= samples.size + samples.size.ceil_div(64)
 
@@ -80,7 +74,7 @@ test "grain of each strength, with specks" {
 }
 
 test "a flat picture takes half a byte for each block" {
-  expect packed(List.filled(6400, u8(0)), 80).size == 100
+  expect pack(List.filled(6400, u8(0)), 80).size == 100
 }
 
 test "any bytes are unpacked or refused" (bytes: List<u8>, width: Few) {

@@ -4,6 +4,14 @@
 // 0, -1, 1, -2… have the codes 0, 1, 2, 3…
 import ./picture { Side }
 
+pub spec fn codes_of(samples: [u8], width: Side) -> [u8] {
+  opaque
+
+  claim are_codes_of(result, samples, width)
+
+  range_list(0, samples.size).map(at => code_at(samples, width, at))
+}
+
 pub spec fn are_codes_of(codes: [u8], samples: [u8], width: Side) -> Bool {
   codes.size == samples.size
     and every at in 0..samples.size { codes[at] == code_at(samples, width, at) }
