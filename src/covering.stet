@@ -11,7 +11,7 @@
 import crc
 import cursor
 import ./marks { Mark }
-import ./packing
+import ./patches
 import ./picture { Area, Shape }
 import ./reel { Frame }
 
@@ -22,28 +22,18 @@ pub data Mismatch {}
 pub fn cover(edit frame: Frame, shape: Shape, all_marks: [Mark]) -> List<u8> {
   require frame.samples.size == shape.frame_size()
 
-  var record = List<u8>(), before = List<u8>()
+  planes = shape.planes()
+  var record = List<u8>()
   record.put_le64(checksum(frame))
   for mark in all_marks {
     for edge in [mark.area.left, mark.area.top, mark.area.right, mark.area.bottom] {
       record.put_le16(edge)
     }
 
-    record.put_le64(0)
-    start = record.size
-    for plane in shape.planes() {
-      area = plane.samples_under(mark.area)
-      before.clear()
-      for y in Int(area.top)..area.bottom {
-        edit row = frame.samples[plane.index(area.left, y)..plane.index(area.right, y)]
-        before.extend(row)
-        mark.paint(plane, area.left, y, edit row)
-      }
-
-      record.extend(packing.pack(before, area.width()))
-    }
-
-    record.store_le64(start - 8, u64(record.size - start))
+    saved = patches.save(frame.samples, planes, mark.area)
+    record.put_le64(u64(saved.size))
+    record.extend(saved)
+    patches.paint(edit frame.samples, planes, mark)
   }
 
   record
@@ -55,8 +45,14 @@ pub fn uncover(edit frame: Frame, shape: Shape, record: [u8]) fails Mismatch {
   claim if succeeds { record.le64(0) == checksum(frame) }
 
   expected = record.le64(0) else fail Mismatch {}
-  patches = read_patches(record[8..], shape) catch _ { fail Mismatch {} }
-  for patch in reverse patches { put_back(edit frame.samples, shape, patch) }
+  found = read_patches(record[8..], shape) catch _ { fail Mismatch {} }
+  planes = shape.planes()
+  for patch in reverse found {
+    patches.put_back(edit frame.samples, planes, patch.area, patch.packed) catch _ {
+      fail Mismatch {}
+    }
+  }
+
   if checksum(frame) != expected { fail Mismatch {} }
 }
 
@@ -65,33 +61,15 @@ fn checksum(frame: Frame) -> u64 { crc.crc64(crc.crc64(0, frame.line), frame.sam
 type Patch { area: Area, packed: [u8] }
 
 fn read_patches(bytes: [u8], shape: Shape) -> List<Patch> {
-  var rest = cursor.new(bytes), patches = List<Patch>()
+  var rest = cursor.new(bytes), found = List<Patch>()
   while not rest.is_at_end() {
     (left, top, right, bottom) = (rest.le16(), rest.le16(), rest.le16(), rest.le16())
     if left >= right or top >= bottom { fail Mismatch {} }
     area = Area { left, top, right, bottom }
     if not shape.contains(area) { fail Mismatch {} }
     size = Int.of(rest.le64()) else fail Mismatch {}
-    patches.push(Patch { area, packed: rest.bytes(size) })
+    found.push(Patch { area, packed: rest.bytes(size) })
   }
 
-  patches
-}
-
-fn put_back(edit samples: [u8], shape: Shape, patch: Patch) {
-  var used = 0
-  for plane in shape.planes() {
-    area = plane.samples_under(patch.area)
-    var before = List.filled(area.width() * area.height(), u8(0))
-    used += packing.unpack(patch.packed[used..], area.width(), edit before) catch _ {
-      fail Mismatch {}
-    }
-
-    for down in 0..area.height() {
-      (to, from) = (plane.index(area.left, area.top + down), down * area.width())
-      samples[to..to + area.width()].copy_from(before[from..from + area.width()])
-    }
-  }
-
-  if used != patch.packed.size { fail Mismatch {} }
+  found
 }
