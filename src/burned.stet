@@ -114,6 +114,7 @@ fn burn<E>(edit footage: Footage, edit marks: Overlay, edit covered: Spool, add:
 
   var frame = Frame {}
   while footage.next(edit frame) {
+    // allow(slow-guard): checking a mark's area costs far less than drawing it.
     add_entry(edit covered, covering.cover(edit frame, footage.reel.format.shape, marks.next()))
     add(frame.line)
     add(frame.samples)

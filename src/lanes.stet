@@ -12,7 +12,7 @@ pub spec fn are_apart(a: Lane, b: Lane) -> Bool { a.count == b.count and a.index
 // Returns each flight's lane. A chain of overlapping flights splits the picture into as few lanes
 // as it can, so a streamer that's alone has the full height, and none changes lanes in flight.
 pub fn assign(flights: [Flight]) -> List<Lane> {
-  require every i in 1..flights.size { flights[i - 1].first <= flights[i].first }
+  proved require every i in 1..flights.size { flights[i - 1].first <= flights[i].first }
   claim result.size == flights.size
   claim every j in 0..flights.size {
     every i in 0..j {

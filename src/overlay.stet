@@ -35,8 +35,70 @@ pub type Overlay {
   launched: Size = 0,
   flying: List<Streamer> = [],
 }
+  // `flying` is the streamers that have been launched and haven't landed, and none lands
+  // unlaunched.
+  claim @launched <= @cues.streamers.size
+    and @flying == not_landed(@cues.streamers[..@launched], @frame)
+  claim every i, streamer in @cues.streamers {
+    if i < @launched { streamer.flight.first <= @frame } else { streamer.flight.last >= @frame }
+  }
+
+spec fn not_landed(streamers: [Streamer], frame: Int) -> [Streamer] {
+  streamers.filter(streamer => streamer.flight.last >= frame)
+}
+
+spec fn in_flight(streamers: [Streamer], frame: Int) -> [Streamer] {
+  streamers.filter(streamer => streamer.flight.first <= frame <= streamer.flight.last)
+}
+
+// Whether the marks end with a bar for each of these streamers, and have no other bar.
+spec fn shows_just(found: [Mark], streamers: [Streamer], frame: Int, shape: Shape) -> Bool {
+  first_bar = found.size - streamers.size
+  first_bar >= 0 and every i, mark in found {
+    if i < first_bar {
+      mark.figure is not :bar(_)
+    } else {
+      shows(mark, streamers[i - first_bar], frame, shape)
+    }
+  }
+}
+
+// Whether the mark is this streamer on this frame: in its color, on just its lane's rows, whole,
+// as far across as a steady speed takes it, and at the right edge only on its cue's frame. A
+// picture that's one pixel wide has nowhere else to put it.
+spec fn shows(mark: Mark, streamer: Streamer, frame: Int, shape: Shape) -> Bool {
+  opaque
+  :bar(bar) = mark.figure else return false
+  (flight, edge) = (streamer.flight, shape.width * parts)
+  (distance, frames) = (edge - (bar.right - bar.left), flight.last - flight.first)
+  mark.color == streamer.color
+    and streamer.lane.count <= lanes.most_lanes(u16(shape.height))
+    and (Int(mark.area.top), Int(mark.area.bottom)) == streamer.lane.rows(u16(shape.height))
+    and mark.area.left * parts <= bar.left
+    and bar.left + parts <= bar.right <= mark.area.right * parts
+    and (frames == 0 or 0 <= distance * (frame - flight.first) - bar.left * frames < frames)
+    and (bar.right == edge) == (frame == streamer.landing.frame or shape.width == 1)
+}
+
+spec fn bars_share_no_row(found: [Mark]) -> Bool {
+  every j, later in found {
+    every earlier in found[..j] {
+      if earlier.figure is :bar(_) and later.figure is :bar(_) { are_on_other_rows(earlier, later) }
+    }
+  }
+}
+
+spec fn are_on_other_rows(a: Mark, b: Mark) -> Bool {
+  a.area.bottom <= b.area.top or b.area.bottom <= a.area.top
+}
 
 pub fn Overlay.new(music: Sheet, format: Format) -> Overlay {
+  claim if succeeds {
+    result.cues.has_cues_of(music, format.rate)
+      and result.frame == 0
+      and identical(result.format, format)
+  }
+
   cues = Schedule(music, format.rate)
   room = lanes.most_lanes(u16(format.shape.height))
   if cues.streamers.first_where(streamer => streamer.lane.index >= room) is some(streamer) {
@@ -54,20 +116,56 @@ pub fn Overlay.new(music: Sheet, format: Format) -> Overlay {
 
 // Returns the next frame's marks. Streamers come last, so that nothing hides one.
 pub fn Overlay.next(edit self) -> List<Mark> {
+  claim @frame == old @frame + 1 and identical(@cues, old @cues) and identical(@format, old @format)
+
+  // Every streamer that's in flight is drawn, in its lane.
+  claim shows_just(result, in_flight(@cues.streamers, old @frame), old @frame, @format.shape)
+  claim bars_share_no_row(result)
+
   var found = List<Mark>()
   if @count() is some(count) { found.push(counter_mark(count, @format.shape)) }
   if @flash_opacity() is some(opacity) { found.push(flash_mark(opacity, @format)) }
 
+  @launch()
+  for i, streamer in @flying {
+    invariant shows_just(found, @flying[..i], @frame, @format.shape)
+
+    found.push(streamer_mark(streamer, @frame, @format.shape))
+  }
+
+  proof lanes_keep_bars_apart(found, @cues.streamers, @frame, @format.shape)
+  @advance()
+  found
+}
+
+fn Overlay.launch(edit self) {
+  claim identical(self, Overlay { ..old self, launched: @launched, flying: @flying })
+  claim @flying == in_flight(@cues.streamers, @frame)
+  claim every streamer in @cues.streamers[@launched..] { streamer.flight.first > @frame }
+
   while @cues.streamers.get(@launched) is some(streamer) and streamer.flight.first <= @frame {
+    invariant @launched <= @cues.streamers.size
+      and @flying == not_landed(@cues.streamers[..@launched], @frame)
+    invariant every i, other in @cues.streamers {
+      if i < @launched { other.flight.first <= @frame } else { other.flight.last >= @frame }
+    }
+
     @flying.push(streamer)
     @launched += 1
   }
 
-  for streamer in @flying { found.push(streamer_mark(streamer, @frame, @format.shape)) }
+  prove @flying == in_flight(@cues.streamers[..@launched], @frame)
+  prove in_flight(@cues.streamers[@launched..], @frame).is_empty()
+}
+
+fn Overlay.advance(edit self) {
+  claim identical(self, Overlay { ..old self, frame: old @frame + 1, flying: @flying })
+  proved require every streamer in @cues.streamers[@launched..] { streamer.flight.first > @frame }
+
+  proof landings_add_up(@cues.streamers[..@launched], @frame)
   frame = @frame
   @flying.retain(streamer => streamer.flight.last > frame)
   @frame += 1
-  found
 }
 
 // Call this when the reel has ended. It fails unless every cue has landed.
@@ -84,6 +182,8 @@ pub fn Overlay.finish(self) {
 
 // Returns the latest beat to have landed, while the music lasts.
 fn Overlay.count(edit self) -> Count? {
+  claim identical(self, Overlay { ..old self, playhead: @playhead })
+
   reached = @playhead.beats_reached(@frame)
   if reached.is_zero() or (@end is some(end) and end.compare(reached) < 0) { return none }
   @meters.count(try reached.ceiling() - 1)
@@ -115,7 +215,10 @@ fn progress(flight: Flight, frame: Int, distance: Int) -> Int {
 }
 
 fn streamer_mark(streamer: Streamer, frame: Int, shape: Shape) -> Mark {
-  thickness = min(max(shape.width / 120, 2), shape.width) * parts
+  proved require streamer.flight.last == streamer.landing.frame
+  claim shows(result, streamer, frame, shape)
+
+  thickness = min(max(shape.width / 120, 2), max(shape.width - 1, 1)) * parts
   left = progress(streamer.flight, frame, shape.width * parts - thickness)
   bar = Bar { left: i32(left), right: i32(left + thickness), rim: i32(rim(shape) * parts) }
   (top, bottom) = streamer.lane.rows(u16(shape.height))
@@ -149,3 +252,53 @@ fn counter_mark(count: Count, shape: Shape) -> Mark {
 }
 
 fn rim(shape: Shape) -> Int { max(shape.width / 640, 1) }
+
+proof fn lanes_keep_bars_apart(found: [Mark], streamers: [Streamer], frame: Int, shape: Shape) {
+  spec flying = in_flight(streamers, frame)
+
+  require schedule.have_own_lanes(streamers), shows_just(found, flying, frame, shape)
+
+  claim bars_share_no_row(found)
+
+  prove schedule.have_own_lanes(flying)
+  first_bar = found.size - flying.size
+  prove every j in first_bar..found.size {
+    every i in first_bar..j { are_on_other_rows(found[i], found[j]) }
+  } by {
+    two_bars_are_apart(
+      found[i],
+      flying[i - first_bar],
+      found[j],
+      flying[j - first_bar],
+      frame,
+      shape,
+    )
+  }
+}
+
+proof fn two_bars_are_apart(
+  a: Mark,
+  of_a: Streamer,
+  b: Mark,
+  of_b: Streamer,
+  frame: Int,
+  shape: Shape,
+) {
+  require shows(a, of_a, frame, shape),
+    shows(b, of_b, frame, shape),
+    lanes.are_apart(of_a.lane, of_b.lane)
+  claim are_on_other_rows(a, b)
+
+  if of_a.lane.index < of_b.lane.index {
+    lanes.lanes_share_no_row(of_a.lane, of_b.lane, u16(shape.height))
+  } else {
+    lanes.lanes_share_no_row(of_b.lane, of_a.lane, u16(shape.height))
+  }
+}
+
+proof fn landings_add_up(streamers: [Streamer], frame: Int) {
+  claim not_landed(streamers, frame).filter(streamer => streamer.flight.last > frame)
+    == not_landed(streamers, frame + 1)
+
+  if streamers.size > 0 { landings_add_up(streamers[..streamers.size - 1], frame) }
+}

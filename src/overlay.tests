@@ -42,6 +42,12 @@ test "a streamer that set off before the reel is already on its way" {
     == [[(30_976, 0, 8)], [(240 * parts, 0, 8)], []]
 }
 
+test "a streamer isn't early at the edge of a picture two pixels wide" {
+  var overlay = overlay_for("1:1.5 streamer 2f", Shape { width: 2, height: 2, sampling: :gray })
+  expect List.filled_by(3, _ => overlay.next().filter_map(mark => bar_in(mark)))
+    == [[(256, 0, 2)], [(384, 0, 2)], [(2 * parts, 0, 2)]]
+}
+
 test "streamers that land together are both seen" {
   expect watch("1 streamer 0f\n1 streamer", 1, mark => bar_in(mark))
     == [[(240 * parts, 0, 4), (240 * parts, 4, 8)]]

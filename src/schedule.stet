@@ -164,6 +164,7 @@ fn as_frame(number: Int?, line: Int) -> Frame {
 }
 
 fn with_lanes(launches: [Launch]) -> List<Streamer> {
+  proved require launches.sorted((a, b) => a.flight.first < b.flight.first)
   claim result.size == launches.size
   claim have_own_lanes(result)
   claim result.map(it => it.promise()) == launches.map(launch => launch.promise())
