@@ -214,3 +214,11 @@ proof fn equal_terms_give_value(number: Fraction, top: Int, bottom: Int) {
     ratio.cross_multiply(number.numerator(), number.denominator(), top, bottom)
   }
 }
+
+pub proof fn compare_with_whole(number: Fraction, whole: Int) {
+  require whole >= 0
+  claim ratio.whole(whole).is_below(number.value())
+    == (whole * number.denominator() < number.numerator())
+
+  ratio.cross_multiply(whole, 1, number.numerator(), number.denominator())
+}

@@ -6,9 +6,11 @@ import ./marks { Bar, Disc, Label, Mark, Opacity, parts }
 import ./meters { Count, Meters }
 import ./picture { Shape, Side }
 import ./playhead { Playhead }
+import ./ratio { whole }
 import ./reel { Format }
 import ./schedule { Landing, Schedule, Streamer }
 import ./sheet { Sheet }
+import ./tempo_map
 
 // A flash is solid on its beat's frame, and then fades.
 const flash_opacities: List<Opacity> = [parts, parts / 2, parts / 5]
@@ -80,6 +82,19 @@ spec fn shows(mark: Mark, streamer: Streamer, frame: Int, shape: Shape) -> Bool 
     and (bar.right == edge) == (frame == streamer.landing.frame or shape.width == 1)
 }
 
+spec fn is_solid_disc(mark: Mark) -> Bool { mark.figure is :disc(disc) and disc.opacity == parts }
+
+// Whether this is the last beat whose frame has come.
+spec fn Overlay.is_on_beat(self, beat: Int) -> Bool {
+  beat >= 0
+    and @playhead.map.frame_of(whole(beat)) <= @frame < @playhead.map.frame_of(whole(beat + 1))
+}
+
+spec fn Overlay.is_playing(self) -> Bool {
+  @playhead.map.frame_of(whole(0)) <= @frame
+    and not (@end is some(end) and @playhead.map.frame_of(end.value()) <= @frame)
+}
+
 spec fn bars_share_no_row(found: [Mark]) -> Bool {
   every j, later in found {
     every earlier in found[..j] {
@@ -97,6 +112,12 @@ pub fn Overlay.new(music: Sheet, format: Format) -> Overlay {
     result.cues.has_cues_of(music, format.rate)
       and result.frame == 0
       and identical(result.format, format)
+  }
+
+  claim if succeeds {
+    identical(result.playhead.map, tempo_map.of(music, format.rate.value()))
+      and identical(result.meters, music.meters)
+      and identical(result.end, music.end)
   }
 
   cues = Schedule(music, format.rate)
@@ -118,9 +139,17 @@ pub fn Overlay.new(music: Sheet, format: Format) -> Overlay {
 pub fn Overlay.next(edit self) -> List<Mark> {
   claim @frame == old @frame + 1 and identical(@cues, old @cues) and identical(@format, old @format)
 
+  claim identical(@playhead.map, old @playhead.map)
+    and identical(@meters, old @meters)
+    and identical(@end, old @end)
+
   // Every streamer that's in flight is drawn, in its lane.
   claim shows_just(result, in_flight(@cues.streamers, old @frame), old @frame, @format.shape)
   claim bars_share_no_row(result)
+
+  // There's a solid disc on just the frames that have a flash.
+  claim result.any(mark => is_solid_disc(mark))
+    == @cues.flashes.any(flash => flash.frame == old @frame)
 
   var found = List<Mark>()
   if @count() is some(count) { found.push(counter_mark(count, @format.shape)) }
@@ -129,6 +158,8 @@ pub fn Overlay.next(edit self) -> List<Mark> {
   @launch()
   for i, streamer in @flying {
     invariant shows_just(found, @flying[..i], @frame, @format.shape)
+    invariant found.any(mark => is_solid_disc(mark))
+      == @cues.flashes.any(flash => flash.frame == @frame)
 
     found.push(streamer_mark(streamer, @frame, @format.shape))
   }
@@ -183,13 +214,26 @@ pub fn Overlay.finish(self) {
 // Returns the latest beat to have landed, while the music lasts.
 fn Overlay.count(edit self) -> Count? {
   claim identical(self, Overlay { ..old self, playhead: @playhead })
+  claim identical(@playhead.map, old @playhead.map)
+  claim if result is some(count) {
+    @is_playing() and any beat: Int { @is_on_beat(beat) and @meters.names(count, beat) }
+  } else {
+    not @is_playing() or @playhead.map.frame_of(whole(meters.last_bar)) <= @frame
+  }
 
   reached = @playhead.beats_reached(@frame)
   if reached.is_zero() or (@end is some(end) and end.compare(reached) < 0) { return none }
-  @meters.count(try reached.ceiling() - 1)
+  proof fraction.compare_with_whole(reached, meters.last_bar)
+  beat = try reached.ceiling() - 1
+  proof fraction.compare_with_whole(reached, beat)
+  proof fraction.compare_with_whole(reached, beat + 1)
+  prove @is_on_beat(beat)
+  @meters.count(beat)
 }
 
 fn Overlay.flash_opacity(self) -> Opacity? {
+  claim (result == parts) == @cues.flashes.any(flash => flash.frame == @frame)
+
   landed = @cues.flashes.partition_point(flash => flash.frame <= @frame)
   latest = try @cues.flashes.get(landed - 1)
   flash_opacities.get(@frame - latest.frame)
