@@ -62,3 +62,35 @@ test "a label is drawn on a plate, as far as the picture's edge" {
     ....................
     """
 }
+
+test "each digit reads as itself" {
+  var strip = List.filled_by(font.height, _ => List<u8>())
+  for digit in 0..=9 {
+    plate =
+      painted(Label { left: 0, top: 0, cell: 1, glyphs: font.digits(digit) }.mark(shape, :white))
+    for y, edit row in strip { row.extend(plate[y + 1]) }
+  }
+
+  expect sketch(strip) == """
+    ..###.....#.....###....###......#...#####...###...#####...###....###..
+    .#...#...##....#...#..#...#....##...#......#..........#..#...#..#...#.
+    .#...#....#........#......#...#.#...####...#.........#...#...#..#...#.
+    .#...#....#.......#.....##...#..#.......#..####.....#.....###....####.
+    .#...#....#......#........#..#####......#..#...#...#.....#...#......#.
+    .#...#....#.....#.....#...#.....#...#...#..#...#...#.....#...#......#.
+    ..###....###...#####...###......#....###....###....#......###....###..
+    """
+}
+
+test "a larger label is the same one, magnified" {
+  label = Label { left: 0, top: 0, cell: 1, glyphs: font.digits(85) }
+  small = painted(label.mark(shape, :yellow))
+  for y, row in painted(Label { ..label, cell: 2 }.mark(shape, :yellow)) {
+    for x, sample in row { expect sample == small[y / 2][x / 2] }
+  }
+
+  // At this size, each cell has one color sample.
+  for y, row in painted(Label { ..label, cell: 2 }.mark(shape, :yellow), :blue) {
+    for x, sample in row { expect (sample == 128) == (small[y][x] == 16) }
+  }
+}

@@ -104,3 +104,8 @@ test "the counter is yellow on each downbeat, and on no other beat" {
       "1:1 yellow", "1:2 white", "1:3 white", "2:1 yellow", "3:1 yellow", "3:2 white", "4:1 yellow",
     ].map(count => "{count} = {count}")
 }
+
+test "the counter shows bars and beats past nine" {
+  seen = watch("1 meter 12/16", 12 * 101, mark => count_in(mark))
+  for frame, counts in seen { expect counts == ["{frame / 12 + 1}:{frame % 12 + 1}"] }
+}
