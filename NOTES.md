@@ -17,10 +17,13 @@
 5. Redrawing a burned reel gives just what burning the original would.
 6. No run destroys footage or saved pixels, and a burned reel's file never appears without its saved
    pixels.
+7. A folder that any earlier version burned still comes off.
 
 ## Other rules
 - A streamer's length is rounded to whole frames. One that would set off before the reel begins is
   already partway across on frame 0.
+- A bar is 1/120 of the picture's width, and at least two pixels. On a picture one or two pixels wide
+  it's one pixel, so on the first it's at the edge for its whole flight.
 - A streamer that's alone has the picture's full height. A chain of overlapping ones splits it into as
   few equal lanes as will do, and each keeps its lane. A lane needs two rows, apart from the last.
 - A flash is solid on its frame, and fades over the next two. It's round as projected, by the reel's

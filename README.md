@@ -44,24 +44,53 @@ second triplet of beat one. A time is in seconds, as `2.5s`, or in frames, as `4
 
 ## What's proved
 
-- Adding, subtracting, multiplying, dividing and comparing fractions is exact, and rounding one gives
-  the nearest whole number. Reading a sheet, and adding up its tempos with those fractions, is only
-  tested.
-- A schedule has as many streamers and flashes as its sheet has cues.
-- Streamers that are on screen together get different lanes, and those lanes share no row.
-- A streamer's position follows a steady speed to within 1/256 of a pixel, and is at the end of its
-  travel on its last frame and no earlier. Painting it there is only tested.
+Each proof is about calls that return. None rules out a panic or running out of memory, and they
+trust the claims of Stet's libraries. `stet prove --list-claims` has the exact words.
+
+**Timing.** src/tempo_map.stet says when each beat sounds, apart from the code that works it out.
+These proofs start from a sheet that has been read. Reading it, which turns each BAR:BEAT into a
+number of beats, is only tested, and so is reading the frame rate.
+
+- A beat's frame is the one nearest its exact time, under all the changes of tempo and meter before
+  it. A later beat never gets an earlier frame.
+- A schedule has each cue once, with its own frame, length and color, and a streamer's flight ends on
+  that frame. Scheduling fails just when a cue is 2^32 frames away, or as long.
+- The count that's chosen for a frame is the bar and beat of the last beat to have landed. There's one
+  from the music's first frame until its `end`, for at least a billion beats. Showing it is only tested.
+
+**What's on each frame.** These stop at a frame's list of shapes. Painting those as pixels is only
+tested, as is refusing a sheet that needs too many lanes.
+
+- A frame has a bar for every streamer in flight, and no other bar, and they come after the other
+  shapes. Each has its streamer's color and its lane's rows, and no two share a row.
+- A bar follows a steady speed to within 1/256 of a pixel. It's at the right edge on its cue's frame,
+  and no earlier, unless the picture is one pixel wide.
+- There's a solid disc on just the frames that have a flash.
 - The check at the end of a reel passes just when every cue's frame was in the reel.
+
+**Taking it off.** These are about one frame and its record. Writing those to the two files, reading
+them back, and going through the reel a frame at a time are only tested.
+
+- Uncovering a covered frame is never refused, and gives back every byte, for any picture and any pile
+  of shapes. That includes the compression: unpacking undoes packing.
 
 ## What's checked on every run
 
-Each restored frame has to match the original's CRC-64, or the command fails and names the frame.
+- Each restored frame has to match the original's CRC-64, or the command fails and names the frame.
+  That's what catches a damaged file.
+- Tempos and cues are in order once they've been sorted, and each shape is inside the picture. The
+  proofs rely on both, and the program would stop if either were false.
 
 ## What's tested
 
-- Frames for beats, against a plain model. Also the arrivals in the pixels of a three-hour reel, with
-  a new tempo on every beat, against Python's fractions.
-- That removing restores every byte, for generated piles of overlays in each sampling, and that a
-  redraw equals a fresh burn. The compression is compared with a plain version.
-- That damaged files are refused, and that a kill, a power cut, a failing disk or a second run leaves
-  an output folder whole or absent.
+- That folders burned in the first format still come off. They're kept in test/archive/, with their
+  originals. The proof only shows that the program agrees with itself, so this is what holds the
+  format still.
+- Frames for beats, from a sheet's text, against a plain model. Also the arrivals in the pixels of a
+  three-hour reel, with a new tempo on every beat, against Python's fractions.
+- In a burned reel's pixels: each color, the flash's roundness at several pixel aspects, and the yellow
+  downbeat. Also the counter's digits, and the flash's fading.
+- That removing restores every byte of a whole reel, and that a redraw equals a fresh burn. The
+  compression is compared with a plain version.
+- That damaged files are refused, that nothing is overwritten, and that a kill, a power cut, a failing
+  disk or a second run leaves an output folder whole or absent.
