@@ -47,7 +47,7 @@ second triplet of beat one. A time is in seconds, as `2.5s`, or in frames, as `4
 Each proof is about calls that return. None rules out a panic or running out of memory, and they
 trust the claims of Stet's libraries. `stet prove --list-claims` has the exact words.
 
-**Timing.** src/tempo_map.stet says when each beat sounds, apart from the code that works it out.
+**Timing.** src/tempo_map.stet says when each beat sounds, and shares no code with the playhead.
 These proofs start from a sheet that has been read. Reading it, which turns each BAR:BEAT into a
 number of beats, is only tested, and so is reading the frame rate.
 

@@ -80,8 +80,6 @@ fn draw(edit samples: [u8], shape: Shape, all_marks: [Mark], edit record: List<u
     proof one_more_layer(pile, layer, shape, samples, old samples)
     spec pile = Pile { layers: pile.layers + [layer] }
   }
-
-  prove record[old record.size..] == bytes_of(pile.layers)
 }
 
 fn undraw(edit samples: [u8], shape: Shape, bytes: [u8]) {

@@ -121,10 +121,6 @@ pub inline fn read_rice(edit bits: Reader, k: RiceBits, bytes: ProofOnly<List<u8
   }
 
   prove every code: u8 {
-    if has_rice(bytes, start, k, code) { zeros == Int(code) >> k and low == Int(code) % (1 << k) }
-  }
-
-  prove every code: u8 {
     if has_rice(bytes, start, k, code) { (zeros << k) | low == code }
   } by {
     parts_make_code(k, code)
@@ -169,7 +165,6 @@ inline fn read_unary(edit bits: Reader, bytes: ProofOnly<List<u8>>) -> u8 {
 
   for zeros in 0..256 {
     invariant is_reading(bits, bytes) and bits.position == old bits.position + zeros
-    invariant every i in old bits.position..bits.position { bit_at(bytes, i) == 0 }
 
     if bits.unsigned(1) == 1 { return u8(zeros) }
   }
@@ -199,11 +194,7 @@ proof fn shifted_number_is_unary(bytes: [u8], at: Int, zeros: Int, k: RiceBits, 
   decreases zeros
   claim has_unary(bytes, at, zeros) and number_at(bytes, at + zeros + 1, k) == low
 
-  unfold number_at(bytes, at, zeros + k + 1)
-  if zeros > 0 {
-    prove (2 * low + 1) << zeros == 2 * ((2 * low + 1) << (zeros - 1))
-    shifted_number_is_unary(bytes, at + 1, zeros - 1, k, low)
-  }
+  if zeros > 0 { shifted_number_is_unary(bytes, at + 1, zeros - 1, k, low) }
 }
 
 proof fn word_has_rice(word: u64, bytes: [u8], at: Int, k: RiceBits) {
@@ -215,8 +206,5 @@ proof fn word_has_rice(word: u64, bytes: [u8], at: Int, k: RiceBits) {
   claim number_at(bytes, at + zeros + 1, k) == (word >> (zeros + 1)) & ((u64(1) << k) - 1)
 
   prove low_bits.word_matches(word, bytes, at, 0, 57)
-  prove has_bit(word, zeros)
-  prove every i in 0..zeros { not has_bit(word, i) }
-  prove every i in at..at + zeros { Int(has_bit(word, i - at)) == bit_at(bytes, i) }
   low_bits.field_is_number(word, bytes, at, zeros + 1, k)
 }

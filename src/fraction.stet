@@ -51,7 +51,6 @@ pub fn Fraction.parse(text: Str) -> Fraction? {
 pub fn Fraction.is_zero(self) -> Bool {
   claim result == (@value() == ratio.whole(0))
 
-  proof ratio.cross_multiply(@numerator(), @denominator(), 0, 1)
   @top.is_zero()
 }
 
@@ -64,7 +63,6 @@ pub fn Fraction.compare(self, other: Fraction) -> Int {
   claim (result > 0) == other.value().is_below(@value())
 
   proof ratio.cross_multiply(@numerator(), @denominator(), other.numerator(), other.denominator())
-  proof ratio.cross_multiply(other.numerator(), other.denominator(), @numerator(), @denominator())
   @top.mul(other.bottom).compare(other.top.mul(@bottom))
 }
 
@@ -78,8 +76,6 @@ pub fn confirm_order(numbers: [Fraction]) {
   claim are_in_order(numbers)
 
   for at, number in numbers {
-    invariant are_in_order(numbers[..at])
-
     if at > 0 and number.compare(numbers[at - 1]) < 0 { panic("a sorted list is in order") }
   }
 }

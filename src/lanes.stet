@@ -22,13 +22,6 @@ pub fn assign(flights: [Flight]) -> List<Lane> {
 
   var lanes = List<Lane>()
   while lanes.size < flights.size {
-    invariant lanes.size <= flights.size
-    invariant every j in 0..lanes.size {
-      every i in 0..j {
-        if overlap(flights[i], flights[j]) { are_apart(lanes[i], lanes[j]) }
-      }
-    }
-
     invariant every i in 0..lanes.size {
       every j in lanes.size..flights.size { flights[i].last < flights[j].first }
     }

@@ -47,18 +47,6 @@ pub fn Meters.new(changes: Map<Int, Meter>) -> Meters {
   }
 
   for at, bar in bars {
-    invariant runs.size > 0 and runs[0].first_bar == 1 and runs[0].first_beat == 0
-    invariant every run in runs { run.first_beat >= run.first_bar - 1 }
-    invariant every i in 1..runs.size {
-      runs[i].first_beat == runs[i - 1].downbeat(runs[i].first_bar)
-    }
-
-    invariant every j in 0..runs.size {
-      every i in 0..j {
-        runs[i].first_bar < runs[j].first_bar and runs[i].first_beat < runs[j].first_beat
-      }
-    }
-
     invariant runs.size == 1 or (at > 0 and runs[runs.size - 1].first_bar <= bars[at - 1])
 
     if bar == 1 { continue }

@@ -227,7 +227,6 @@ fn Overlay.count(edit self) -> Count? {
   beat = try reached.ceiling() - 1
   proof fraction.compare_with_whole(reached, beat)
   proof fraction.compare_with_whole(reached, beat + 1)
-  prove @is_on_beat(beat)
   @meters.count(beat)
 }
 
@@ -304,6 +303,7 @@ proof fn lanes_keep_bars_apart(found: [Mark], streamers: [Streamer], frame: Int,
 
   claim bars_share_no_row(found)
 
+  // These all overlap on this frame, so each has a lane of its own.
   prove schedule.have_own_lanes(flying)
   first_bar = found.size - flying.size
   prove every j in first_bar..found.size {
@@ -332,12 +332,6 @@ proof fn two_bars_are_apart(
     shows(b, of_b, frame, shape),
     lanes.are_apart(of_a.lane, of_b.lane)
   claim are_on_other_rows(a, b)
-
-  if of_a.lane.index < of_b.lane.index {
-    lanes.lanes_share_no_row(of_a.lane, of_b.lane, u16(shape.height))
-  } else {
-    lanes.lanes_share_no_row(of_b.lane, of_a.lane, u16(shape.height))
-  }
 }
 
 proof fn landings_add_up(streamers: [Streamer], frame: Int) {

@@ -35,7 +35,6 @@ pub fn pack(samples: [u8], width: Side) -> List<u8> {
   claim is_packing(result, samples, width)
 
   codes = prediction.to_codes(samples, width)
-  prove codes == prediction.codes_of(samples, width)
   write_blocks(codes)
 }
 
@@ -93,7 +92,6 @@ fn read_blocks(bytes: [u8], edit codes: [u8]) -> Size {
 
   var bits = low_bits.reader(bytes)
   for n in 0..codes.size.ceil_div(block_size) {
-    invariant is_reading(bits, bytes)
     invariant every size: Int {
       every original: List<u8> {
         if has_blocks(bytes, size, original) and original.size == codes.size {
@@ -101,16 +99,6 @@ fn read_blocks(bytes: [u8], edit codes: [u8]) -> Size {
             and every i in 0..min(n * block_size, codes.size) { codes[i] == original[i] }
         }
       }
-    }
-
-    prove every size: Int {
-      every original: List<u8> {
-        if has_blocks(bytes, size, original) and original.size == codes.size {
-          has_block(bytes, bits.position, block(original, n))
-        }
-      }
-    } by {
-      prove has_block_number(bytes, original, n)
     }
 
     read_block(
@@ -133,14 +121,7 @@ simd fn best_mode(codes: [u8]) -> Mode {
   var best = plain_mode, fewest_bits = 8 * codes.size
   for k in 0..=6 {
     var zero_bits = u16(0)
-    for i in 0..block_size {
-      invariant zero_bits <= 255 * i
-      invariant if k == 0 and zero_bits == 0 {
-        every j in 0..i { block[j] == 0 }
-      }
-
-      zero_bits +%= u16(block[i]) >> k
-    }
+    for i in 0..block_size { zero_bits +%= u16(block[i]) >> k }
 
     if k == 0 and zero_bits == 0 { return flat_mode }
     size = zero_bits + (k + 1) * codes.size
@@ -171,15 +152,11 @@ inline fn write_codes(codes: [u8], mode: Mode, edit bits: low_bits.Writer) {
   if mode == flat_mode { return }
   if mode == plain_mode {
     for i, code in codes {
-      invariant has_written(bits, old bits, mode, codes[..i])
-
       proof one_more_code(mode, codes, i)
       fields.write_number(edit bits, 8, code)
     }
   } else {
     for i, code in codes {
-      invariant has_written(bits, old bits, mode, codes[..i])
-
       proof one_more_code(mode, codes, i)
       fields.write_rice(edit bits, mode - 1, code)
     }
@@ -203,15 +180,11 @@ fn read_block(edit bits: low_bits.Reader, edit codes: [u8], bytes: ProofOnly<Lis
     codes.fill(0)
   } else if mode == plain_mode {
     for i in 0..codes.size {
-      invariant is_reading(bits, bytes) and has_read(bytes, start, bits.position, mode, codes, i)
-
       proof next_code(bytes, start, bits.position, mode, codes, i)
       codes[i] = u8(bits.unsigned(8))
     }
   } else {
     for i in 0..codes.size {
-      invariant is_reading(bits, bytes) and has_read(bytes, start, bits.position, mode, codes, i)
-
       proof next_code(bytes, start, bits.position, mode, codes, i)
       codes[i] = fields.read_rice(edit bits, mode - 1, bytes)
     }

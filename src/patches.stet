@@ -30,7 +30,6 @@ pub fn save(samples: [u8], planes: [Plane], pixels: Area) -> List<u8> {
     spec pieces = Pieces { packed: pieces.packed + [packed] }
   }
 
-  prove pieces.make(saved, samples, planes, pixels)
   saved
 }
 
@@ -38,17 +37,9 @@ pub fn paint(edit samples: [u8], planes: [Plane], mark: Mark) {
   claim differ_only_in(samples, old samples, planes, mark.area)
 
   for plane in planes {
-    invariant differ_only_in(samples, old samples, planes, mark.area)
-
     area = plane.samples_under(mark.area)
     for down in 0..area.height() {
-      invariant differ_only_in(samples, old samples, planes, mark.area)
-
       start = plane.index(area.left, area.top + down)
-      prove every at in start..start + area.width() { is_under(at, planes, mark.area) } by {
-        prove is_in_row(at, plane, area, down)
-        prove is_in_rows(at, plane, area, area.height())
-      }
 
       mark.paint(plane, area.left, area.top + down, edit samples[start..start + area.width()])
     }
@@ -86,18 +77,9 @@ pub fn put_back(edit samples: [u8], planes: [Plane], pixels: Area, saved: [u8]) 
             and joined(pieces.packed[..i + 1]).size == used + pieces.packed[i].size
         }
       }
-    } by {
-      piece_comes_next(pieces.packed, i)
     }
 
-    spec before = samples
     used += put_back_plane(edit samples, plane, area, saved[used..])
-    prove every original: List<u8> {
-      if differ_only_in(before, original, planes[i..], pixels)
-          and mends_rows(before, samples, original, plane, area, area.height()) {
-        differ_only_in(samples, original, planes[i + 1..], pixels)
-      }
-    }
   }
 
   if used != saved.size { fail Damaged {} }
@@ -109,11 +91,8 @@ fn copy_out(samples: [u8], plane: Plane, area: Area) -> List<u8> {
   var rows = List<u8>()
   rows.reserve(area.width() * area.height())
   for down in 0..area.height() {
-    invariant has_rows(rows, samples, plane, area, down)
-
     start = plane.index(area.left, area.top + down)
     rows.extend(samples[start..start + area.width()])
-    prove has_row(rows, samples, plane, area, down)
   }
 
   rows
@@ -227,10 +206,4 @@ spec fn is_in_row(at: Int, plane: Plane, area: Area, down: Int) -> Bool {
 
 spec fn row_start(plane: Plane, area: Area, down: Int) -> Int {
   plane.offset + (area.top + down) * plane.width + area.left
-}
-
-proof fn piece_comes_next(pieces: [List<u8>], i: Int) {
-  require 0 <= i < pieces.size
-  claim joined(pieces[..i + 1]) == joined(pieces[..i]) + pieces[i]
-  claim joined(pieces) == joined(pieces[..i]) + pieces[i] + joined(pieces[i + 1..])
 }

@@ -44,7 +44,6 @@ pub fn Playhead.new(music: Sheet, rate: Rate) -> Playhead {
   spec map = tempo_map.of(music, rate.value())
   claim identical(result.map, map)
 
-  proof tempo_map.begins_at_start(map)
   proof tempo_map.sheets_keep_moving(music, rate.value())
   (sections, start) = (sections_of(music, rate), frames_in(music.start, rate))
   ends = end_of(sections, 0, start, proof_only(map))
@@ -163,6 +162,13 @@ fn sections_of(music: Sheet, rate: Rate) -> List<Section> {
     sections.push(Section { beat, frames_per_beat: frames_per_minute.over(beats_per_minute) })
   }
 
+  // The sections begin at just the map's changes.
+  prove sections.map(section => section.beat.value()) == beats.map(beat => beat.value())
+  prove every section in sections { map.changes().has(section.beat.value()) }
+  prove every change in map.changes() {
+    any section in sections { section.beat.value() == change }
+  }
+
   sections
 }
 
@@ -173,7 +179,6 @@ fn in_order(beats: [Fraction]) -> List<Fraction> {
   var sorted = copy beats
   sorted.sort_with((a, b) => a.compare(b) < 0)
   fraction.confirm_order(sorted)
-  proof permutation_map(sorted, beats, beat => beat.value())
   sorted
 }
 
@@ -186,7 +191,6 @@ fn last_up_to(beats: [Fraction], limit: Fraction) -> Int {
 
   var low = 0, high = beats.size
   while low < high {
-    invariant 0 <= low <= high <= beats.size
     invariant every i in 0..low { not limit.value().is_below(beats[i].value()) }
     invariant every i in high..beats.size { limit.value().is_below(beats[i].value()) }
 
@@ -221,10 +225,6 @@ proof fn is_steady_in_section(sections: [Section], map: TempoMap, index: Int, be
 
   claim map.time_of(beat)
     == map.time_of(first).plus(beat.minus(first).times(sections[index].frames_per_beat.value()))
-
-  prove every section in sections {
-    not (first.is_below(section.beat.value()) and section.beat.value().is_below(beat))
-  }
 
   tempo_map.is_steady(map, first, beat)
 }

@@ -58,24 +58,16 @@ pub simd fn to_codes(samples: [u8], width: Side) -> List<u8> {
   if samples.is_empty() { return codes }
 
   codes[0] = samples[0]
-  for at in 1..width {
-    invariant at <= samples.size and every i in 0..at { codes[i] == code_at(samples, width, i) }
-
-    codes[at] = to_code(samples[at], samples[at - 1])
-  }
+  for at in 1..width { codes[at] = to_code(samples[at], samples[at - 1]) }
 
   // One loop over all the other rows stays in vectors even if they're as narrow as a streamer. It
   // gets each row's first code wrong, and the next loop puts those right.
   for at in width + 1..samples.size {
-    invariant every i in 0..width { codes[i] == code_at(samples, width, i) }
-    invariant every i in width + 1..at { codes[i] == inner_code(samples, width, i) }
-
     predicted = predict(samples[at - 1], samples[at - width], samples[at - width - 1])
     codes[at] = to_code(samples[at], predicted)
   }
 
   for at in width..samples.size by width {
-    invariant at % width == 0
     invariant every i in 0..min(at, samples.size) { codes[i] == code_at(samples, width, i) }
     invariant every i in at + 1..samples.size { codes[i] == inner_code(samples, width, i) }
 
@@ -96,7 +88,6 @@ pub fn from_codes(edit samples: [u8], width: Side) {
   if samples.is_empty() { return }
 
   for at in 1..width {
-    invariant at <= samples.size
     invariant every original: List<u8> {
       if are_codes_of(old samples, original, width) { is_restored_to(at, samples, original, width) }
     }
@@ -105,7 +96,6 @@ pub fn from_codes(edit samples: [u8], width: Side) {
   }
 
   for at in width..samples.size by width {
-    invariant at % width == 0
     invariant every original: List<u8> {
       if are_codes_of(old samples, original, width) { is_restored_to(at, samples, original, width) }
     }
@@ -118,7 +108,6 @@ pub fn from_codes(edit samples: [u8], width: Side) {
       }
     } by {
       next_row_has_codes(at, before, original, width)
-      prove samples[at..at + width] == original[at..at + width]
     }
   }
 }
@@ -132,6 +121,8 @@ inline fn restore_row(above: [u8], edit row: [u8]) {
   var left = above[0], corner = above[0]
   for x in 0..row.size {
     invariant corner == above[max(x - 1, 0)] and left == if x == 0 { above[0] } else { row[x - 1] }
+
+    // The rest of the row still holds codes.
     invariant every i in x..row.size { row[i] == (old row)[i] }
     invariant every original: List<u8> {
       if are_row_codes(old row, original, above) {
@@ -165,10 +156,6 @@ proof fn next_row_has_codes(at: Int, mixed: [u8], original: [u8], width: Side) {
     at % width == 0,
     width <= at <= mixed.size - width
   claim are_row_codes(mixed[at..at + width], original[at..at + width], mixed[at - width..at])
-
-  rest_of_row(at, width)
-  prove mixed[at] == to_code(original[at], original[at - width])
-  prove every i in at + 1..at + width { mixed[i] == inner_code(original, width, i) }
 }
 
 proof fn rest_of_row(first: Int, width: Side) {

@@ -78,7 +78,6 @@ proof fn lowest_terms_keep_value(top: Int, bottom: Int) {
   spec lowest = lowest_terms(top, bottom)
   claim lowest.0 >= 0 and lowest.1 > 0 and lowest.0 * bottom == top * lowest.1
 
-  unfold lowest_terms(top, bottom) 2
   if top % bottom > 0 { lowest_terms_keep_value(bottom, top % bottom) }
 }
 
@@ -90,9 +89,6 @@ proof fn lowest_terms_are_unique(a: Int, b: Int, c: Int, d: Int) {
   quotient_keeps_order(a, b, c, d)
   quotient_keeps_order(c, d, a, b)
   prove b * (c % d) == d * (a % b)
-  prove (a % b > 0) == (c % d > 0)
-  unfold lowest_terms(a, b) 2
-  unfold lowest_terms(c, d) 2
   if a % b > 0 { lowest_terms_are_unique(b, a % b, d, c % d) }
 }
 
@@ -101,7 +97,6 @@ proof fn quotient_keeps_order(a: Int, b: Int, c: Int, d: Int) {
   claim a / b <= c / d
 
   prove a / b * b * d <= a * d
-  prove a / b * d <= c
 }
 
 proof fn has_value(top: Int, bottom: Int) {
@@ -117,11 +112,10 @@ pub proof fn cross_multiply(a: Int, b: Int, c: Int, d: Int) {
   claim (of(a, b) == of(c, d)) == (a * d == c * b)
   claim of(a, b).is_below(of(c, d)) == (a * d < c * b)
 
-  has_value(a, b)
-  has_value(c, d)
   (x, y) = (of(a, b), of(c, d))
+
+  // The two differences are positive multiples of each other.
   prove (x.top * y.bottom - y.top * x.bottom) * (b * d) == (a * d - c * b) * (x.bottom * y.bottom)
-  scaling_keeps_sign(x.top * y.bottom - y.top * x.bottom, b * d, a * d - c * b, x.bottom * y.bottom)
   if a * d == c * b { lowest_terms_are_unique(a, b, c, d) }
 }
 
@@ -137,7 +131,6 @@ pub proof fn sum_rule(a: Int, b: Int, c: Int, d: Int) {
   claim of(a, b).plus(of(c, d)) == of(a * d + c * b, b * d)
 
   has_value(a, b)
-  has_value(c, d)
   (x, y) = (of(a, b), of(c, d))
   cross_multiply(x.top * y.bottom + y.top * x.bottom, x.bottom * y.bottom, a * d + c * b, b * d)
 }
@@ -147,8 +140,6 @@ pub proof fn difference_rule(a: Int, b: Int, c: Int, d: Int) {
   claim of(a, b).minus(of(c, d)) == of(a * d - c * b, b * d)
 
   has_value(a, b)
-  has_value(c, d)
-  cross_multiply(a, b, c, d)
   (x, y) = (of(a, b), of(c, d))
   cross_multiply(x.top * y.bottom - y.top * x.bottom, x.bottom * y.bottom, a * d - c * b, b * d)
 }
@@ -158,7 +149,6 @@ pub proof fn product_rule(a: Int, b: Int, c: Int, d: Int) {
   claim of(a, b).times(of(c, d)) == of(a * c, b * d)
 
   has_value(a, b)
-  has_value(c, d)
   (x, y) = (of(a, b), of(c, d))
   cross_multiply(x.top * y.top, x.bottom * y.bottom, a * c, b * d)
 }
@@ -168,7 +158,6 @@ pub proof fn quotient_rule(a: Int, b: Int, c: Int, d: Int) {
   claim of(a, b).over(of(c, d)) == of(a * d, b * c)
 
   has_value(a, b)
-  has_value(c, d)
   (x, y) = (of(a, b), of(c, d))
   cross_multiply(x.top * y.bottom, x.bottom * y.top, a * d, b * c)
 }
@@ -177,7 +166,6 @@ pub proof fn rounding_rule(top: Int, bottom: Int) {
   require top >= 0, bottom > 0
   claim of(top, bottom).nearest() == (2 * top + bottom) / (2 * bottom)
 
-  has_value(top, bottom)
   x = of(top, bottom)
   quotient_keeps_order(2 * top + bottom, 2 * bottom, 2 * x.top + x.bottom, 2 * x.bottom)
   quotient_keeps_order(2 * x.top + x.bottom, 2 * x.bottom, 2 * top + bottom, 2 * bottom)
@@ -214,9 +202,7 @@ pub proof fn whole_keeps_order(a: Int, b: Int) {
 pub proof fn no_distance_takes_no_time(time: Ratio, place: Ratio, pace: Ratio) {
   claim time.plus(place.minus(place).times(pace)) == time
 
-  has_value(0, place.bottom * place.bottom)
   distance = place.minus(place)
-  prove distance.top == 0
   cross_multiply(0, distance.bottom * pace.bottom, 0, 1)
   prove distance.times(pace) == whole(0)
 }
@@ -228,11 +214,13 @@ pub proof fn further_is_later(time: Ratio, place: Ratio, pace: Ratio, near: Rati
   spec to_far = far.minus(place)
   claim time.plus(to_near.times(pace)).is_below(time.plus(to_far.times(pace)))
 
-  plus_undoes_minus(place, near)
-  plus_undoes_minus(place, far)
-  plus_keeps_order(place, to_near, to_far)
+  // Subtracting, multiplying and adding each keep the order.
+  prove to_near.is_below(to_far) by {
+    plus_undoes_minus(place, near)
+    plus_keeps_order(place, to_near, to_far)
+  }
+
   times_keeps_order(to_near, to_far, pace)
-  plus_keeps_order(time, to_near.times(pace), to_far.times(pace))
 }
 
 pub proof fn place_at_time(time: Ratio, place: Ratio, pace: Ratio, later: Ratio) {
@@ -259,10 +247,8 @@ pub proof fn stays_above_zero(a: Ratio, b: Ratio) {
   require a != whole(0), b != whole(0)
   claim a.times(b) != whole(0) and a.over(b) != whole(0)
 
-  prove whole(0).is_below(a) and whole(0).is_below(b)
   prove a.top > 0 and b.top > 0
 
-  has_value(a.top * b.top, a.bottom * b.bottom)
   has_value(a.top * b.bottom, a.bottom * b.top)
 }
 
@@ -286,7 +272,6 @@ proof fn times_keeps_order(a: Ratio, b: Ratio, scale: Ratio) {
   require scale != whole(0), a.is_below(b)
   claim a.times(scale).is_below(b.times(scale))
 
-  prove whole(0).is_below(scale)
   prove scale.top > 0
 
   cross_multiply(
@@ -302,7 +287,6 @@ proof fn plus_undoes_minus(a: Ratio, b: Ratio) {
   claim a.plus(b.minus(a)) == b
 
   is_of_its_terms(a)
-  is_of_its_terms(b)
   (top, bottom) = (b.top * a.bottom - a.top * b.bottom, b.bottom * a.bottom)
   sum_rule(a.top, a.bottom, top, bottom)
   cross_multiply(a.top * bottom + top * a.bottom, a.bottom * bottom, b.top, b.bottom)
@@ -311,11 +295,8 @@ proof fn plus_undoes_minus(a: Ratio, b: Ratio) {
 proof fn minus_undoes_plus(a: Ratio, b: Ratio) {
   claim not a.plus(b).is_below(a) and a.plus(b).minus(a) == b
 
-  is_of_its_terms(a)
-  cross_multiply(a.top * b.bottom + b.top * a.bottom, a.bottom * b.bottom, a.top, a.bottom)
   plus_undoes_minus(a, a.plus(b))
   plus_keeps_order(a, b, a.plus(b).minus(a))
-  plus_keeps_order(a, a.plus(b).minus(a), b)
 }
 
 proof fn times_undoes_over(a: Ratio, b: Ratio) {
@@ -323,9 +304,6 @@ proof fn times_undoes_over(a: Ratio, b: Ratio) {
   claim a.over(b).times(b) == a
 
   is_of_its_terms(a)
-  is_of_its_terms(b)
-  prove whole(0).is_below(b)
-  prove b.top > 0
   product_rule(a.top * b.bottom, a.bottom * b.top, b.top, b.bottom)
   cross_multiply(a.top * b.bottom * b.top, a.bottom * b.top * b.bottom, a.top, a.bottom)
 }

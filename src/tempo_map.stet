@@ -92,7 +92,6 @@ pub proof fn is_steady(map: TempoMap, change: Ratio, beat: Ratio) {
     ratio.no_distance_takes_no_time(map.time_of(change), change, map.frames_per_beat(change))
   } else {
     prove greatest_below(map.changes(), beat) == change
-    unfold map.time_of(beat)
   }
 }
 
@@ -107,7 +106,6 @@ pub proof fn sheets_keep_moving(music: Sheet, rate: Ratio) {
   claim of(music, rate).keeps_moving()
 
   map = of(music, rate)
-  prove map.changes().first() == whole(0)
   prove every beat in map.changes() { map.frames_per_beat(beat) != whole(0) } by {
     beats_take_time(music, rate, beat)
   }
@@ -132,14 +130,12 @@ pub proof fn time_moves_forward(map: TempoMap, earlier: Ratio, later: Ratio) {
   decreases count_below(map.changes(), later)
   claim map.time_of(earlier).is_below(map.time_of(later))
 
-  prove whole(0).is_below(later)
-
   if greatest_below(map.changes(), later) is some(change) {
     near = if earlier.is_below(change) { change } else { earlier }
     is_steady(map, change, near)
-    is_steady(map, change, later)
     ratio.further_is_later(map.time_of(change), change, map.frames_per_beat(change), near, later)
     if earlier.is_below(change) {
+      // The induction steps back one change at a time.
       fewer_are_below(map.changes(), change, later)
       time_moves_forward(map, earlier, change)
     }
@@ -151,7 +147,6 @@ pub proof fn time_keeps_order(map: TempoMap, a: Ratio, b: Ratio) {
   claim a.is_below(b) == map.time_of(a).is_below(map.time_of(b))
 
   if a.is_below(b) { time_moves_forward(map, a, b) }
-  if b.is_below(a) { time_moves_forward(map, b, a) }
 }
 
 pub proof fn frames_keep_order(map: TempoMap, earlier: Ratio, later: Ratio) {
