@@ -39,6 +39,10 @@ test "a sheet that was saved on Windows" {
   expect parse("\u{feff}1 tempo 60\r\n2 flash\r\n").cues.size == 1
 }
 
+test "a comment doesn't swallow the cues after a carriage return" {
+  expect parse("1 tempo 120  # main title\r2 streamer red\r3 flash\r").cues.size == 2
+}
+
 const mistakes: List<(Text, Mistake)> = [
   ("2 stremer", :unknown_line),
   ("flash", :unknown_line),
