@@ -43,6 +43,36 @@ test "a comment doesn't swallow the cues after a carriage return" {
   expect parse("1 tempo 120  # main title\r2 streamer red\r3 flash\r").cues.size == 2
 }
 
+// Wherever Unicode says that a line has to break, as an editor would show it.
+table Ending          | text: Str {
+  unix                | "\n"
+  windows             | "\r\n"
+  old_mac             | "\r"
+  vertical_tab        | "\u{b}"
+  form_feed           | "\u{c}"
+  next_line           | "\u{85}"
+  line_separator      | "\u{2028}"
+  paragraph_separator | "\u{2029}"
+}
+
+data Written { has_cue: Bool, comment: Text, ending: Ending }
+
+test "every cue that's seen is read, on the line where it's seen" (lines: List<Written>) {
+  var text = "1 tempo 60\n", expected = List<Int>()
+  for index, line in lines {
+    if line.has_cue {
+      text.add("{index + 1} flash")
+      expected.push(index + 2)
+    }
+
+    var comment = copy line.comment
+    for ending in Ending.all { comment = comment.replace(ending.text, " ") }
+    text.add("# {comment}{line.ending.text}")
+  }
+
+  expect parse(text).cues.map(cue => cue.line) == expected
+}
+
 const mistakes: List<(Text, Mistake)> = [
   ("2 stremer", :unknown_line),
   ("flash", :unknown_line),
