@@ -20,6 +20,8 @@
 7. A folder that any earlier version burned still comes off.
 
 ## Other rules
+- A sheet is UTF-8. Its lines, and so its comments, end at any of Unicode's line breaks, such as LF,
+  CR LF, a lone CR or a word processor's line separator.
 - A streamer's length is rounded to whole frames. One that would set off before the reel begins is
   already partway across on frame 0.
 - A bar is 1/120 of the picture's width, and at least two pixels. On a picture one or two pixels wide

@@ -51,7 +51,8 @@ pub Error is Shown {
 
 // The lines may come in any order.
 pub fn parse(text: Str) -> Sheet {
-  lines = text.trim_prefix("\u{feff}").lines()
+  plain = with_plain_line_breaks(text)
+  lines = plain.trim_prefix("\u{feff}").lines()
 
   // The meters come first, since they say which beat each place is.
   var changes = Map<Int, Meter>()
@@ -62,6 +63,24 @@ pub fn parse(text: Str) -> Sheet {
   var draft = Draft { meters: Meters(changes) }
   each_line(lines, (line, words) => draft.add(line, words))
   draft.finish()
+}
+
+// Unicode's line breaks, apart from LF. CR LF comes before CR, so that it counts as one.
+const other_line_breaks: List<Text> = [
+  "\r\n",
+  "\r",
+  "\u{b}",
+  "\u{c}",
+  "\u{85}",
+  "\u{2028}",
+  "\u{2029}",
+]
+
+// A comment has to end wherever its line seems to, or it would hide the cues below it.
+fn with_plain_line_breaks(text: Str) -> Text {
+  var plain: Text = copy text
+  for line_break in other_line_breaks { plain = plain.replace(line_break, "\n") }
+  plain
 }
 
 fn each_line(lines: [Str], handle: fn(Int, [Str]) fails Mistake) {
