@@ -93,6 +93,13 @@ test "the counter is at the bottom left, and is yellow only on the downbeat" {
   }
 }
 
+test "all of a small counter is yellow on the downbeat, where pixels share their color" {
+  screen = screen_at(0, "", each(Layout.all))
+  for y in 0..height {
+    expect screen.row(y).all(seen => seen == "dark" or seen == "yellow")
+  }
+}
+
 test "neither a flash nor the counter hides a streamer" {
   (cues, x) = each(("1:2 streamer 4f red\n1 flash", 47), ("2 streamer 9f red", 11))
   expect screen_at(0, cues, :full).column(x).all(seen => seen == "red")
