@@ -104,3 +104,24 @@ test "a record that's cut short is refused" {
     expect uncover(edit restored, small_shape, record[..size]) fails Mismatch {}
   }
 }
+
+test "no solid pixel of any mark is left without its color" (
+  width: Small,
+  height: Small,
+  sampling: Sampling,
+  drawn: Drawn,
+) {
+  shape = Shape { width, height, sampling }
+  [_, blue, _] = shape.planes() else return  // A gray picture has no color to lose.
+  mark = drawn.mark(shape, :yellow) else return
+  (neutral, yellow_luma) = (u8(128), u8(205))
+  var frame = Frame { samples: List.filled(shape.frame_size(), neutral) }
+  _ = cover(edit frame, shape, [mark])
+
+  for y in 0..height {
+    for x in 0..width {
+      if frame.samples[y * width + x] != yellow_luma { continue }
+      expect frame.samples[blue.index(u16(x >> blue.x_shift), y >> blue.y_shift)] < neutral
+    }
+  }
+}
