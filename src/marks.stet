@@ -120,19 +120,25 @@ inline fn Disc.opacity_at(self, depth: F32) -> Opacity {
   u16(((depth + 0.5).clamp(0.0, 1.0) * F32(@opacity)).to_int_clamped(0, parts))
 }
 
+// A sample has the ink if any of its pixels is lit, or a thin stroke could miss its color. Those
+// that aren't lit stay dark, since each has its own brightness.
 fn Label.paint(self, pen: Pen, plane: Plane, first: u16, y: Int, edit row: [u8]) {
   row.fill(pen.black)
-  glyph_row = ((y << plane.y_shift) - @top).floor_div(@cell) - 1
-  if not (0 <= glyph_row < font.height) { return }
+  for pixel_y in (y << plane.y_shift)..((y + 1) << plane.y_shift) {
+    glyph_row = (pixel_y - @top).floor_div(@cell) - 1
+    if 0 <= glyph_row < font.height { @paint_strokes(pen, plane, first, glyph_row, edit row) }
+  }
+}
 
+fn Label.paint_strokes(self, pen: Pen, plane: Plane, first: u16, glyph_row: Int, edit row: [u8]) {
   for index, glyph in @glyphs {
     for column in 0..font.width {
       if not font.is_lit(glyph, column, glyph_row) { continue }
       left = @left + (label_columns(index) + column) * @cell
       from = (left >> plane.x_shift) - first
-      to = ((left + @cell) >> plane.x_shift) - first
+      last = ((left + @cell - 1) >> plane.x_shift) - first
       if from >= row.size { return }  // The picture is too narrow for the rest.
-      row[from..min(to, row.size)].fill(pen.ink)
+      row[from..min(last + 1, row.size)].fill(pen.ink)
     }
   }
 }
