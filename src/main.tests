@@ -2,7 +2,7 @@
 import random
 import server/scenarios {
   CommandResult, check_all_or_nothing, check_concurrent, read_file_bytes, remove_file, run_command,
-  write_file,
+  write_file, main_host, start_command,
 }
 
 const cues = """
@@ -220,4 +220,23 @@ test "whatever fails, the output is whole or absent" with scenarios {
 test "of two commands with the same output, only one writes it" with scenarios {
   (first, second) = (each(Writing.all), each(Writing.all))
   with_burned_reel(() => check_concurrent(first.arguments, second.arguments, busy: ["busy"]))
+}
+
+// Every file on the machine, hidden or not.
+fn file_names() -> List<Text> {
+  var names = List<Text>()
+  main_host().edit_disk(disk => { names = disk.files.keys().sorted() })
+  names
+}
+
+test "Ctrl-C leaves no hidden copy of the film" with scenarios {
+  with_tool(() => {
+    before = file_names()
+    burn = start_command("burn cues - -o out")
+    burn.type_bytes(noise(5))
+    expect burn.wait_for_exit(1s) is none
+    burn.signal(:int)
+    expect burn.wait_for_exit(1s) == 130
+    expect file_names() == before
+  })
 }
