@@ -41,5 +41,7 @@
 - The limits are 65,535 pixels a side, a billion bars, 9,999 in a meter's numbers, 5,000 digits in a
   number, and 2^32 frames to a cue.
 - While burning, covered pixels beyond 16 MB wait in a temporary file, in $TMPDIR or /tmp.
+- Ctrl-C, SIGTERM or a hangup removes the unfinished folder. `kill -9` or a power cut leaves it hidden
+  beside the output, as `.partial-tree-of-NAME`, until you delete it or write to that name again.
 - `remove -o -` may have written some frames before it fails, but only correct ones.
 - A reel that's cut short exactly between frames looks complete, unless a cue lands after the cut.

@@ -1,6 +1,7 @@
 import cli
 import error
 import io
+import sockets
 import system
 import ./burned { Footage }
 import ./fraction { Fraction }
@@ -47,10 +48,17 @@ fn plan(cues: Path, options: Plan) {
   io.write_stdout(Schedule(read_sheet(cues), rate).report())
 }
 
+// Ctrl-C cancels the save, which then removes its unfinished folder. That's hidden, and can be as
+// large as the film.
+fn until_stopped<E>(save: fn() fails E) {
+  (_, received) = sockets.until_signal([:int, :term, :hup], 5s, save)
+  if received is some(signal) { Signals.exit_with_signal(signal) }
+}
+
 fn remove(folder: Path, out: Path?) {
   var footage = Footage.of_burned(folder)
   if out is some(new_folder) {
-    burned.save_restored(edit footage, new_folder)
+    until_stopped(() => burned.save_restored(edit footage, new_folder))
   } else {
     io.with_stdout(add => footage.write(add))
   }
@@ -62,12 +70,12 @@ fn run(command: Command) {
     :burn(cues, raw, to) => {
       music = read_sheet(cues.path())
       var footage = Footage.of_raw(io.reader_or_stdin(raw.path()))
-      burned.save(edit footage, music, to.out.path())
+      until_stopped(() => burned.save(edit footage, music, to.out.path()))
     }
     :redraw(cues, folder, to) => {
       music = read_sheet(cues.path())
       var footage = Footage.of_burned(folder.path())
-      burned.save(edit footage, music, to.out.path())
+      until_stopped(() => burned.save(edit footage, music, to.out.path()))
     }
     :remove(folder, to) => remove(folder.path(), to.out.path())
   }
