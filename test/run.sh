@@ -28,4 +28,19 @@ rm -r first
 "$PROGRAM" remove second -o restored
 test "$(cksum < restored/reel.y4m)" = "$original"
 
+# On this noise the counter covers the whole picture, so the covered pixels outgrow their 16 MB of
+# memory and go through a temporary file, as a long reel's do.
+python3 - > noise.y4m <<'END'
+import random, sys
+rng = random.Random(2)
+sys.stdout.buffer.write(b"YUV4MPEG2 W16 H9 F24:1 C444\n")
+for frame in range(50_000):
+    sys.stdout.buffer.write(b"FRAME\n" + rng.randbytes(16 * 9 * 3))
+END
+
+"$PROGRAM" burn cues noise.y4m -o spilled
+test "$(wc -c < spilled/covered)" -gt 20000000
+"$PROGRAM" remove spilled -o unspilled
+cmp unspilled/reel.y4m noise.y4m
+
 "$PROGRAM" --help | grep -q usage
