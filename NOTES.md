@@ -6,6 +6,17 @@
 - **Which frame is nearest a beat that's halfway between two?** Taken to be the later one.
 - **What if a cue can't be drawn,** because it falls after the reel's last frame, or more streamers
   overlap than the picture has rows for? "None is dropped", so the whole run is refused.
+- **Should `burn` be told how long the reel is?** The format doesn't say, so if a converter dies between
+  frames after the last cue, the burn succeeds with a short reel. An option such as `--frames N` would
+  catch that.
+- **Should `tempo 4=120` be refused?** LilyPond means quarter notes by it. Here the note is a fraction,
+  so it's four whole notes, and the music runs 16 times too fast with no warning. Notes longer than a
+  breve could be refused.
+- **May a burned folder's files be links to another disk?** They're refused, as is a path through a link
+  that leads out of /tmp, since package.stet lets no link lead out of a folder that it lists. `may read
+  anything` would allow reading through them, and give up that limit.
+- **Should the overlays follow the reel's color range and interlacing?** They don't (see below), so on
+  full-range film white is a light gray, and on interlaced film a bar moves only on every other field.
 
 ## Rules that must always hold
 1. Each streamer reaches the edge on the frame nearest its beat, however long the reel is and however

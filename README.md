@@ -6,8 +6,8 @@ saved, so you can redraw a revised cue, or take the overlays off, without the or
 
 ## Try it
 
-Build it with `stet build -o streamers`. Film is YUV4MPEG2 (.y4m) with 8-bit samples. This makes ten
-gray seconds of it, and burns them:
+Build it with `stet build -o streamers`. Film is YUV4MPEG2 (.y4m) with 8-bit samples, in 4:2:0, 4:2:2,
+4:4:4 or mono. This makes ten gray seconds of it, and burns them:
 
     python3 -c 'print("YUV4MPEG2 W640 H360 F24000:1001\n" + ("FRAME\n" + "\x7f" * 345600) * 240, end="")' > raw.y4m
     ./streamers plan examples/chase.cues --rate 24000/1001    # lists each cue's frame and lane
@@ -22,6 +22,7 @@ gray seconds of it, and burns them:
 `covered`, which is about a hundredth of its size in our HD tests. Keep the two together and
 unchanged. `burn` reads standard input if the reel is `-`, and `remove` writes standard output with
 `-o -`, so either can be piped to a converter such as ffmpeg, which calls the format `yuv4mpegpipe`.
+Check the converter's exit code too: if it stops between frames, `burn` takes that for the reel's end.
 
 The exit code is 1 if the cues or the film are refused, and 2 for a wrong command line or a file that
 can't be read or written. An HD reel goes about as fast as the disk can copy it, in 20 MB of memory.
@@ -58,15 +59,17 @@ number of beats, is only tested, and so is reading the frame rate.
 - The count that's chosen for a frame is the bar and beat of the last beat to have landed. There's one
   from the music's first frame until its `end`, for at least a billion beats. Showing it is only tested.
 
-**What's on each frame.** These stop at a frame's list of shapes. Painting those as pixels is only
-tested, as is refusing a sheet that needs too many lanes.
+**What's on each frame.** These stop at a frame's list of shapes. Painting those as pixels on the
+right frame of the film is only tested. So are a bar's width, a disc's size, place and color, and
+refusing a sheet that needs too many lanes.
 
 - A frame has a bar for every streamer in flight, and no other bar, and they come after the other
   shapes. Each has its streamer's color and its lane's rows, and no two share a row.
 - A bar follows a steady speed to within 1/256 of a pixel. It's at the right edge on its cue's frame,
   and no earlier, unless the picture is one pixel wide.
 - There's a solid disc on just the frames that have a flash.
-- The check at the end of a reel passes just when every cue's frame was in the reel.
+- The check at the end of a reel passes just when every cue's frame was in the reel. That a burn
+  makes this check, and fails by it, is only tested.
 
 **Taking it off.** These are about one frame and its record. Writing those to the two files, reading
 them back, and going through the reel a frame at a time are only tested.
@@ -88,9 +91,11 @@ them back, and going through the reel a frame at a time are only tested.
   format still.
 - Frames for beats, from a sheet's text, against a plain model. Also the arrivals in the pixels of a
   three-hour reel, with a new tempo on every beat, against Python's fractions.
+- That no comment hides a cue, under any mix of line endings.
 - In a burned reel's pixels: each color, the flash's roundness at several pixel aspects, and the yellow
-  downbeat. Also the counter's digits, and the flash's fading.
+  downbeat. Also the counter's digits, the flash's fading, and that a shape keeps its color where
+  pixels share theirs.
 - That removing restores every byte of a whole reel, and that a redraw equals a fresh burn. The
   compression is compared with a plain version.
 - That damaged files are refused, that nothing is overwritten, and that a kill, a power cut, a failing
-  disk or a second run leaves an output folder whole or absent.
+  disk or a second run leaves an output folder whole or absent. Ctrl-C leaves no unfinished one.
