@@ -240,3 +240,30 @@ test "Ctrl-C leaves no hidden copy of the film" with scenarios {
     expect file_names() == before
   })
 }
+
+test "`tempo 4=120` is refused, and doesn't run 16 times too fast" with scenarios {
+  command = each("plan bare --rate 24", "burn bare raw -o out", "redraw bare first -o out")
+  with_burned_reel(() => {
+    write_file("bare", "9 streamer\n1 tempo 4=120\n")
+    before = file_names()
+    expect run_command(command)
+      == refusal(1, "line 2: write the note with a slash, as in `1/4=120` for quarter notes")
+    expect file_names() == before
+  })
+}
+
+test "a tempo may be in whole notes, breves, or a note that's a decimal" with scenarios {
+  expected = """
+    place        frame  cue
+    2               48  flash
+    3               72  flash
+    4              120  flash
+    5              144  flash
+
+    """
+  with_tool(() => {
+    tempos = "1 tempo 1=30\n2 tempo 2/1=30\n3 tempo 0.25=120\n4 tempo 3/2=40\n"
+    write_file("long", "{tempos}2 flash\n3 flash\n4 flash\n5 flash\n")
+    expect run_command("plan long --rate 24") == CommandResult { stdout: expected }
+  })
+}
