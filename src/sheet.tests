@@ -110,3 +110,37 @@ test "a mistake is refused with its line" {
 expect parse("start 1s\nstart 2s") fails :at_line(2, :repeated)
 expect parse("") fails :no_opening_tempo
 expect parse("1:2 tempo 60") fails :no_opening_tempo
+
+type Small = Int where 1 <= it <= 128
+type Places = Int where 0 <= it <= 3
+
+// The ways to write a note. A plain one is `digits` with a point that many places from its end.
+type Note = plain(digits: u16, Places) | slashed(top: Small, bottom: Small)
+
+// Returns the note as it's written, and its value as a numerator and a denominator.
+fn spell(note: Note) -> (Text, Int, Int) {
+  match note {
+    :plain(digits, 0) => ("{digits}", digits, 1)
+    :plain(digits, places) => {
+      unit = 10.pow(places)
+      ("{digits / unit}.{(digits % unit).zero_pad(places)}", digits, unit)
+    }
+    :slashed(top, bottom) => ("{top}/{bottom}", top, bottom)
+  }
+}
+
+// Musicians call a half note 2 and a quarter note 4, so a plain number from 2 up has two meanings.
+test "a tempo's note is read at its value, unless it could mean another note" (
+  note: Note,
+  has_leading_zero: Bool,
+  count: Small,
+  bar: Small,
+) {
+  (written, top, bottom) = spell(note)
+  text = "1 tempo 60\n{bar}:2 tempo {if has_leading_zero { "0" } else { "" }}{written}={count}"
+  if top == 0 or (note is :plain(_, _) and top >= 2 * bottom) {
+    expect parse(text) fails :at_line(2, _)
+  } else {
+    expect has_value(parse(text).tempos[1].whole_notes_per_minute, top * count, bottom)
+  }
+}
