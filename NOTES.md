@@ -9,9 +9,6 @@
 - **Should `burn` be told how long the reel is?** The format doesn't say, so if a converter dies between
   frames after the last cue, the burn succeeds with a short reel. An option such as `--frames N` would
   catch that.
-- **Should `tempo 4=120` be refused?** LilyPond means quarter notes by it. Here the note is a fraction,
-  so it's four whole notes, and the music runs 16 times too fast with no warning. Notes longer than a
-  breve could be refused.
 - **May a burned folder's files be links to another disk?** They're refused, as is a path through a link
   that leads out of /tmp, since package.stet lets no link lead out of a folder that it lists. `may read
   anything` would allow reading through them, and give up that limit.
@@ -44,6 +41,8 @@
 - The counter shows BAR:BEAT at the bottom left, and is yellow on a downbeat. It's cut off on a picture
   too small to hold it. Streamers are drawn over it and over flashes.
 - `end` stops only the counter, and later cues are still drawn.
+- A tempo's note is a fraction of a whole note. One that's 2 or more and has no slash, as in `4=120`,
+  is refused, since it could mean a quarter note. `1=30`, `0.25=120` and `2/1=30` are taken as written.
 - When the meter changes, a quarter note keeps its length. A tempo changes at once, so an accelerando
   is written as a tempo on each beat.
 - Two tempos or meters at one place are refused. Two cues at one place are both kept.

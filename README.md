@@ -37,7 +37,7 @@ second triplet of beat one. A time is in seconds, as `2.5s`, or in frames, as `4
 |-|-|
 | `start 1s` | When bar 1 begins. Without this, it's on the reel's first frame, which is frame 0. |
 | `1 tempo 132` | Quarter notes a minute, from this place on. Bar 1 needs a tempo. |
-| `4 tempo 3/8=88` | A tempo in another note, here dotted quarters. |
+| `4 tempo 3/8=88` | A tempo in another note, here dotted quarters. `4=120` is refused: write `1/4=120` for quarter notes, or `2/1=30` for breves. |
 | `4 meter 6/8` | The meter from this bar on, where 6/8 has six beats. It's 4/4 to begin with. |
 | `3 streamer 3s red` | A bar that crosses the picture and reaches the right edge at this place. It's 2s and white unless you say. The other colors are green, blue and yellow. |
 | `3 flash` | A white disc in the middle of the picture. |
@@ -91,7 +91,8 @@ them back, and going through the reel a frame at a time are only tested.
   format still.
 - Frames for beats, from a sheet's text, against a plain model. Also the arrivals in the pixels of a
   three-hour reel, with a new tempo on every beat, against Python's fractions.
-- That no comment hides a cue, under any mix of line endings.
+- That no comment hides a cue, under any mix of line endings, and that a tempo's note is read at its
+  value or refused, however it's written.
 - In a burned reel's pixels: each color, the flash's roundness at several pixel aspects, and the yellow
   downbeat. Also the counter's digits, the flash's fading, and that a shape keeps its color where
   pixels share theirs.

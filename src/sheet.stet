@@ -33,6 +33,7 @@ pub table Mistake  | message: Str {
   bad_meter        | "expected a meter such as `meter 3/4`"
   meter_inside_bar | "a meter can only change at the start of a bar"
   bad_tempo        | "expected a tempo above 0, such as `tempo 92.5` or `tempo 3/8=60`"
+  ambiguous_note   | "write the note with a slash, as in `1/4=120` for quarter notes"
   bad_streamer     | "expected a length such as 2s or 48f, and then white, red, green, blue or yellow"
   extra_words      | "there's more on this line than expected"
   repeated         | "an earlier line has already set this"
@@ -117,7 +118,7 @@ fn Draft.add(edit self, line: Int, words: [Str]) {
       @start = parse_span(span) else fail Mistake.bad_start
     }
     [place, "tempo", ..] => {
-      whole_notes_per_minute = parse_tempo(words[2..]) else fail Mistake.bad_tempo
+      whole_notes_per_minute = parse_tempo(words[2..])
       @tempos.push(Tempo { line, beat: @beat_at(place), whole_notes_per_minute })
     }
     [place, "streamer", ..] => {
@@ -176,11 +177,19 @@ fn parse_meter(words: [Str]) -> Meter? {
 }
 
 // Reads quarter notes a minute, or NOTE=COUNT, and returns whole notes a minute.
-fn parse_tempo(words: [Str]) -> Fraction? {
-  [word] = words else return none
+fn parse_tempo(words: [Str]) -> Fraction {
+  [word] = words else fail Mistake.bad_tempo
   (note, count) = if word.cut('=') is (left, some(right)) { (left, right) } else { ("1/4", word) }
-  tempo = (try Fraction.parse(note)).times(try Fraction.parse(count))
-  if tempo.is_zero() { none } else { tempo }
+  tempo = parse_note(note).times(Fraction.parse(count) else fail Mistake.bad_tempo)
+  if tempo.is_zero() { fail Mistake.bad_tempo }
+  tempo
+}
+
+// Returns a note's length in whole notes. A plain 4 could be four of those, or a quarter note.
+fn parse_note(word: Str) -> Fraction {
+  note = Fraction.parse(word) else fail Mistake.bad_tempo
+  if not word.has('/') and note.compare(Fraction(2)) >= 0 { fail Mistake.ambiguous_note }
+  note
 }
 
 fn parse_span(word: Str) -> Span? {

@@ -88,6 +88,11 @@ const mistakes: List<(Text, Mistake)> = [
   ("2 tempo 0", :bad_tempo),
   ("2 tempo 0=60", :bad_tempo),
   ("2 tempo -60", :bad_tempo),
+  ("2 tempo 4.=60", :bad_tempo),
+  ("2 tempo 2=60", :ambiguous_note),
+  ("2 tempo 2.0=60", :ambiguous_note),
+  ("2 tempo 8=200", :ambiguous_note),
+  ("2 tempo 99999999999999999999=60", :ambiguous_note),
   ("2 streamer 2", :bad_streamer),
   ("2 streamer 2s mauve", :bad_streamer),
   ("start 48", :bad_start),
@@ -107,6 +112,7 @@ test "a mistake is refused with its line" {
   panic("the sheet was accepted")
 }
 
+expect parse("1 tempo 1.99999999999999999999=60") succeeds
 expect parse("start 1s\nstart 2s") fails :at_line(2, :repeated)
 expect parse("") fails :no_opening_tempo
 expect parse("1:2 tempo 60") fails :no_opening_tempo
