@@ -267,3 +267,20 @@ test "a tempo may be in whole notes, breves, or a note that's a decimal" with sc
     expect run_command("plan long --rate 24") == CommandResult { stdout: expected }
   })
 }
+
+// Returns a tiny gray reel.
+fn gray(frames: Int) -> Text {
+  "YUV4MPEG2 W4 H2 F24:1 Cmono\n" + "FRAME\n~~~~~~~~".repeat(frames)
+}
+
+const one_flash = "1 tempo 120\n1 flash\n"
+
+test "a pipe that stops between frames isn't taken for the whole film" with scenarios {
+  with_tool(() => {
+    write_file("early", one_flash)
+    before = file_names()
+    expect run_command("burn early - -o take --frames 240", input: gray(100))
+      == refusal(1, "the reel has 100 frames, but --frames says 240")
+    expect file_names() == before
+  })
+}
