@@ -12,7 +12,7 @@ import system
 import ./covering
 import ./overlay { Overlay }
 import ./reading
-import ./reel { Frame, Reel }
+import ./reel { Frame, Length, Reel }
 import ./sheet { Sheet }
 
 const signature = "streamers covered 1\n"
@@ -43,8 +43,8 @@ pub Error is Shown {
 // Frames with no overlays: a raw reel's, or a burned one's as they're restored.
 pub type Footage { reel: Reel, covered: io.Reader? }
 
-pub fn Footage.of_raw(take input: io.Reader) -> Footage {
-  Footage { reel: Reel(input), covered: none }
+pub fn Footage.of_raw(take input: io.Reader, take length: Length? = none) -> Footage {
+  Footage { reel: Reel(input, length), covered: none }
 }
 
 pub fn Footage.of_burned(folder: Path) -> Footage {
@@ -83,6 +83,10 @@ pub fn Footage.write<E>(edit self, add: fn([u8]) fails E) {
 
 // Makes a new folder with the footage burned to this sheet. It fails if anything has that name.
 pub fn save(edit footage: Footage, music: Sheet, folder: Path) {
+  claim if succeeds and old footage.reel.length is some(stated) {
+    footage.reel.frames_read == stated.frames.value()
+  }
+
   var marks = Overlay(music, footage.reel.format)
   file_changes.spool_with(io.temp_folder(), spool_memory, (edit covered) => {
     file_trees.save_tree_with(folder, tree_options(), (edit tree) => {
@@ -108,6 +112,10 @@ fn tree_options() -> system.TreeOptions {
 }
 
 fn burn<E>(edit footage: Footage, edit marks: Overlay, edit covered: Spool, add: fn([u8]) fails E) {
+  claim if succeeds and old footage.reel.length is some(stated) {
+    footage.reel.frames_read == stated.frames.value()
+  }
+
   add(footage.reel.header)
   covered.add(signature)
   add_entry(edit covered, footage.reel.header)

@@ -13,13 +13,18 @@ import ./sheet
 
 // Burns a conductor's streamers, flashes and bar counts into YUV4MPEG2 film.
 type Command =
-  | plan(cues: cli.File, Plan)                            // list the frame that each cue lands on
-  | burn(cues: cli.File, reel: cli.FileOrDash, ToFolder)  // draw the cues on a raw reel
-  | redraw(cues: cli.File, burned: cli.File, ToFolder)    // draw revised cues on a burned reel
-  | remove(burned: cli.File, ToFolderOrPipe)              // restore the raw reel from a burned one
+  | plan(cues: cli.File, Plan)                          // list the frame that each cue lands on
+  | burn(cues: cli.File, reel: cli.FileOrDash, Burn)    // draw the cues on a raw reel
+  | redraw(cues: cli.File, burned: cli.File, ToFolder)  // draw revised cues on a burned reel
+  | remove(burned: cli.File, ToFolderOrPipe)            // restore the raw reel from a burned one
 
 data Plan {
   rate: Text,  // frames a second, such as 25 or 24000/1001
+}
+
+data Burn {
+  out: cli.File,         // a new folder, for reel.y4m and the pixels that were covered
+  frames: reel.Length?,  // fail unless the reel has just this many frames
 }
 
 data ToFolder {
@@ -31,6 +36,7 @@ data ToFolderOrPipe {
 }
 
 Command is cli.Cli
+Burn is cli.Cli { out as "-o --out FOLDER", frames as "--frames N" }
 ToFolder is cli.Cli { out as "-o --out FOLDER" }
 ToFolderOrPipe is cli.Cli { out as "-o --out FOLDER" }
 Plan is cli.Cli { rate as "--rate RATE" }
@@ -67,10 +73,10 @@ fn remove(folder: Path, out: Path?) {
 fn run(command: Command) {
   match command {
     :plan(cues, options) => plan(cues.path(), options)
-    :burn(cues, raw, to) => {
+    :burn(cues, raw, options) => {
       music = read_sheet(cues.path())
-      var footage = Footage.of_raw(io.reader_or_stdin(raw.path()))
-      until_stopped(() => burned.save(edit footage, music, to.out.path()))
+      var footage = Footage.of_raw(io.reader_or_stdin(raw.path()), options.frames)
+      until_stopped(() => burned.save(edit footage, music, options.out.path()))
     }
     :redraw(cues, folder, to) => {
       music = read_sheet(cues.path())
@@ -85,7 +91,8 @@ fn run(command: Command) {
 fn Command.output_name(self) -> Str {
   match self {
     :plan(_, _) => "-"
-    :burn(_, _, to) | :redraw(_, _, to) => to.out.text()
+    :burn(_, _, options) => options.out.text()
+    :redraw(_, _, to) => to.out.text()
     :remove(_, to) => to.out.text()
   }
 }

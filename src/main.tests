@@ -284,3 +284,42 @@ test "a pipe that stops between frames isn't taken for the whole film" with scen
     expect file_names() == before
   })
 }
+
+test "--frames takes only a whole number in digits, at least 1" with scenarios {
+  length = each("0", "00", "-4", "+4", "4.0", "8/2", "4f", "1e3", "0x4", "1_0", "four", "")
+  with_tool(() => {
+    expect run_command("burn cues raw -o take --frames={length}")
+      == refusal(2, "--frames takes a whole number in digits, at least 1 (see --help)")
+  })
+}
+
+type Few = Int where 0 <= it <= 12
+type Stated = Int where 1 <= it <= 12
+
+test "a burn of a stated length gives the usual folder if the reel has it, and else none" (
+  stated: Stated,
+  other: Few,
+  is_piped: Bool,
+) with scenarios {
+  with_tool(() => {
+    write_file("early", one_flash)
+    for frames in [stated - 1, stated + 1, other] {
+      if frames == stated { continue }
+      write_file("film", noise(frames))
+      before = file_names()
+      expect burn_film("take", "--frames {stated}", is_piped).exit_code == 1
+      expect file_names() == before
+    }
+
+    write_file("film", noise(stated))
+    expect burn_film("take", "--frames {stated}", is_piped) == CommandResult {}
+    expect burn_film("plain", "", is_piped) == CommandResult {}
+    expect contents("take/reel.y4m") == contents("plain/reel.y4m")
+    expect contents("take/covered") == contents("plain/covered")
+  })
+}
+
+fn burn_film(folder: Str, options: Str, is_piped: Bool) -> CommandResult {
+  if not is_piped { return run_command("burn early film -o {folder} {options}") }
+  run_command("burn early - -o {folder} {options}", input: contents("film"))
+}

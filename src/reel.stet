@@ -1,6 +1,8 @@
 // Reads film in the YUV4MPEG2 format: a header line, and then a FRAME line and the samples for each
 // frame. The lines are kept as they're written, so that a reel can be put back byte for byte.
+import big { Nat }
 import io
+import system
 import ./fraction { Fraction }
 import ./picture { Sampling, Shape, Side }
 import ./playhead { Rate }
@@ -9,6 +11,22 @@ import ./reading
 // `pixel_aspect` is a pixel's width over its height, as it's projected.
 pub data Format { shape: Shape, rate: Rate, pixel_aspect: F32 }
 pub data Frame { line: List<u8> = [], samples: List<u8> = [] }
+
+// How many frames a reel has, by its owner's word. The film itself doesn't say.
+pub data Length { frames: Nat }
+
+pub Length is Shown {
+  fn text(self) -> Text { @frames.decimal() }
+}
+
+pub Length is FromText {
+  misfit = "takes a whole number in digits, at least 1"
+
+  fn read(text: Str) -> Length? {
+    frames = try Nat.parse_decimal(text, system.no_limit)
+    if frames.is_zero() { none } else { Length { frames } }
+  }
+}
 
 pub type Error = not_y4m | bad_size | bad_rate | unknown_sampling | damaged(frame: Int)
 
@@ -28,18 +46,31 @@ pub type Reel {
   input: io.Reader,
   pub readonly header: List<u8>,
   pub readonly format: Format,
+  pub readonly length: Length?,
   pub readonly frames_read: Size = 0,
 }
 
-pub fn Reel.new(take input: io.Reader) -> Reel {
+pub fn Reel.new(take input: io.Reader, take length: Length? = none) -> Reel {
+  claim if succeeds { result.length == length and result.frames_read == 0 }
+
   var rest = input
   if not reading.is_next(edit rest, "YUV4MPEG2 ") { fail Error.not_y4m }
   header = reading.line(edit rest) else fail Error.not_y4m
-  Reel { input: rest, format: parse_header(header), header }
+  Reel { input: rest, format: parse_header(header), header, length }
 }
 
 // Reads the next frame into `frame`, or returns false at the end of the reel.
 pub fn Reel.next(edit self, edit frame: Frame) -> Bool {
+  claim @length == old @length
+  claim if succeeds {
+    @frames_read == old @frames_read + if result { 1 } else { 0 }
+  }
+
+  // A reel of a stated length can't end anywhere else.
+  claim if succeeds and not result and @length is some(stated) {
+    @frames_read == stated.frames.value()
+  }
+
   if reading.is_at_end(edit @input) { return false }
   damaged = Error.damaged(@frames_read)
   if not (reading.is_next(edit @input, "FRAME\n") or reading.is_next(edit @input, "FRAME ")) {
