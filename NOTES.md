@@ -6,9 +6,6 @@
 - **Which frame is nearest a beat that's halfway between two?** Taken to be the later one.
 - **What if a cue can't be drawn,** because it falls after the reel's last frame, or more streamers
   overlap than the picture has rows for? "None is dropped", so the whole run is refused.
-- **Should `burn` be told how long the reel is?** The format doesn't say, so if a converter dies between
-  frames after the last cue, the burn succeeds with a short reel. An option such as `--frames N` would
-  catch that.
 - **May a burned folder's files be links to another disk?** They're refused, as is a path through a link
   that leads out of /tmp, since package.stet lets no link lead out of a folder that it lists. `may read
   anything` would allow reading through them, and give up that limit.
@@ -26,6 +23,7 @@
 6. No run destroys footage or saved pixels, and a burned reel's file never appears without its saved
    pixels.
 7. A folder that any earlier version burned still comes off.
+8. When the reel's length is stated, a burn succeeds only if its reel has just that many frames.
 
 ## Other rules
 - A sheet is UTF-8. Its lines, and so its comments, end at any of Unicode's line breaks, such as LF,
@@ -54,4 +52,5 @@
 - Ctrl-C, SIGTERM or a hangup removes the unfinished folder. `kill -9` or a power cut leaves it hidden
   beside the output, as `.partial-tree-of-NAME`, until you delete it or write to that name again.
 - `remove -o -` may have written some frames before it fails, but only correct ones.
-- A reel that's cut short exactly between frames looks complete, unless a cue lands after the cut.
+- With `--frames N`, a reel that's cut inside a frame is refused with both counts too. A longer one is
+  refused as soon as frame N begins, and anything else after the last frame counts as damage.

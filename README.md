@@ -22,7 +22,13 @@ Build it with `stet build -o streamers`. Film is YUV4MPEG2 (.y4m) with 8-bit sam
 `covered`, which is about a hundredth of its size in our HD tests. Keep the two together and
 unchanged. `burn` reads standard input if the reel is `-`, and `remove` writes standard output with
 `-o -`, so either can be piped to a converter such as ffmpeg, which calls the format `yuv4mpegpipe`.
-Check the converter's exit code too: if it stops between frames, `burn` takes that for the reel's end.
+
+The film doesn't state its length. So if a pipe or a file stops just between two frames, after the
+last cue, `burn` takes that for the reel's end and succeeds. To rule that out, state the length:
+
+    ./streamers burn examples/chase.cues - -o take3 --frames 240 < raw.y4m
+
+The burn then fails, and leaves no folder, unless the reel has just that many frames.
 
 The exit code is 1 if the cues or the film are refused, and 2 for a wrong command line or a file that
 can't be read or written. An HD reel goes about as fast as the disk can copy it, in 20 MB of memory.

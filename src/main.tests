@@ -285,6 +285,57 @@ test "a pipe that stops between frames isn't taken for the whole film" with scen
   })
 }
 
+test "a reel that's too long is refused, and the right length comes off again" with scenarios {
+  with_tool(() => {
+    write_file("early", one_flash)
+    expect run_command("burn early - -o take --frames 3", input: gray(4))
+      == refusal(1, "--frames says 3, but the reel has more than 3")
+    expect run_command("burn early - -o take --frames 4", input: gray(4)) == CommandResult {}
+    expect run_command("remove take -o -") == CommandResult { stdout: gray(4) }
+  })
+}
+
+test "a short reel's message has both counts, wherever it's cut" with scenarios {
+  (film, stated, message) = each(
+    (gray(0), "1", "the reel has 0 frames, but --frames says 1"),
+    (
+      gray(1),
+      "18446744073709551617",
+      "the reel has 1 frame, but --frames says 18446744073709551617",
+    ),
+    (
+      gray(2) + "FRAME\n~~",
+      "9",
+      "the reel is cut short or damaged at frame 2, and --frames says 9",
+    ),
+    (gray(2) + "FRA", "9", "the reel is cut short or damaged at frame 2, and --frames says 9"),
+  )
+
+  with_tool(() => {
+    write_file("early", one_flash)
+    expect run_command("burn early - -o take --frames {stated}", input: film) == refusal(1, message)
+  })
+}
+
+test "a reel that's cut before its last cue is reported as short" with scenarios {
+  with_tool(() => {
+    expect run_command("burn cues - -o take --frames 13", input: noise(5))
+      == refusal(1, "the reel has 5 frames, but --frames says 13")
+  })
+}
+
+test "a reel that's too long is refused while its pipe is still open" with scenarios {
+  with_tool(() => {
+    before = file_names()
+    burn = start_command("burn cues - -o take --frames 13")
+    burn.type_bytes(raw)
+    expect burn.wait_for_exit(1s) is none  // Only the pipe's end shows that there's no more.
+    burn.type_text("FRAME\n")
+    expect burn.wait_for_exit(1s) == 1
+    expect burn.stderr().contains("more than 13") and file_names() == before
+  })
+}
+
 test "--frames takes only a whole number in digits, at least 1" with scenarios {
   length = each("0", "00", "-4", "+4", "4.0", "8/2", "4f", "1e3", "0x4", "1_0", "four", "")
   with_tool(() => {

@@ -15,6 +15,8 @@ pub data Frame { line: List<u8> = [], samples: List<u8> = [] }
 // How many frames a reel has, by its owner's word. The film itself doesn't say.
 pub data Length { frames: Nat }
 
+fn Length.is_just(self, count: Size) -> Bool { @frames.to_u64() == u64(count) }
+
 pub Length is Shown {
   fn text(self) -> Text { @frames.decimal() }
 }
@@ -28,7 +30,15 @@ pub Length is FromText {
   }
 }
 
-pub type Error = not_y4m | bad_size | bad_rate | unknown_sampling | damaged(frame: Int)
+pub type Error =
+  | not_y4m
+  | bad_size
+  | bad_rate
+  | unknown_sampling
+  | damaged(frame: Int)
+  | damaged_of(frame: Int, stated: Length)
+  | too_short(frames: Int, stated: Length)
+  | too_long(stated: Length)
 
 pub Error is Shown {
   fn text(self) -> Text {
@@ -38,6 +48,11 @@ pub Error is Shown {
       :bad_rate => "the reel doesn't state a frame rate above 0"
       :unknown_sampling => "the reel's samples aren't 8-bit 420, 422, 444 or mono"
       :damaged(frame) => "the reel is cut short or damaged at frame {frame}"
+      :damaged_of(frame, stated) =>
+        "the reel is cut short or damaged at frame {frame}, and --frames says {stated}"
+      :too_short(frames, stated) =>
+        "the reel has {frames.with_noun("frame", "frames")}, but --frames says {stated}"
+      :too_long(stated) => "--frames says {stated}, but the reel has more than {stated}"
     }
   }
 }
@@ -71,19 +86,30 @@ pub fn Reel.next(edit self, edit frame: Frame) -> Bool {
     @frames_read == stated.frames.value()
   }
 
-  if reading.is_at_end(edit @input) { return false }
-  damaged = Error.damaged(@frames_read)
-  if not (reading.is_next(edit @input, "FRAME\n") or reading.is_next(edit @input, "FRAME ")) {
-    fail damaged
+  if reading.is_at_end(edit @input) {
+    if @length is some(stated) and not stated.is_just(@frames_read) {
+      fail Error.too_short(@frames_read, stated)
+    }
+
+    return false
   }
 
-  frame.line = reading.line(edit @input) else fail damaged
+  if not (reading.is_next(edit @input, "FRAME\n") or reading.is_next(edit @input, "FRAME ")) {
+    fail @damage()
+  }
+
+  if @length is some(stated) and stated.is_just(@frames_read) { fail Error.too_long(stated) }
+  frame.line = reading.line(edit @input) else fail @damage()
   if not reading.exactly(edit @input, @format.shape.frame_size(), edit frame.samples) {
-    fail damaged
+    fail @damage()
   }
 
   @frames_read += 1
   true
+}
+
+fn Reel.damage(self) -> Error {
+  if @length is some(stated) { :damaged_of(@frames_read, stated) } else { :damaged(@frames_read) }
 }
 
 fn parse_header(header: [u8]) -> Format {
