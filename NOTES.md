@@ -54,3 +54,5 @@
 - `remove -o -` may have written some frames before it fails, but only correct ones.
 - With `--frames N`, a reel that's cut inside a frame is refused with both counts too. A longer one is
   refused as soon as frame N begins, and anything else after the last frame counts as damage.
+- With `--frames N`, a cue on frame N or later is refused once the reel's header is read. The message
+  names the cue with the earliest frame, and a streamer before a flash on the same one.

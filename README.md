@@ -28,7 +28,8 @@ last cue, `burn` takes that for the reel's end and succeeds. To rule that out, s
 
     ./streamers burn examples/chase.cues - -o take3 --frames 240 < raw.y4m
 
-The burn then fails, and leaves no folder, unless the reel has just that many frames.
+The burn then fails, and leaves no folder, unless the reel has just that many frames. A cue that
+would land past them is refused before any frame is read.
 
 The exit code is 1 if the cues or the film are refused, and 2 for a wrong command line or a file that
 can't be read or written. An HD reel goes about as fast as the disk can copy it, in 20 MB of memory.

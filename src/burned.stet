@@ -88,6 +88,10 @@ pub fn save(edit footage: Footage, music: Sheet, folder: Path) {
   }
 
   var marks = Overlay(music, footage.reel.format)
+  if footage.reel.length is some(stated) and stated.count() is some(frames) {
+    marks.check_cues_within(frames)
+  }
+
   file_changes.spool_with(io.temp_folder(), spool_memory, (edit covered) => {
     file_trees.save_tree_with(folder, tree_options(), (edit tree) => {
       tree.add_file("reel.y4m", add => burn(edit footage, edit marks, edit covered, add))

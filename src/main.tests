@@ -336,6 +336,32 @@ test "a reel that's too long is refused while its pipe is still open" with scena
   })
 }
 
+test "the earliest cue past a stated length is refused before any frame is read" with scenarios {
+  (stated, message) = each(
+    (1, "line 3: this cue lands on frame 12, but the reel ends before frame 1"),
+    (12, "line 3: this cue lands on frame 12, but the reel ends before frame 12"),
+    (13, "line 2: this cue lands on frame 48, but the reel ends before frame 13"),
+    (48, "line 2: this cue lands on frame 48, but the reel ends before frame 48"),
+    (49, "the reel is cut short or damaged at frame 0, and --frames says 49"),
+  )
+
+  with_tool(() => {
+    write_file("late", "1 tempo 120\n2 flash\n1:2 streamer\n1 flash\n")
+    write_file("torn", gray(0) + "FRAME\n~~")
+    before = file_names()
+    expect run_command("burn late torn -o take --frames {stated}") == refusal(1, message)
+    expect file_names() == before
+  })
+}
+
+test "a cue past a stated length is refused without waiting for a pipe's frames" with scenarios {
+  with_tool(() => {
+    burn = start_command("burn cues - -o take --frames 12")
+    burn.type_text(header)
+    expect burn.wait_for_exit(1s) == 1 and burn.stderr().contains("line 4")
+  })
+}
+
 test "--frames takes only a whole number in digits, at least 1" with scenarios {
   length = each("0", "00", "-4", "+4", "4.0", "8/2", "4f", "1e3", "0x4", "1_0", "four", "")
   with_tool(() => {

@@ -205,9 +205,18 @@ pub fn Overlay.finish(self) {
     == (@cues.flashes.all(flash => flash.frame < @frame)
       and @cues.streamers.all(streamer => streamer.landing.frame < @frame))
 
+  @check_cues_within(@frame)
+}
+
+// Fails with the earliest cue that a reel of this many frames would miss, if there is one.
+pub fn Overlay.check_cues_within(self, frames: Int) {
+  claim succeeds
+    == (@cues.flashes.all(flash => flash.frame < frames)
+      and @cues.streamers.all(streamer => streamer.landing.frame < frames))
+
   missed = @cues.streamers.map(streamer => streamer.landing) + @cues.flashes
-  if missed.filter(cue => cue.frame >= @frame).min_by(cue => cue.frame) is some(cue) {
-    fail Undrawable.past_the_end(cue, @frame)
+  if missed.filter(cue => cue.frame >= frames).min_by(cue => cue.frame) is some(cue) {
+    fail Undrawable.past_the_end(cue, frames)
   }
 }
 

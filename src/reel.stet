@@ -15,7 +15,8 @@ pub data Frame { line: List<u8> = [], samples: List<u8> = [] }
 // How many frames a reel has, by its owner's word. The film itself doesn't say.
 pub data Length { frames: Nat }
 
-fn Length.is_just(self, count: Size) -> Bool { @frames.to_u64() == u64(count) }
+// Returns none for a length that's too large for an Int, which no reel or cue can reach.
+pub fn Length.count(self) -> Int? { Int.of(try @frames.to_u64()) }
 
 pub Length is Shown {
   fn text(self) -> Text { @frames.decimal() }
@@ -87,7 +88,7 @@ pub fn Reel.next(edit self, edit frame: Frame) -> Bool {
   }
 
   if reading.is_at_end(edit @input) {
-    if @length is some(stated) and not stated.is_just(@frames_read) {
+    if @length is some(stated) and stated.count() != @frames_read {
       fail Error.too_short(@frames_read, stated)
     }
 
@@ -98,7 +99,7 @@ pub fn Reel.next(edit self, edit frame: Frame) -> Bool {
     fail @damage()
   }
 
-  if @length is some(stated) and stated.is_just(@frames_read) { fail Error.too_long(stated) }
+  if @length is some(stated) and stated.count() == @frames_read { fail Error.too_long(stated) }
   frame.line = reading.line(edit @input) else fail @damage()
   if not reading.exactly(edit @input, @format.shape.frame_size(), edit frame.samples) {
     fail @damage()
