@@ -32,6 +32,9 @@
   already partway across on frame 0.
 - A bar is 1/120 of the picture's width, and at least two pixels. On a picture one or two pixels wide
   it's one pixel, so on the first it's at the edge for its whole flight.
+- Bars and flashes have a black rim, so that a white one shows against snow or sky. It's 1/640 of the
+  picture's width, rounded down, and at least a pixel. A bar has it on both sides. A flash has it all
+  around, with soft edges, and where pixels aren't square it's measured in rows, to be even as projected.
 - A streamer that's alone has the picture's full height. A chain of overlapping ones splits it into as
   few equal lanes as will do, and each keeps its lane. A lane needs two rows, apart from the last.
 - A flash is solid on its frame, and fades over the next two. It's round as projected, by the reel's

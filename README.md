@@ -103,6 +103,7 @@ them back, and going through the reel a frame at a time are only tested.
 - In a burned reel's pixels: each color, the flash's roundness at several pixel aspects, and the yellow
   downbeat. Also the counter's digits, the flash's fading, and that a shape keeps its color where
   pixels share theirs.
+- The black rims of bars and flashes, in every pixel of a white picture, from 96x48 to 1920x1080.
 - That removing restores every byte of a whole reel, and that a redraw equals a fresh burn. The
   compression is compared with a plain version.
 - That damaged files are refused, that nothing is overwritten, and that a kill, a power cut, a failing

@@ -104,3 +104,59 @@ test "neither a flash nor the counter hides a streamer" {
   (cues, x) = each(("1:2 streamer 4f red\n1 flash", 47), ("2 streamer 9f red", 11))
   expect screen_at(0, cues, :full).column(x).all(seen => seen == "red")
 }
+
+// A rim is 1/640 of the picture's width, rounded down, and at least a pixel. At these widths, a bar
+// that's halfway across lies on whole pixels.
+table Snow  | width: Int | height: Int | bar: Int | rim: Int {
+  small     | 96         | 48          | 2        | 1
+  proxy     | 320        | 180         | 2        | 1
+  almost_hd | 1278       | 96          | 10       | 1
+  hd        | 1280       | 720         | 10       | 2
+  full_hd   | 1920       | 1080        | 16       | 3
+  scope     | 1920       | 804         | 16       | 3
+}
+
+const white: u8 = 235
+const black: u8 = 16
+
+// Burns three white frames, with no counter, and returns the brightness of each.
+fn Snow.burned_with(self, cue: Str) -> List<List<u8>> {
+  header = "YUV4MPEG2 W{@width} H{@height} F24:1 Cmono\n"
+  frame = concat(["FRAME\n", List.filled(@width * @height, white)])
+  io.save("raw", concat([header, frame, frame, frame]))
+
+  var footage = Footage.of_raw(io.reader("raw"))
+  save(edit footage, sheet.parse("1 tempo 720\n1 end\n{cue}"), "burned")
+  film = io.read("burned/reel.y4m")
+  film[header.size..].chunks(frame.size).map(burned => copy burned["FRAME\n".size..])
+}
+
+test "a white bar shows on a white picture, by a black rim on each side" {
+  snow = each(Snow.all)
+  seen = snow.burned_with("1:2 streamer 2f")
+  for frame in 0..3 {
+    left = (snow.width - snow.bar) * frame / 2
+    right = left + snow.bar
+    expected = List.filled_by(snow.width, x => {
+      if left - snow.rim <= x < left or right <= x < right + snow.rim { black } else { white }
+    })
+
+    for row in seen[frame].chunks(snow.width) { expect row == expected }
+  }
+}
+
+test "a flash shows on a white picture, by a black rim all around" {
+  snow = each(Snow.all)
+  seen = snow.burned_with("1 flash")[0]
+
+  // The rim's edges fade over one pixel, and rounding may move a shade there by a level or so.
+  half_rim = F64(snow.rim) / 2.0
+  middle_of_rim = F64(snow.height) / 6.0 + half_rim
+  for at, sample in seen {
+    across = F64(at % snow.width) + 0.5 - F64(snow.width) / 2.0
+    down = F64(at / snow.width) + 0.5 - F64(snow.height) / 2.0
+    depth = half_rim - ((across * across + down * down).sqrt() - middle_of_rim).abs()
+    shade = F64(white) - F64(white - black) * (depth + 0.5).clamp(0.0, 1.0)
+    expect (F64(sample) - shade).abs() < 1.5
+  }
+}

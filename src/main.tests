@@ -400,3 +400,17 @@ fn burn_film(folder: Str, options: Str, is_piped: Bool) -> CommandResult {
   if not is_piped { return run_command("burn early film -o {folder} {options}") }
   run_command("burn early - -o {folder} {options}", input: contents("film"))
 }
+
+test "a bar has its rim on a picture 16 pixels wide" with scenarios {
+  start = "YUV4MPEG2 W16 H2 F24:1 Cmono\n"
+  frame = "FRAME\n" + "~".repeat(32)
+  with_tool(() => {
+    write_file("brief", "start 2f\n1 tempo 120\n1 streamer 2f\n1 end\n")
+    write_file("film", start + frame.repeat(3))
+    expect_success("burn brief film -o take --frames 3")
+
+    row: List<u8> = [126, 126, 126, 126, 126, 126, 16, 235, 235, 16, 126, 126, 126, 126, 126, 126]
+    at = start.size + frame.size
+    expect contents("take/reel.y4m")[at..at + frame.size] == concat(["FRAME\n", row, row])
+  })
+}
