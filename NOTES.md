@@ -1,17 +1,5 @@
 # Notes
 
-## Open questions
-- **What are "raw frames"?** Taken to be YUV4MPEG2 with 8-bit samples. It's uncompressed, states its
-  frame rate as an exact fraction, and ffmpeg reads and writes it through pipes.
-- **Which frame is nearest a beat that's halfway between two?** Taken to be the later one.
-- **What if a cue can't be drawn,** because it falls after the reel's last frame, or more streamers
-  overlap than the picture has rows for? "None is dropped", so the whole run is refused.
-- **May a burned folder's files be links to another disk?** They're refused, as is a path through a link
-  that leads out of /tmp, since package.stet lets no link lead out of a folder that it lists. `may read
-  anything` would allow reading through them, and give up that limit.
-- **Should the overlays follow the reel's color range and interlacing?** They don't (see below), so on
-  full-range film white is a light gray, and on interlaced film a bar moves only on every other field.
-
 ## Rules that must always hold
 1. Each streamer reaches the edge on the frame nearest its beat, however long the reel is and however
    often the tempo changes. Flashes and the counter land on that frame too.
@@ -26,6 +14,12 @@
 8. When the reel's length is stated, a burn succeeds only if its reel has just that many frames.
 
 ## Other rules
+- Film is YUV4MPEG2 with 8-bit samples, and any other is refused.
+- A beat that's halfway between two frames lands on the later one.
+- A cue that can't be drawn refuses the whole run. That's one that falls after the reel's last frame, or
+  a streamer among more overlapping ones than the picture has rows for.
+- A link that leads out of a folder is refused. That includes a burned folder's file that links to
+  another disk, and a path through a link that leads out of /tmp.
 - A sheet is UTF-8. Its lines, and so its comments, end at any of Unicode's line breaks, such as LF,
   CR LF, a lone CR or a word processor's line separator.
 - A streamer's length is rounded to whole frames. One that would set off before the reel begins is
@@ -47,10 +41,11 @@
 - When the meter changes, a quarter note keeps its length. A tempo changes at once, so an accelerando
   is written as a tempo on each beat.
 - Two tempos or meters at one place are refused. Two cues at one place are both kept.
-- An interlaced reel is drawn on by whole frames. Colors are in BT.709's video range, whatever the
-  reel's are.
+- Overlays don't follow the reel's color range or interlacing. Colors are in BT.709's video range, so on
+  full-range film white is a light gray. An interlaced reel is drawn on by whole frames, so a bar moves
+  only on every other field.
 - The limits are 65,535 pixels a side, a billion bars, 9,999 in a meter's numbers, 5,000 digits in a
-  number, and 2^32 frames to a cue.
+  number other than `--frames`, and 2^32 frames to a cue.
 - While burning, covered pixels beyond 16 MB wait in a temporary file, in $TMPDIR or /tmp.
 - Ctrl-C, SIGTERM or a hangup removes the unfinished folder. `kill -9` or a power cut leaves it hidden
   beside the output, as `.partial-tree-of-NAME`, until you delete it or write to that name again.
