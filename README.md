@@ -78,6 +78,10 @@ refusing a sheet that needs too many lanes.
 - The check at the end of a reel passes just when every cue's frame was in the reel. That a burn
   makes this check, and fails by it, is only tested.
 
+**A stated length.** A burn that's given a reel's length succeeds only if it has read just that many
+frames. Passing `--frames` on to it is only tested. So are writing each frame that's read, leaving no
+folder after a failure, refusing a late cue early, and that a reel of the right length is accepted.
+
 **Taking it off.** These are about one frame and its record. Writing those to the two files, reading
 them back, and going through the reel a frame at a time are only tested.
 
@@ -106,5 +110,7 @@ them back, and going through the reel a frame at a time are only tested.
 - The black rims of bars and flashes, in every pixel of a white picture, from 96x48 to 1920x1080.
 - That removing restores every byte of a whole reel, and that a redraw equals a fresh burn. The
   compression is compared with a plain version.
+- That `--frames` changes no byte of a burn that succeeds, and refuses a reel that's shorter or
+  longer, from a file or a pipe, without waiting for an endless one.
 - That damaged files are refused, that nothing is overwritten, and that a kill, a power cut, a failing
   disk or a second run leaves an output folder whole or absent. Ctrl-C leaves no unfinished one.

@@ -297,6 +297,7 @@ test "a reel that's too long is refused, and the right length comes off again" w
 
 test "a short reel's message has both counts, wherever it's cut" with scenarios {
   (film, stated, message) = each(
+    (gray(1000), "1001", "the reel has 1000 frames, but --frames says 1001"),
     (gray(0), "1", "the reel has 0 frames, but --frames says 1"),
     (
       gray(1),

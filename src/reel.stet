@@ -51,8 +51,7 @@ pub Error is Shown {
       :damaged(frame) => "the reel is cut short or damaged at frame {frame}"
       :damaged_of(frame, stated) =>
         "the reel is cut short or damaged at frame {frame}, and --frames says {stated}"
-      :too_short(frames, stated) =>
-        "the reel has {frames.with_noun("frame", "frames")}, but --frames says {stated}"
+      :too_short(frames, stated) => "the reel has {frames} {if frames == 1 { "frame" } else { "frames" }}, but --frames says {stated}"
       :too_long(stated) => "--frames says {stated}, but the reel has more than {stated}"
     }
   }

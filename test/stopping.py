@@ -25,7 +25,12 @@ with open("first/reel.y4m", "rb") as file:
 os.remove("first/reel.y4m")
 os.mkfifo("first/reel.y4m")
 
-COMMANDS = [("burn cues first/reel.y4m", raw), ("redraw cues first", burned), ("remove first", burned)]
+COMMANDS = [
+    ("burn cues first/reel.y4m", raw),
+    ("burn cues first/reel.y4m --frames 20", raw),
+    ("redraw cues first", burned),
+    ("remove first", burned),
+]
 
 
 def start(command, disposition):
