@@ -2,7 +2,8 @@
 
 ## Rules that must always hold
 1. Each streamer reaches the edge on the frame nearest its beat, however long the reel is and however
-   often the tempo changes. Flashes and the counter land on that frame too.
+   often the tempo changes. Flashes and the counter land on that frame too. A cue that's locked to
+   picture lands on its timecode's frame, whatever the music does.
 2. Two streamers that are on screen together never share a row of the picture.
 3. No cue is dropped. If one can't be drawn, the run fails and says which.
 4. Removing the overlays gives back every byte of the original reel, or else fails. It never gives a
@@ -12,6 +13,9 @@
    pixels.
 7. A folder that any earlier version burned still comes off.
 8. When the reel's length is stated, a burn succeeds only if its reel has just that many frames.
+9. Each hit's place sounds at exactly the time that it names, whatever tempos, meters and hits come
+   before it.
+10. A timecode names one frame, and the plan prints that frame as the same timecode.
 
 ## Other rules
 - Film is YUV4MPEG2 with 8-bit samples, and any other is refused.
@@ -40,7 +44,15 @@
   is refused, since it could mean a quarter note. `1=30`, `0.25=120` and `2/1=30` are taken as written.
 - When the meter changes, a quarter note keeps its length. A tempo changes at once, so an accelerando
   is written as a tempo on each beat.
-- Two tempos or meters at one place are refused. Two cues at one place are both kept.
+- Two tempos, meters or hits at one place are refused, by the later line. Two cues at one place are
+  both kept.
+- Streamers that set off together take lanes in order of exact arrival time, and then of line.
+- A rate that's halfway between two whole numbers has the greater as its timecode's count. If the count
+  doesn't suit timecode, or drop-frame, the `reel` line is refused, even if it's the only timecode.
+- Of several wrong timecodes the `reel` line's is named first, and then the one on the earliest line.
+  Mistakes in writing a sheet are named before those, and a hit that can't be met after them.
+- The plan prints hours past 99 with more digits, though a sheet can't name them. It gives a locked
+  cue's BAR:BEAT after `end` too. Its rows for tempos and hits may be any number of frames away.
 - Overlays don't follow the reel's color range or interlacing. Colors are in BT.709's video range, so on
   full-range film white is a light gray. An interlaced reel is drawn on by whole frames, so a bar moves
   only on every other field.
