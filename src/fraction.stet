@@ -175,6 +175,16 @@ fn whole_part(top: Nat, bottom: Nat) -> Int? {
   Int.of(try divide(top, bottom).quotient.to_u64())
 }
 
+// Returns how many whole parts of this size a number has, and what's left.
+pub fn split(number: Nat, size: Int) -> (Nat, Int) {
+  require size > 0
+  claim result.0.value() * size + result.1 == number.value() and 0 <= result.1 < size
+
+  division = divide(number, Nat.from_u64(u64(size)))
+  left = division.remainder.to_u64() else panic("a remainder is below its divisor")
+  (division.quotient, Int(left))
+}
+
 fn divide(top: Nat, bottom: Nat) -> big.NatDivision {
   top.div_rem(bottom) else panic("a divisor is positive")
 }

@@ -1,0 +1,101 @@
+// Converts between timecodes and frames.
+//
+// A timecode is a frame's label, and not a time: at 24000/1001, its second is 24 frames.
+import big { Nat }
+import ./fraction { Fraction }
+
+type Sixty = Int where 0 <= it < 60
+type TwoDigits = Int where 0 <= it < 100
+type PerSecond = Int where 1 <= it <= 100
+
+// Hours don't wrap, so a far frame has any number of them.
+pub data Timecode { hours: Nat, minutes: Sixty, seconds: Sixty, frames: TwoDigits, is_drop: Bool }
+
+// Reads HH:MM:SS:FF, or HH:MM:SS;FF for drop-frame.
+pub fn Timecode.parse(word: Str) -> Timecode? {
+  [_, _, ':', _, _, ':', _, _, ':' | ';', _, _] = word.bytes else return none
+  Timecode {
+    hours: Nat.from_u64(u64(try two_digits(word, 0))),
+    minutes: try Sixty.of(try two_digits(word, 3)),
+    seconds: try Sixty.of(try two_digits(word, 6)),
+    frames: try two_digits(word, 9),
+    is_drop: word[8] == ';',
+  }
+}
+
+fn two_digits(word: Str, at: Size) -> TwoDigits? {
+  TwoDigits.of(try word.bytes[at..at + 2].parse_digits(10))
+}
+
+pub Timecode is Shown {
+  fn text(self) -> Text {
+    (hours, separator) = (@hours.decimal().pad_start(2, '0'), if @is_drop { ";" } else { ":" })
+    "{hours}:{@minutes.zero_pad(2)}:{@seconds.zero_pad(2)}{separator}{@frames.zero_pad(2)}"
+  }
+}
+
+pub table Mistake | message: Str {
+  unfit_rate      | "timecode needs a frame rate that rounds to a number from 1 to 100"
+  unfit_for_drop  | "drop-frame timecode needs a frame rate that rounds to 30 or 60"
+  other_separator | "this timecode's last separator isn't the same as the `reel` line's"
+  no_such_frame   | "a second of timecode doesn't have so many frames at this rate"
+  dropped         | "drop-frame timecode skips this label"
+  before_reel     | "this timecode is before the reel's"
+}
+
+// The labels of one reel's frames. `first` is frame 0's.
+pub type Ruler { pub readonly per_second: PerSecond, pub readonly first: Timecode }
+  claim not @first.is_drop or @per_second == 30 or @per_second == 60
+
+pub fn Ruler.new(first: Timecode, rate: Fraction) -> Ruler {
+  count = rate.nearest() else fail Mistake.unfit_rate
+  per_second = PerSecond.of(count) else fail Mistake.unfit_rate
+  if first.is_drop and per_second is not 30 | 60 { fail Mistake.unfit_for_drop }
+  ruler = Ruler { per_second, first }
+  _ = ruler.frame_of(first)  // It has to exist too.
+  ruler
+}
+
+// Fails unless one of the reel's frames has this label.
+pub fn Ruler.frame_of(self, label: Timecode) -> Nat {
+  if label.is_drop != @first.is_drop { fail Mistake.other_separator }
+  if label.frames >= @per_second { fail Mistake.no_such_frame }
+  if label.minutes % 10 != 0 and label.seconds == 0 and label.frames < @skipped() {
+    fail Mistake.dropped
+  }
+
+  @labels_before(label).checked_sub(@labels_before(@first)) else fail Mistake.before_reel
+}
+
+pub fn Ruler.label_of(self, frame: Nat) -> Timecode {
+  (hours, in_hour) = fraction.split(@labels_before(@first).add(frame), 6 * @per_ten_minutes())
+  (tens, in_ten) = (in_hour / @per_ten_minutes(), in_hour % @per_ten_minutes())
+
+  // The first minute of the ten is whole, and the others begin after their skipped labels.
+  minute = max(in_ten - @skipped(), 0) / @per_short_minute()
+  in_minute = in_ten - minute * @per_short_minute()
+  Timecode {
+    hours,
+    minutes: 10 * tens + minute,
+    seconds: in_minute / @per_second,
+    frames: in_minute % @per_second,
+    is_drop: @first.is_drop,
+  }
+}
+
+// Counts from 00:00:00:00.
+fn Ruler.labels_before(self, label: Timecode) -> Nat {
+  in_hour = label.minutes / 10 * @per_ten_minutes()
+    + label.minutes % 10 * @per_short_minute()
+    + label.seconds * @per_second
+    + label.frames
+  label.hours.mul(Nat.from_u64(u64(6 * @per_ten_minutes()))).add(Nat.from_u64(u64(in_hour)))
+}
+
+// How many labels are left out of each minute that isn't a multiple of ten.
+fn Ruler.skipped(self) -> Int {
+  if @first.is_drop { @per_second / 15 } else { 0 }
+}
+
+fn Ruler.per_short_minute(self) -> Int { 60 * @per_second - @skipped() }
+fn Ruler.per_ten_minutes(self) -> Int { 60 * @per_second + 9 * @per_short_minute() }
