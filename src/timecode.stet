@@ -45,34 +45,40 @@ pub table Mistake | message: Str {
 
 // The labels of one reel's frames. `first` is frame 0's.
 pub type Ruler { pub readonly per_second: PerSecond, pub readonly first: Timecode }
-  claim not @first.is_drop or @per_second == 30 or @per_second == 60
+  claim can_begin(@first, @per_second)
 
 pub fn Ruler.new(first: Timecode, rate: Fraction) -> Ruler {
+  claim succeeds == can_begin(first, rate.value().nearest())
+  claim if succeeds {
+    result.first == first and result.per_second == rate.value().nearest()
+  }
+
   count = rate.nearest() else fail Mistake.unfit_rate
   per_second = PerSecond.of(count) else fail Mistake.unfit_rate
   if first.is_drop and per_second is not 30 | 60 { fail Mistake.unfit_for_drop }
-  ruler = Ruler { per_second, first }
-  _ = ruler.frame_of(first)  // It has to exist too.
-  ruler
+  check_exists(first, per_second)
+  Ruler { per_second, first }
 }
 
 // Fails unless one of the reel's frames has this label.
 pub fn Ruler.frame_of(self, label: Timecode) -> Nat {
-  if label.is_drop != @first.is_drop { fail Mistake.other_separator }
-  if label.frames >= @per_second { fail Mistake.no_such_frame }
-  if label.minutes % 10 != 0 and label.seconds == 0 and label.frames < @skipped() {
-    fail Mistake.dropped
-  }
+  claim succeeds == is_on_reel(label, @first, @per_second)
+  claim if succeeds { result.value() == frames_between(@first, label, @per_second) }
 
+  if label.is_drop != @first.is_drop { fail Mistake.other_separator }
+  check_exists(label, @per_second)
   @labels_before(label).checked_sub(@labels_before(@first)) else fail Mistake.before_reel
 }
 
 pub fn Ruler.label_of(self, frame: Nat) -> Timecode {
+  claim is_on_reel(result, @first, @per_second)
+  claim frames_between(@first, result, @per_second) == frame.value()
+
   (hours, in_hour) = fraction.split(@labels_before(@first).add(frame), 6 * @per_ten_minutes())
   (tens, in_ten) = (in_hour / @per_ten_minutes(), in_hour % @per_ten_minutes())
 
   // The first minute of the ten is whole, and the others begin after their skipped labels.
-  minute = max(in_ten - @skipped(), 0) / @per_short_minute()
+  minute = max(in_ten - skipped(@first, @per_second), 0) / @per_short_minute()
   in_minute = in_ten - minute * @per_short_minute()
   Timecode {
     hours,
@@ -83,8 +89,17 @@ pub fn Ruler.label_of(self, frame: Nat) -> Timecode {
   }
 }
 
+fn check_exists(label: Timecode, per_second: PerSecond) {
+  if label.frames >= per_second { fail Mistake.no_such_frame }
+  if label.minutes % 10 != 0 and label.seconds == 0 and label.frames < skipped(label, per_second) {
+    fail Mistake.dropped
+  }
+}
+
 // Counts from 00:00:00:00.
 fn Ruler.labels_before(self, label: Timecode) -> Nat {
+  claim if label.is_drop == @first.is_drop { result.value() == position(label, @per_second) }
+
   in_hour = label.minutes / 10 * @per_ten_minutes()
     + label.minutes % 10 * @per_short_minute()
     + label.seconds * @per_second
@@ -93,9 +108,71 @@ fn Ruler.labels_before(self, label: Timecode) -> Nat {
 }
 
 // How many labels are left out of each minute that isn't a multiple of ten.
-fn Ruler.skipped(self) -> Int {
-  if @first.is_drop { @per_second / 15 } else { 0 }
+fn skipped(label: Timecode, per_second: PerSecond) -> Int {
+  if label.is_drop { per_second / 15 } else { 0 }
 }
 
-fn Ruler.per_short_minute(self) -> Int { 60 * @per_second - @skipped() }
+fn Ruler.per_short_minute(self) -> Int { 60 * @per_second - skipped(@first, @per_second) }
 fn Ruler.per_ten_minutes(self) -> Int { 60 * @per_second + 9 * @per_short_minute() }
+
+// ## What a timecode means, for claims
+
+spec fn exists(label: Timecode, per_second: Int) -> Bool {
+  label.frames < per_second
+    and not (label.minutes % 10 != 0
+      and label.seconds == 0
+      and label.frames < drops(label, per_second))
+}
+
+spec fn drops(label: Timecode, per_second: Int) -> Int {
+  if not label.is_drop { 0 } else if per_second == 30 { 2 } else { 4 }
+}
+
+// Whether a reel can have this label on frame 0.
+pub spec fn can_begin(first: Timecode, per_second: Int) -> Bool {
+  1 <= per_second <= 100
+    and (not first.is_drop or per_second == 30 or per_second == 60)
+    and exists(first, per_second)
+}
+
+pub spec fn is_on_reel(label: Timecode, first: Timecode, per_second: Int) -> Bool {
+  label.is_drop == first.is_drop
+    and exists(label, per_second)
+    and frames_between(first, label, per_second) >= 0
+}
+
+pub spec fn frames_between(first: Timecode, label: Timecode, per_second: Int) -> Int {
+  position(label, per_second) - position(first, per_second)
+}
+
+// The spellings that come before this one, less those that are skipped.
+spec fn position(label: Timecode, per_second: Int) -> Int {
+  minutes = 60 * label.hours.value() + label.minutes
+  (60 * minutes + label.seconds) * per_second
+    + label.frames
+    - (minutes - minutes / 10) * drops(label, per_second)
+}
+
+spec fn seconds_in(label: Timecode) -> Int {
+  3600 * label.hours.value() + 60 * label.minutes + label.seconds
+}
+
+// Labels are in the order of their digits, so no two name one frame.
+pub proof fn labels_keep_order(ruler: Ruler, a: Timecode, b: Timecode) {
+  require is_on_reel(a, ruler.first, ruler.per_second), is_on_reel(b, ruler.first, ruler.per_second)
+  claim if seconds_in(a) < seconds_in(b)
+      or (seconds_in(a) == seconds_in(b) and a.frames < b.frames) {
+    frames_between(a, b, ruler.per_second) > 0
+  }
+}
+
+// The frame that a label names has that label.
+pub proof fn label_comes_back(ruler: Ruler, label: Timecode) {
+  require is_on_reel(label, ruler.first, ruler.per_second)
+  claim ruler.label_of(ruler.frame_of(label)) == label by {
+    printed = ruler.label_of(ruler.frame_of(label))
+    labels_keep_order(ruler, label, printed)
+    labels_keep_order(ruler, printed, label)
+    printed.hours.equals_by_value(label.hours)
+  }
+}
