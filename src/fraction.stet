@@ -31,6 +31,12 @@ pub fn Fraction.new(top: Int, bottom: Int = 1) -> Fraction {
   Fraction { top: Nat.from_u64(u64(top)), bottom: Nat.from_u64(u64(bottom)) }
 }
 
+pub fn Fraction.of_whole(take number: Nat) -> Fraction {
+  claim result.value() == ratio.whole(number.value())
+
+  Fraction { top: number, bottom: Nat.from_u64(1) }
+}
+
 // Reads a number such as 120, 93.75 or 24000/1001.
 pub fn Fraction.parse(text: Str) -> Fraction? {
   if text.cut('/') is (top, some(bottom)) {

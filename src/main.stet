@@ -6,10 +6,12 @@ import system
 import ./burned { Footage }
 import ./fraction { Fraction }
 import ./overlay
+import ./plan
 import ./playhead { Rate }
 import ./reel
-import ./schedule { Schedule }
+import ./schedule
 import ./sheet
+import ./timecode
 
 // Burns a conductor's streamers, flashes and bar counts into YUV4MPEG2 film.
 type Command =
@@ -49,9 +51,9 @@ BadRate is Shown {
 
 fn read_sheet(cues: Path) -> sheet.Sheet { sheet.parse(io.read_text(cues)) }
 
-fn plan(cues: Path, options: Plan) {
+fn print_plan(cues: Path, options: Plan) {
   rate = Rate.of(Fraction.parse(options.rate) else fail BadRate {}) else fail BadRate {}
-  io.write_stdout(Schedule(read_sheet(cues), rate).report())
+  io.write_stdout(plan.report(read_sheet(cues), rate))
 }
 
 // Ctrl-C cancels the save, which then removes its unfinished folder. That's hidden, and can be as
@@ -72,7 +74,7 @@ fn remove(folder: Path, out: Path?) {
 
 fn run(command: Command) {
   match command {
-    :plan(cues, options) => plan(cues.path(), options)
+    :plan(cues, options) => print_plan(cues.path(), options)
     :burn(cues, raw, options) => {
       music = read_sheet(cues.path())
       var footage = Footage.of_raw(io.reader_or_stdin(raw.path()), options.frames)
@@ -105,6 +107,7 @@ fn main() -> u8 {
       error.Error(reason) => report(2, "{command.output_name()}: {reason}")
       BadRate(reason) => report(2, reason.text())
       sheet.Error(reason) => report(1, reason.text())
+      timecode.Error(reason) => report(1, reason.text())
       overlay.Undrawable(reason) => report(1, reason.text())
       reel.Error(reason) => report(1, reason.text())
       burned.Error(reason) => report(1, reason.text())

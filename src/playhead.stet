@@ -4,8 +4,9 @@
 // asked for, so no error can build up.
 import ./fraction { Fraction }
 import ./ratio { Ratio }
-import ./sheet { Sheet, Span }
+import ./sheet { Sheet, Span, Time }
 import ./tempo_map { TempoMap }
+import ./timecode { Ruler }
 
 pub type Rate = Fraction where not it.is_zero()  // Frames a second.
 
@@ -40,12 +41,33 @@ pub fn frames_in(span: Span, rate: Rate) -> Fraction {
   }
 }
 
+// Returns the labels of the reel's frames, if the sheet has a `reel` line. It fails if any of the
+// sheet's timecodes is wrong.
+pub fn ruler_of(music: Sheet, rate: Rate) -> Ruler? {
+  Ruler.of_reel(try music.reel, music.timecodes, rate)
+}
+
+// `time` and `ruler` are from one sheet.
+pub fn time_in(time: Time, ruler: Ruler?, rate: Rate) -> Fraction {
+  match time {
+    :after(span) => frames_in(span, rate)
+    :at(label) => {
+      labels = ruler else panic("a sheet with a timecode has a `reel` line")
+      Fraction.of_whole(labels.frame_of(label) catch _ {
+        panic("the ruler has the sheet's timecodes")
+      })
+    }
+  }
+}
+
 pub fn Playhead.new(music: Sheet, rate: Rate) -> Playhead {
   spec map = tempo_map.of(music, rate.value())
-  claim identical(result.map, map)
+  claim succeeds == tempo_map.is_playable(music, rate.value())
+  claim if succeeds { identical(result.map, map) }
 
+  ruler = ruler_of(music, rate)
   proof tempo_map.sheets_keep_moving(music, rate.value())
-  (sections, start) = (sections_of(music, rate), frames_in(music.start, rate))
+  (sections, start) = (sections_of(music, rate), time_in(music.start, ruler, rate))
   ends = end_of(sections, 0, start, proof_only(map))
   Playhead { sections, start, index: 0, begins: start, ends, map: proof_only(map) }
 }

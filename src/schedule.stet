@@ -88,9 +88,10 @@ pub fn Schedule.new(music: Sheet, rate: Rate) -> Schedule {
 
   spec map = tempo_map.of(music, rate.value())
   claim if succeeds { result.has_cues_of(music, rate) }
-  claim succeeds == every cue in music.cues {
-    promise_of(cue, map).frame < 1 << 32 and promise_of(cue, map).length < 1 << 32
-  }
+  claim succeeds
+    == (tempo_map.is_playable(music, rate.value()) and every cue in music.cues {
+      promise_of(cue, map).frame < 1 << 32 and promise_of(cue, map).length < 1 << 32
+    })
 
   proof cues_land_in_order(music, rate)
   var head = Playhead(music, rate), launches = List<Launch>(), flashes = List<Landing>()
@@ -179,27 +180,4 @@ fn with_lanes(launches: [Launch]) -> List<Streamer> {
     Launch { landing, flight, color } = launches[i]
     Streamer { landing, flight, color, lane: assigned[i] }
   })
-}
-
-// Returns a table of the cues, in the order they land.
-pub fn Schedule.report(self) -> Text {
-  var cues = @flashes.map(flash => (flash, copy "flash"))
-  for streamer in @streamers {
-    Streamer { landing, flight, color, lane } = streamer
-    cues.push(
-      (
-        landing,
-        "{color.name} streamer from frame {flight.first}, in lane {lane.index + 1} of {lane.count}",
-      )
-    )
-  }
-
-  cues.sort_by(((landing, _)) => (landing.frame, landing.line))
-  var report = row("place", "frame", "cue")
-  for (landing, cue) in cues { report.add(row(landing.place, "{landing.frame}", cue)) }
-  report
-}
-
-fn row(place: Str, frame: Str, cue: Str) -> Text {
-  "{place.pad_end(10)} {frame.pad_start(7)}  {cue}\n"
 }

@@ -2,9 +2,11 @@
 import ./fraction { Fraction }
 import ./meters { Bar, Meter, MeterNumber, Meters }
 import ./ratio
+import ./timecode { Stamp, Timecode }
 
 pub type Color = white | red | green | blue | yellow
 pub type Span = seconds(Fraction) | frames(Fraction)
+pub type Time = after(Span) | at(Timecode)  // A span counts from frame 0.
 pub type Signal = streamer(length: Span, color: Color) | flash
 
 // Here and below, `beat` is the number of beats since the music began. `place` is as it's written.
@@ -12,7 +14,9 @@ pub data Cue { line: Int, place: Text, beat: Fraction, signal: Signal }
 pub data Tempo { line: Int, beat: Fraction, whole_notes_per_minute: Fraction }
 
 pub type Sheet {
-  pub readonly start: Span,
+  pub readonly reel: Stamp?,
+  pub readonly timecodes: List<Stamp>,  // All the others, by line, to check once the rate is known.
+  pub readonly start: Time,
   pub readonly meters: Meters,
   pub readonly tempos: List<Tempo>,
   pub readonly cues: List<Cue>,
@@ -26,10 +30,13 @@ pub type Sheet {
   claim @cues.sorted((a, b) => a.beat.value().is_below(b.beat.value()))
 
 pub table Mistake  | message: Str {
-  unknown_line     | "expected `start`, or a place and then `meter`, `tempo`, `streamer`, `flash` or `end`"
+  unknown_line     | "expected `reel` or `start`, or a place and then `meter`, `tempo`, `streamer`, `flash` or `end`"
   bad_place        | "expected a place such as 12, 12:3 or 12:2.5, where bars and beats count from 1"
   no_such_beat     | "that bar doesn't have so many beats"
-  bad_start        | "expected a start such as `start 2.5s` or `start 48f`"
+  bad_start        | "expected a start such as `start 2.5s`, `start 48f` or `start 01:00:02:12`"
+  bad_reel         | "expected frame 0's timecode, such as `reel 01:00:00:00`"
+  bad_timecode     | "expected HH:MM:SS:FF or HH:MM:SS;FF, with two digits in each part, and MM and SS below 60"
+  no_reel          | "a timecode needs a line that gives frame 0's, such as `reel 01:00:00:00`"
   bad_meter        | "expected a meter such as `meter 3/4`"
   meter_inside_bar | "a meter can only change at the start of a bar"
   bad_tempo        | "expected a tempo above 0, such as `tempo 92.5` or `tempo 3/8=60`"
@@ -102,7 +109,9 @@ fn add_meter(edit changes: Map<Int, Meter>, place: Str, words: [Str]) {
 
 type Draft {
   meters: Meters,
-  start: Span? = none,
+  reel: Stamp? = none,
+  timecodes: List<Stamp> = [],
+  start: Time? = none,
   tempos: List<Tempo> = [],
   cues: List<Cue> = [],
   end: Fraction? = none,
@@ -112,10 +121,15 @@ type Draft {
 fn Draft.add(edit self, line: Int, words: [Str]) {
   match words {
     [] | [_, "meter", ..] => {}
+    ["reel", ..] => {
+      if @reel is not none { fail Mistake.repeated }
+      [_, word] = words else fail Mistake.bad_reel
+      @reel = Stamp { line, label: Timecode.parse(word) else fail Mistake.bad_timecode }
+    }
     ["start", ..] => {
       if @start is not none { fail Mistake.repeated }
-      [_, span] = words else fail Mistake.bad_start
-      @start = parse_span(span) else fail Mistake.bad_start
+      [_, word] = words else fail Mistake.bad_start
+      @start = @read_time(line, word) else fail Mistake.bad_start
     }
     [place, "tempo", ..] => {
       whole_notes_per_minute = parse_tempo(words[2..])
@@ -142,8 +156,29 @@ fn Draft.beat_at(self, place: Str) -> Fraction {
   Fraction(run.beats_before(bar)).plus(beats_in)
 }
 
+fn Draft.read_time(edit self, line: Int, word: Str) -> Time? {
+  if is_like_timecode(word) {
+    :at(@read_timecode(line, word))
+  } else {
+    :after(try parse_span(word))
+  }
+}
+
+fn Draft.read_timecode(edit self, line: Int, word: Str) -> Timecode {
+  label = Timecode.parse(word) else fail Mistake.bad_timecode
+  @timecodes.push(Stamp { line, label })
+  label
+}
+
+// It has four parts, where a place has at most two.
+fn is_like_timecode(word: Str) -> Bool { word.count(":") + word.count(";") == 3 }
+
 fn Draft.finish(take self) -> Sheet {
-  Draft { meters, start, end, .. } = self
+  if @reel is none and @timecodes.first() is some(stamp) {
+    fail Error.at_line(stamp.line, :no_reel)
+  }
+
+  Draft { meters, reel, timecodes, start, end, .. } = self
   var tempos = take @tempos, cues = take @cues
   tempos.sort_with((a, b) => a.beat.compare(b.beat) < 0)
   cues.sort_with((a, b) => a.beat.compare(b.beat) < 0)
@@ -157,7 +192,15 @@ fn Draft.finish(take self) -> Sheet {
     }
   }
 
-  Sheet { start: start else :frames(Fraction(0)), meters, tempos, cues, end }
+  Sheet {
+    reel,
+    timecodes,
+    start: start else :after(:frames(Fraction(0))),
+    meters,
+    tempos,
+    cues,
+    end,
+  }
 }
 
 // Reads BAR or BAR:BEAT, and returns the bar and how many beats into it the place is.

@@ -15,7 +15,7 @@ test "lines come in any order, and places follow the meters" {
     start 1.5s
     """)
 
-  expect sheet.start is :seconds(start) and has_value(start, 3, 2)
+  expect sheet.start is :after(:seconds(start)) and has_value(start, 3, 2)
   expect sheet.end is some(end) and has_value(end, 22)
 
   [opening, change] = sheet.tempos else panic("expected two tempos")
@@ -96,6 +96,13 @@ const mistakes: List<(Text, Mistake)> = [
   ("2 streamer 2", :bad_streamer),
   ("2 streamer 2s mauve", :bad_streamer),
   ("start 48", :bad_start),
+  ("start 1:00:00:00", :bad_timecode),
+  ("start 01:00:00:00", :no_reel),
+  ("reel", :bad_reel),
+  ("reel 01:00:00:00 24", :bad_reel),
+  ("reel 0s", :bad_timecode),
+  ("reel 01:60:00:00", :bad_timecode),
+  ("2 streamer 00:00:02:00", :bad_streamer),
   ("2 flash red", :extra_words),
   ("1:1.0 tempo 61", :repeated),
   ("3 meter 5/4", :repeated),
@@ -114,6 +121,7 @@ test "a mistake is refused with its line" {
 
 expect parse("1 tempo 1.99999999999999999999=60") succeeds
 expect parse("start 1s\nstart 2s") fails :at_line(2, :repeated)
+expect parse("reel 01:00:00:00\nreel 01:00:00:00") fails :at_line(2, :repeated)
 expect parse("") fails :no_opening_tempo
 expect parse("1:2 tempo 60") fails :no_opening_tempo
 

@@ -4,12 +4,18 @@
 // agree with it. Time is in frames, with frame n shown at time n.
 import ./meters { Run }
 import ./ratio { Ratio, whole }
-import ./sheet { Sheet, Span, Tempo }
+import ./sheet { Sheet, Span, Tempo, Time }
+import ./timecode { Stamp }
 
-pub spec data TempoMap { start: Span, tempos: List<Tempo>, runs: List<Run>, rate: Ratio }
+pub spec data TempoMap { start: Ratio, tempos: List<Tempo>, runs: List<Run>, rate: Ratio }
 
 pub spec fn of(music: Sheet, rate: Ratio) -> TempoMap {
-  TempoMap { start: music.start, tempos: music.tempos, runs: music.meters.runs, rate }
+  TempoMap {
+    start: time_in(music.start, music.reel, rate),
+    tempos: music.tempos,
+    runs: music.meters.runs,
+    rate,
+  }
 }
 
 // The frame that a beat belongs on.
@@ -21,7 +27,7 @@ pub spec fn TempoMap.time_of(self, beat: Ratio) -> Ratio {
 
   decreases count_below(@changes(), beat)
 
-  change = greatest_below(@changes(), beat) else return frames_in(@start, @rate)
+  change = greatest_below(@changes(), beat) else return @start
   proof fewer_are_below(@changes(), change, beat)
   @time_of(change).plus(beat.minus(change).times(@frames_per_beat(change)))
 }
@@ -51,6 +57,25 @@ pub spec fn frames_in(span: Span, rate: Ratio) -> Ratio {
   }
 }
 
+pub spec fn time_in(time: Time, reel: Stamp?, rate: Ratio) -> Ratio {
+  match time {
+    :after(span) => frames_in(span, rate)
+    :at(label) => {
+      first = reel else return whole(0)
+      whole(timecode.frames_between(first.label, label, rate.nearest()))
+    }
+  }
+}
+
+// Whether the sheet can be played at this rate.
+pub spec fn is_playable(music: Sheet, rate: Ratio) -> Bool {
+  if music.reel is some(reel) {
+    timecode.are_valid(reel, music.timecodes, rate.nearest())
+  } else {
+    true
+  }
+}
+
 spec fn greatest_below(beats: [Ratio], limit: Ratio) -> Ratio? {
   opaque
 
@@ -70,9 +95,7 @@ spec fn greatest_below(beats: [Ratio], limit: Ratio) -> Ratio? {
 
 // ## What follows from it
 
-pub proof fn begins_at_start(map: TempoMap) {
-  claim map.time_of(whole(0)) == frames_in(map.start, map.rate)
-}
+pub proof fn begins_at_start(map: TempoMap) { claim map.time_of(whole(0)) == map.start }
 
 pub proof fn last_settings_apply(map: TempoMap, beat: Ratio, tempo: Int, run: Int) {
   require 0 <= tempo < map.tempos.size, 0 <= run < map.runs.size

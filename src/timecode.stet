@@ -34,6 +34,9 @@ pub Timecode is Shown {
   }
 }
 
+// A timecode, and the line that it's written on.
+pub data Stamp { line: Int, label: Timecode }
+
 pub table Mistake | message: Str {
   unfit_rate      | "timecode needs a frame rate that rounds to a number from 1 to 100"
   unfit_for_drop  | "drop-frame timecode needs a frame rate that rounds to 30 or 60"
@@ -43,11 +46,17 @@ pub table Mistake | message: Str {
   before_reel     | "this timecode is before the reel's"
 }
 
+pub data Error { line: Int, mistake: Mistake }
+
+pub Error is Shown {
+  fn text(self) -> Text { "line {@line}: {@mistake.message}" }
+}
+
 // The labels of one reel's frames. `first` is frame 0's.
 pub type Ruler { pub readonly per_second: PerSecond, pub readonly first: Timecode }
   claim can_begin(@first, @per_second)
 
-pub fn Ruler.new(first: Timecode, rate: Fraction) -> Ruler {
+fn Ruler.new(first: Timecode, rate: Fraction) -> Ruler {
   claim succeeds == can_begin(first, rate.value().nearest())
   claim if succeeds {
     result.first == first and result.per_second == rate.value().nearest()
@@ -58,6 +67,21 @@ pub fn Ruler.new(first: Timecode, rate: Fraction) -> Ruler {
   if first.is_drop and per_second is not 30 | 60 { fail Mistake.unfit_for_drop }
   check_exists(first, per_second)
   Ruler { per_second, first }
+}
+
+// Returns the ruler that a `reel` line gives, and fails unless it has all the other timecodes.
+pub fn Ruler.of_reel(reel: Stamp, others: [Stamp], rate: Fraction) -> Ruler {
+  claim succeeds == are_valid(reel, others, rate.value().nearest())
+  claim if succeeds {
+    result.first == reel.label and result.per_second == rate.value().nearest()
+  }
+
+  ruler = Ruler(reel.label, rate) catch mistake { fail Error { line: reel.line, mistake } }
+  for stamp in others {
+    _ = ruler.frame_of(stamp.label) catch mistake { fail Error { line: stamp.line, mistake } }
+  }
+
+  ruler
 }
 
 // Fails unless one of the reel's frames has this label.
@@ -129,10 +153,15 @@ spec fn drops(label: Timecode, per_second: Int) -> Int {
 }
 
 // Whether a reel can have this label on frame 0.
-pub spec fn can_begin(first: Timecode, per_second: Int) -> Bool {
+spec fn can_begin(first: Timecode, per_second: Int) -> Bool {
   1 <= per_second <= 100
     and (not first.is_drop or per_second == 30 or per_second == 60)
     and exists(first, per_second)
+}
+
+pub spec fn are_valid(reel: Stamp, others: [Stamp], per_second: Int) -> Bool {
+  can_begin(reel.label, per_second)
+    and every stamp in others { is_on_reel(stamp.label, reel.label, per_second) }
 }
 
 pub spec fn is_on_reel(label: Timecode, first: Timecode, per_second: Int) -> Bool {

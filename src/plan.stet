@@ -1,0 +1,43 @@
+// Lists where everything in a sheet falls, in the picture and in the music.
+import big { Nat }
+import ./playhead { Rate }
+import ./schedule { Landing, Schedule }
+import ./sheet { Sheet }
+
+data Row { frame: Nat, line: Int, place: Text, what: Text }
+
+// Returns a table, in order of frame and then of line.
+pub fn report(music: Sheet, rate: Rate) -> Text {
+  var rows = cue_rows(Schedule(music, rate))
+  rows.sort_by(row => row.line)
+  rows.sort_with((a, b) => a.frame.compare(b.frame) < 0)
+
+  ruler = playhead.ruler_of(music, rate)
+  var text = in_columns("place", "frame", ruler.map(_ => copy "timecode"), "cue")
+  for row in rows {
+    label = ruler.map(labels => labels.label_of(row.frame).text())
+    text.add(in_columns(row.place, row.frame.decimal(), label, row.what))
+  }
+
+  text
+}
+
+fn in_columns(place: Str, frame: Str, timecode: Text?, what: Str) -> Text {
+  column = if timecode is some(label) { "{label.pad_end(11)}  " } else { "" }
+  "{place.pad_end(10)} {frame.pad_start(7)}  {column}{what}\n"
+}
+
+fn cue_rows(cues: Schedule) -> List<Row> {
+  var rows = cues.flashes.map(flash => cue_row(flash, "flash"))
+  for streamer in cues.streamers {
+    (color, first, lane) = (streamer.color.name, streamer.flight.first, streamer.lane)
+    what = "{color} streamer from frame {first}, in lane {lane.index + 1} of {lane.count}"
+    rows.push(cue_row(streamer.landing, what))
+  }
+
+  rows
+}
+
+fn cue_row(cue: Landing, what: Str) -> Row {
+  Row { frame: Nat.from_u64(u64(cue.frame)), line: cue.line, place: cue.place, what }
+}
