@@ -165,6 +165,13 @@ pub fn Fraction.nearest(self) -> Int? {
   whole_part(@top.add(@top).add(@bottom), @bottom.add(@bottom))
 }
 
+// Rounds down.
+pub fn Fraction.floor(self) -> Nat {
+  claim 0 <= @numerator() - result.value() * @denominator() < @denominator()
+
+  divide(@top, @bottom).quotient
+}
+
 // Rounds up. It's none if the result doesn't fit in an Int.
 pub fn Fraction.ceiling(self) -> Int? {
   claim if result is some(whole) { 0 <= whole * @denominator() - @numerator() < @denominator() }

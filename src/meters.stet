@@ -2,6 +2,8 @@
 //
 // A beat is the note that the meter's lower number names, so a bar of 6/8 has six. Bars and the
 // beats within them count from 1, as musicians do, and the running count from 0.
+import big { Nat }
+import ./fraction
 
 pub const last_bar = 1_000_000_000
 
@@ -74,4 +76,12 @@ pub fn Meters.count(self, beat: Int) -> Count? {
     ((beat - run.first_beat) / run.meter.beats, (beat - run.first_beat) % run.meter.beats)
   if bars > last_bar - run.first_bar { return none }
   Count { bar: run.first_bar + bars, beat: beats + 1 }
+}
+
+// Returns a beat's bar, and how many beats into it that is. Unlike `count`, it has no last bar.
+pub fn Meters.locate(self, beat: Nat) -> (Nat, Int) {
+  run = @runs[@runs.partition_point(it => Nat.from_u64(u64(it.first_beat)).compare(beat) <= 0) - 1]
+  in_run = beat.checked_sub(Nat.from_u64(u64(run.first_beat))) else panic("the run has begun")
+  (bars, beats) = fraction.split(in_run, run.meter.beats)
+  (bars.add(Nat.from_u64(u64(run.first_bar))), beats)
 }

@@ -13,6 +13,7 @@ test "it counts as a conductor would, a beat at a time" (written: List<(EarlyBar
     expect meters.run_of(bar).beats_before(bar) == beats_so_far
     for beat in 1..=meter.beats {
       expect meters.count(beats_so_far) == Count { bar, beat }
+      expect meters.locate(Nat.from_u64(u64(beats_so_far))) == (Nat.from_u64(u64(bar)), beat - 1)
       beats_so_far += 1
     }
   }

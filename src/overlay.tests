@@ -109,3 +109,9 @@ test "the counter shows bars and beats past nine" {
   seen = watch("1 meter 12/16", 12 * 101, mark => count_in(mark))
   for frame, counts in seen { expect counts == ["{frame / 12 + 1}:{frame % 12 + 1}"] }
 }
+
+test "locked cues are drawn before the music starts" {
+  text = "reel 01:00:00:00\nstart 9s\n01:00:00:02 streamer 1f\n01:00:00:03 flash\n01:00:00:00 flash"
+  expect watch(text, 4, mark => bar_in(mark)) == [[], [(512, 0, 8)], [(240 * parts, 0, 8)], []]
+  expect watch(text, 4, mark => opacity_in(mark)) == [[256], [128], [51], [256]]
+}

@@ -1,10 +1,13 @@
 // Lists where everything in a sheet falls, in the picture and in the music.
 import big { Nat }
-import ./playhead { Rate }
+import ./fraction { Fraction }
+import ./meters { Meters }
+import ./playhead { Playhead, Rate }
 import ./schedule { Landing, Schedule }
 import ./sheet { Sheet }
 
-data Row { frame: Nat, line: Int, place: Text, what: Text }
+// A locked cue has no place, until its frame's is looked up.
+data Row { frame: Nat, line: Int, place: Text?, what: Text }
 
 // Returns a table, in order of frame and then of line.
 pub fn report(music: Sheet, rate: Rate) -> Text {
@@ -13,10 +16,12 @@ pub fn report(music: Sheet, rate: Rate) -> Text {
   rows.sort_with((a, b) => a.frame.compare(b.frame) < 0)
 
   ruler = playhead.ruler_of(music, rate)
+  var head = Playhead(music, rate)
   var text = in_columns("place", "frame", ruler.map(_ => copy "timecode"), "cue")
   for row in rows {
+    place = row.place else place_of(head.beat_at(Fraction.of_whole(row.frame)), music.meters)
     label = ruler.map(labels => labels.label_of(row.frame).text())
-    text.add(in_columns(row.place, row.frame.decimal(), label, row.what))
+    text.add(in_columns(place, row.frame.decimal(), label, row.what))
   }
 
   text
@@ -40,4 +45,12 @@ fn cue_rows(cues: Schedule) -> List<Row> {
 
 fn cue_row(cue: Landing, what: Str) -> Row {
   Row { frame: Nat.from_u64(u64(cue.frame)), line: cue.line, place: cue.place, what }
+}
+
+// Returns BAR:BEAT, with the beat rounded down to two decimals, or "-" before the music starts.
+fn place_of(beat: Fraction?, meters: Meters) -> Text {
+  beats = beat else return "-"
+  (whole, hundredths) = fraction.split(beats.times(Fraction(100)).floor(), 100)
+  (bar, beats_in) = meters.locate(whole)
+  "{bar.decimal()}:{beats_in + 1}.{hundredths.zero_pad(2)}"
 }

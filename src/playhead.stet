@@ -72,14 +72,9 @@ pub fn Playhead.new(music: Sheet, rate: Rate) -> Playhead {
   Playhead { sections, start, index: 0, begins: start, ends, map: proof_only(map) }
 }
 
-// Returns the frame nearest this many beats into the music, or none if that's beyond an Int.
-pub fn Playhead.frame_of(edit self, beat: Fraction) -> Int? {
-  claim identical(@map, old @map)
-  claim if result is some(frame) {
-    frame == @map.frame_of(beat.value())
-  } else {
-    @map.frame_of(beat.value()) > Int.max_value()
-  }
+// Returns the time at which this many beats of the music have been played.
+pub fn Playhead.time_of(edit self, beat: Fraction) -> Fraction {
+  claim identical(@map, old @map) and result.value() == @map.time_of(beat.value())
 
   if beat.compare(@sections[@index].beat) < 0 { @enter(0, @start) }
   while @ends is some(ends) and @sections[@index + 1].beat.compare(beat) <= 0 {
@@ -90,11 +85,11 @@ pub fn Playhead.frame_of(edit self, beat: Fraction) -> Int? {
   }
 
   proof is_steady_in_section(@sections, @map, @index, beat.value())
-  @sections[@index].time_of(beat, @begins).nearest()
+  @sections[@index].time_of(beat, @begins)
 }
 
-// Returns how far the music has got by this frame: the beats below the result are those for which
-// `frame_of` gives this frame or an earlier one.
+// Returns how far the music has got by this frame: the beats below the result are those that land
+// on this frame or an earlier one.
 pub fn Playhead.beats_reached(edit self, frame: Size) -> Fraction {
   claim identical(@map, old @map)
   claim every beat: Ratio {
@@ -105,6 +100,18 @@ pub fn Playhead.beats_reached(edit self, frame: Size) -> Fraction {
   }
 
   time = Fraction(2 * frame + 1, 2)  // From here on, the next frame is the nearest.
+  @beat_at(time) else Fraction(0)
+}
+
+// Returns how many beats into the music this time is, or none if the music hasn't begun.
+pub fn Playhead.beat_at(edit self, time: Fraction) -> Fraction? {
+  claim identical(@map, old @map)
+  claim if result is some(beat) {
+    @map.time_of(beat.value()) == time.value()
+  } else {
+    time.value().is_below(@map.time_of(ratio.whole(0)))
+  }
+
   if @index > 0 and time.compare(@begins) < 0 { @enter(0, @start) }
   while @ends is some(ends) and ends.compare(time) <= 0 {
     invariant identical(@map, old @map)
@@ -113,7 +120,7 @@ pub fn Playhead.beats_reached(edit self, frame: Size) -> Fraction {
     @enter(@index + 1, ends)
   }
 
-  elapsed = time.minus(@begins) else return Fraction(0)  // The music hasn't begun.
+  elapsed = try time.minus(@begins)
   proof finds_beat_in_section(@sections, @map, @index, time.value())
   section = @sections[@index]
   section.beat.plus(elapsed.over(section.frames_per_beat))

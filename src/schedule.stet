@@ -1,15 +1,17 @@
 // Puts each cue of a sheet on its frame, and each streamer in its lane.
+import ./fraction { Fraction }
 import ./lanes { Flight, Lane }
 import ./playhead { Playhead, Rate }
-import ./ratio
-import ./sheet { Color, Cue, Sheet }
-import ./tempo_map { TempoMap }
+import ./ratio { Ratio }
+import ./sheet { Color, Sheet, Signal }
+import ./tempo_map
 
 // Years of film, and small enough to multiply by a position in the picture.
 pub type Frame = Int where 0 <= it < 1 << 32
 
-// The line and place that a cue was written at, and the frame nearest its beat.
-pub data Landing { line: Int, place: Text, frame: Frame }
+// The line and place that a cue was written at, and the frame nearest its beat. A cue that's locked
+// to picture has no place.
+pub data Landing { line: Int, place: Text?, frame: Frame }
 
 // A streamer that would set off before the reel begins has a negative `flight.first`.
 pub data Streamer { landing: Landing, flight: Flight, color: Color, lane: Lane }
@@ -35,37 +37,47 @@ pub spec fn have_own_lanes(streamers: [Streamer]) -> Bool {
 
 // Whether it has each of the sheet's cues once, as it was asked for, and nothing else.
 pub spec fn Schedule.has_cues_of(self, music: Sheet, rate: Rate) -> Bool {
-  map = tempo_map.of(music, rate.value())
-  @flashes.map(flash => flash.promise(0, :white))
-      == promises(music.cues.filter(cue => cue.signal is :flash), map)
+  is_permutation(
+    @flashes.map(flash => flash.promise(0, none)),
+    promises(music, rate.value()).filter(it => it.color is none),
+  )
     and is_permutation(
       @streamers.map(it => it.promise()),
-      promises(music.cues.filter(cue => cue.signal is not :flash), map),
+      promises(music, rate.value()).filter(it => it.color is not none),
     )
 }
 
-// All that a cue asks for, in frames. A flash counts as white, with no length.
-pub spec data Promise { line: Int, place: Text, frame: Int, length: Int, color: Color }
+// All that a cue asks for, in frames. A flash has no length and no color.
+pub spec data Promise { line: Int, place: Text?, frame: Int, length: Int, color: Color? }
 
-spec fn promises(cues: [Cue], map: TempoMap) -> [Promise] { cues.map(cue => promise_of(cue, map)) }
-
-spec fn promise_of(cue: Cue, map: TempoMap) -> Promise {
-  opaque
-  flash = Promise {
-    line: cue.line,
-    place: cue.place,
-    frame: map.frame_of(cue.beat.value()),
-    length: 0,
-    color: :white,
-  }
-
-  :streamer(span, color) = cue.signal else return flash
-  Promise { ..flash, length: tempo_map.frames_in(span, map.rate).nearest(), color }
+spec fn promises(music: Sheet, rate: Ratio) -> [Promise] {
+  map = tempo_map.of(music, rate)
+  music.cues.map(
+    cue => promise_of(cue.line, cue.place, map.time_of(cue.beat.value()), cue.signal, rate)
+  )
+    + music.locked.map(
+      cue => promise_of(
+        cue.line,
+        none,
+        tempo_map.time_in(:at(cue.label), music.reel, rate),
+        cue.signal,
+        rate,
+      )
+    )
 }
+
+spec fn promise_of(line: Int, place: Text?, time: Ratio, signal: Signal, rate: Ratio) -> Promise {
+  opaque
+  flash = Promise { line, place, frame: time.nearest(), length: 0, color: none }
+  :streamer(span, color) = signal else return flash
+  Promise { ..flash, length: tempo_map.frames_in(span, rate).nearest(), color }
+}
+
+spec fn Promise.is_in_reach(self) -> Bool { @frame < 1 << 32 and @length < 1 << 32 }
 
 spec fn Streamer.promise(self) -> Promise { @landing.promise(@flight.last - @flight.first, @color) }
 
-spec fn Landing.promise(self, length: Int, color: Color) -> Promise {
+spec fn Landing.promise(self, length: Int, color: Color?) -> Promise {
   Promise { line: @line, place: @place, frame: @frame, length, color }
 }
 
@@ -77,86 +89,72 @@ pub OutOfReach is Shown {
   }
 }
 
-data Launch { landing: Landing, flight: Flight, color: Color }
+// `side` is -1, 0 or 1 if the cue's exact time is before its frame's, the same or after it.
+data Arrival { landing: Landing, side: Int, flight: Flight, color: Color? }
+  where flight.last == landing.frame
 
-spec fn Launch.promise(self) -> Promise { @landing.promise(@flight.last - @flight.first, @color) }
+spec fn Arrival.promise(self) -> Promise { @landing.promise(@flight.last - @flight.first, @color) }
 
 pub fn Schedule.new(music: Sheet, rate: Rate) -> Schedule {
   claim if succeeds {
-    result.streamers.size + result.flashes.size == music.cues.size
+    result.streamers.size + result.flashes.size == music.cues.size + music.locked.size
   }
 
-  spec map = tempo_map.of(music, rate.value())
   claim if succeeds { result.has_cues_of(music, rate) }
   claim succeeds
-    == (tempo_map.is_playable(music, rate.value()) and every cue in music.cues {
-      promise_of(cue, map).frame < 1 << 32 and promise_of(cue, map).length < 1 << 32
-    })
+    == (tempo_map.is_playable(music, rate.value())
+      and every promise in promises(music, rate.value()) { promise.is_in_reach() })
 
-  proof cues_land_in_order(music, rate)
-  var head = Playhead(music, rate), launches = List<Launch>(), flashes = List<Landing>()
-  for at, cue in music.cues {
-    invariant launches.size + flashes.size == at
-    invariant identical(head.map, map)
-    invariant flashes.map(flash => flash.promise(0, :white))
-      == promises(music.cues[..at].filter(it => it.signal is :flash), map)
-    invariant launches.map(launch => launch.promise())
-      == promises(music.cues[..at].filter(it => it.signal is not :flash), map)
-    invariant every launch in launches { launch.flight.last == launch.landing.frame }
-    invariant every done in music.cues[..at] {
-      promise_of(done, map).frame < 1 << 32 and promise_of(done, map).length < 1 << 32
-    }
-
-    invariant flashes.sorted((a, b) => a.frame < b.frame)
-    invariant every flash in flashes {
-      every i in at..music.cues.size { flash.frame <= map.frame_of(music.cues[i].beat.value()) }
-    }
-
-    proof one_more_cue(music.cues, at, map)
-    prove promise_of(cue, map).frame == map.frame_of(cue.beat.value())
-    frame = as_frame(head.frame_of(cue.beat), cue.line)
-    landing = Landing { line: cue.line, place: cue.place, frame }
-    match cue.signal {
-      :flash => flashes.push(landing)
-      :streamer(span, color) => {
-        length = as_frame(playhead.frames_in(span, rate).nearest(), cue.line)
-        launches.push(Launch {
-          landing,
-          flight: Flight { first: frame - length, last: frame },
-          color,
-        })
-
-        prove launches[launches.size - 1].promise() == promise_of(cue, map)
-      }
-    }
-  }
-
-  spec as_written = launches
-  launches.sort_by(launch => launch.flight.first)
-  proof permutation_map(launches, as_written, launch => launch.promise())
-  Schedule { streamers: with_lanes(launches), flashes }
+  var arrivals = arrivals_of(music, rate)
+  arrivals.sort_by(arrival => arrival.order())
+  flashes = arrivals.filter(arrival => arrival.color is none).map(flash => flash.landing)
+  Schedule { streamers: with_lanes(arrivals.filter(arrival => arrival.color is not none)), flashes }
 }
 
-proof fn one_more_cue(cues: [Cue], at: Int, map: TempoMap) {
-  require 0 <= at < cues.size
-  claim promises(cues[..at + 1].filter(it => it.signal is not :flash), map)
-    == promises(cues[..at].filter(it => it.signal is not :flash), map)
-      + if cues[at].signal is :flash { [] } else { [promise_of(cues[at], map)] }
+// Orders cues by when they set off, then by their exact arrival, and then by line. Exact times are
+// too large to keep. But only cues on beats can be to one side of their frame, and the sheet has
+// those in order, which a sort keeps.
+fn Arrival.order(self) -> (Int, Int, Int, Int) {
+  (@flight.first, @flight.last, @side, if @side == 0 { @landing.line } else { 0 })
 }
 
-proof fn cues_land_in_order(music: Sheet, rate: Rate) {
-  require rate.value() != ratio.whole(0)
+fn arrivals_of(music: Sheet, rate: Rate) -> List<Arrival> {
+  spec asked = promises(music, rate.value())
+  claim succeeds
+    == (tempo_map.is_playable(music, rate.value())
+      and every promise in asked { promise.is_in_reach() })
+  claim if succeeds { result.map(arrival => arrival.promise()) == asked }
 
-  spec map = tempo_map.of(music, rate.value())
-  spec cues = music.cues
-  claim every j in 0..cues.size {
-    every i in 0..j {
-      map.frame_of(cues[i].beat.value()) <= map.frame_of(cues[j].beat.value())
-    }
-  } by {
-    tempo_map.sheets_keep_moving(music, rate.value())
-    tempo_map.frames_keep_order(map, cues[i].beat.value(), cues[j].beat.value())
+  var head = Playhead(music, rate), arrivals = List<Arrival>()
+  for cue in music.cues {
+    arrivals.push(Arrival(cue.line, cue.place, head.time_of(cue.beat), cue.signal, rate))
   }
+
+  ruler = playhead.ruler_of(music, rate)
+  for cue in music.locked {
+    time = playhead.time_in(:at(cue.label), ruler, rate)
+    arrivals.push(Arrival(cue.line, none, time, cue.signal, rate))
+  }
+
+  arrivals
+}
+
+fn Arrival.new(line: Int, place: Text?, time: Fraction, signal: Signal, rate: Rate) -> Arrival {
+  spec asked = promise_of(line, place, time.value(), signal, rate.value())
+  claim succeeds == asked.is_in_reach()
+  claim if succeeds { result.promise() == asked }
+
+  frame = as_frame(time.nearest(), line)
+  flash = Arrival {
+    landing: Landing { line, place, frame },
+    side: time.compare(Fraction(frame)),
+    flight: Flight { first: frame, last: frame },
+    color: none,
+  }
+
+  :streamer(span, color) = signal else return flash
+  length = as_frame(playhead.frames_in(span, rate).nearest(), line)
+  Arrival { ..flash, flight: Flight { first: frame - length, last: frame }, color }
 }
 
 fn as_frame(number: Int?, line: Int) -> Frame {
@@ -164,7 +162,7 @@ fn as_frame(number: Int?, line: Int) -> Frame {
   fail OutOfReach { line }
 }
 
-fn with_lanes(launches: [Launch]) -> List<Streamer> {
+fn with_lanes(launches: [Arrival]) -> List<Streamer> {
   proved require launches.sorted((a, b) => a.flight.first < b.flight.first)
   claim result.size == launches.size
   claim have_own_lanes(result)
@@ -177,7 +175,7 @@ fn with_lanes(launches: [Launch]) -> List<Streamer> {
 
   assigned = lanes.assign(launches.map(launch => launch.flight))
   List.filled_by(launches.size, i => {
-    Launch { landing, flight, color } = launches[i]
+    Arrival { landing, flight, color: some(color), .. } = launches[i] else panic("it's a streamer")
     Streamer { landing, flight, color, lane: assigned[i] }
   })
 }

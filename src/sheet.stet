@@ -11,6 +11,7 @@ pub type Signal = streamer(length: Span, color: Color) | flash
 
 // Here and below, `beat` is the number of beats since the music began. `place` is as it's written.
 pub data Cue { line: Int, place: Text, beat: Fraction, signal: Signal }
+pub data LockedCue { line: Int, label: Timecode, signal: Signal }
 pub data Tempo { line: Int, beat: Fraction, whole_notes_per_minute: Fraction }
 
 pub type Sheet {
@@ -20,6 +21,7 @@ pub type Sheet {
   pub readonly meters: Meters,
   pub readonly tempos: List<Tempo>,
   pub readonly cues: List<Cue>,
+  pub readonly locked: List<LockedCue>,
   pub readonly end: Fraction?,
 }
   // There's a tempo from beat 0 on, and the music never stands still.
@@ -32,6 +34,7 @@ pub type Sheet {
 pub table Mistake  | message: Str {
   unknown_line     | "expected `reel` or `start`, or a place and then `meter`, `tempo`, `streamer`, `flash` or `end`"
   bad_place        | "expected a place such as 12, 12:3 or 12:2.5, where bars and beats count from 1"
+  locked_place     | "only a streamer or a flash can have a timecode for its place"
   no_such_beat     | "that bar doesn't have so many beats"
   bad_start        | "expected a start such as `start 2.5s`, `start 48f` or `start 01:00:02:12`"
   bad_reel         | "expected frame 0's timecode, such as `reel 01:00:00:00`"
@@ -101,7 +104,7 @@ fn each_line(lines: [Str], handle: fn(Int, [Str]) fails Mistake) {
 }
 
 fn add_meter(edit changes: Map<Int, Meter>, place: Str, words: [Str]) {
-  (bar, beats_in) = parse_place(place) else fail Mistake.bad_place
+  (bar, beats_in) = read_place(place)
   if not beats_in.is_zero() { fail Mistake.meter_inside_bar }
   if changes.has(bar) { fail Mistake.repeated }
   changes[bar] = parse_meter(words) else fail Mistake.bad_meter
@@ -114,6 +117,7 @@ type Draft {
   start: Time? = none,
   tempos: List<Tempo> = [],
   cues: List<Cue> = [],
+  locked: List<LockedCue> = [],
   end: Fraction? = none,
 }
   claim every tempo in @tempos { tempo.whole_notes_per_minute.value() != ratio.whole(0) }
@@ -136,10 +140,9 @@ fn Draft.add(edit self, line: Int, words: [Str]) {
       @tempos.push(Tempo { line, beat: @beat_at(place), whole_notes_per_minute })
     }
     [place, "streamer", ..] => {
-      signal = parse_streamer(words[2..]) else fail Mistake.bad_streamer
-      @cues.push(Cue { line, place, beat: @beat_at(place), signal })
+      @add_cue(line, place, parse_streamer(words[2..]) else fail Mistake.bad_streamer)
     }
-    [place, "flash"] => @cues.push(Cue { line, place, beat: @beat_at(place), signal: :flash })
+    [place, "flash"] => @add_cue(line, place, :flash)
     [place, "end"] => {
       if @end is not none { fail Mistake.repeated }
       @end = @beat_at(place)
@@ -149,8 +152,17 @@ fn Draft.add(edit self, line: Int, words: [Str]) {
   }
 }
 
+fn Draft.add_cue(edit self, line: Int, place: Str, take signal: Signal) {
+  if is_like_timecode(place) {
+    label = @read_timecode(line, place)
+    @locked.push(LockedCue { line, label, signal })
+  } else {
+    @cues.push(Cue { line, place, beat: @beat_at(place), signal })
+  }
+}
+
 fn Draft.beat_at(self, place: Str) -> Fraction {
-  (bar, beats_in) = parse_place(place) else fail Mistake.bad_place
+  (bar, beats_in) = read_place(place)
   run = @meters.run_of(bar)
   if beats_in.compare(Fraction(run.meter.beats)) >= 0 { fail Mistake.no_such_beat }
   Fraction(run.beats_before(bar)).plus(beats_in)
@@ -178,7 +190,7 @@ fn Draft.finish(take self) -> Sheet {
     fail Error.at_line(stamp.line, :no_reel)
   }
 
-  Draft { meters, reel, timecodes, start, end, .. } = self
+  Draft { meters, reel, timecodes, start, locked, end, .. } = self
   var tempos = take @tempos, cues = take @cues
   tempos.sort_with((a, b) => a.beat.compare(b.beat) < 0)
   cues.sort_with((a, b) => a.beat.compare(b.beat) < 0)
@@ -199,8 +211,14 @@ fn Draft.finish(take self) -> Sheet {
     meters,
     tempos,
     cues,
+    locked,
     end,
   }
+}
+
+fn read_place(word: Str) -> (Bar, Fraction) {
+  if is_like_timecode(word) { fail Mistake.locked_place }
+  parse_place(word) else fail Mistake.bad_place
 }
 
 // Reads BAR or BAR:BEAT, and returns the bar and how many beats into it the place is.

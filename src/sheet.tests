@@ -103,6 +103,10 @@ const mistakes: List<(Text, Mistake)> = [
   ("reel 0s", :bad_timecode),
   ("reel 01:60:00:00", :bad_timecode),
   ("2 streamer 00:00:02:00", :bad_streamer),
+  ("01:00:00:00 flash", :no_reel),
+  ("1:00:00:00 flash", :bad_timecode),
+  ("01:00:00:00 tempo 60", :locked_place),
+  ("01:00:00;00 meter 3/4", :locked_place),
   ("2 flash red", :extra_words),
   ("1:1.0 tempo 61", :repeated),
   ("3 meter 5/4", :repeated),
@@ -122,6 +126,8 @@ test "a mistake is refused with its line" {
 expect parse("1 tempo 1.99999999999999999999=60") succeeds
 expect parse("start 1s\nstart 2s") fails :at_line(2, :repeated)
 expect parse("reel 01:00:00:00\nreel 01:00:00:00") fails :at_line(2, :repeated)
+expect parse("reel 01:00:00:00\n1 tempo 60\n01:00:09:00 end") fails :at_line(3, :locked_place)
+expect parse("reel 01:00:00:00\n01:00:09:00 flash") fails :no_opening_tempo
 expect parse("") fails :no_opening_tempo
 expect parse("1:2 tempo 60") fails :no_opening_tempo
 
