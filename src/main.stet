@@ -4,6 +4,7 @@ import io
 import sockets
 import system
 import ./burned { Footage }
+import ./fitting
 import ./fraction { Fraction }
 import ./overlay
 import ./plan
@@ -108,6 +109,7 @@ fn main() -> u8 {
       BadRate(reason) => report(2, reason.text())
       sheet.Error(reason) => report(1, reason.text())
       timecode.Error(reason) => report(1, reason.text())
+      fitting.Unmet(reason) => report(1, reason.text())
       overlay.Undrawable(reason) => report(1, reason.text())
       reel.Error(reason) => report(1, reason.text())
       burned.Error(reason) => report(1, reason.text())

@@ -115,3 +115,9 @@ test "locked cues are drawn before the music starts" {
   expect watch(text, 4, mark => bar_in(mark)) == [[], [(512, 0, 8)], [(240 * parts, 0, 8)], []]
   expect watch(text, 4, mark => opacity_in(mark)) == [[256], [128], [51], [256]]
 }
+
+test "the counter and its end follow a hit, which draws nothing and may be past the reel" {
+  text = "1 meter 2/4\n2 hit 4f\n3 hit 16f\n2:2 end\n9 hit 64f"
+  expect watch(text, 11, mark => count_in(mark) else copy "other").map(seen => seen.join("+"))
+    == ["1:1", "1:1", "1:2", "1:2", "2:1", "2:1", "2:1", "2:1", "2:1", "2:1", ""]
+}

@@ -2,6 +2,7 @@
 //
 // Time is measured in frames, with frame n shown at time n. It's never rounded until a frame is
 // asked for, so no error can build up.
+import ./fitting { Fit }
 import ./fraction { Fraction }
 import ./ratio { Ratio }
 import ./sheet { Sheet, Span, Time }
@@ -10,15 +11,18 @@ import ./timecode { Ruler }
 
 pub type Rate = Fraction where not it.is_zero()  // Frames a second.
 
-// A stretch of music with one tempo and one meter, which lasts until the next.
-data Section { beat: Fraction, frames_per_beat: Fraction }
+// A stretch of music with one tempo, one meter and no hit inside it, which lasts until the next.
+// `written_pace` is its frames per beat before fitting, and `next_hit` counts the hits up to it.
+pub data Section { beat: Fraction, written_pace: Fraction, next_hit: Size }
 
-// After many tempo changes, an exact time runs to kilobytes. So a playhead keeps only the times at
-// which its present section begins and ends, and is quickest when it's asked in order.
+// After many tempo changes, an exact time runs to kilobytes, and so does a fitted tempo. So a
+// playhead keeps them only for its present section, and is quickest when it's asked in order.
 pub type Playhead {
   sections: List<Section>,
+  fits: List<Fit>,
   start: Fraction,
   index: Size,
+  frames_per_beat: Fraction,
   begins: Fraction,
   ends: Fraction?,
   pub readonly map: ProofOnly<TempoMap>,
@@ -66,10 +70,21 @@ pub fn Playhead.new(music: Sheet, rate: Rate) -> Playhead {
   claim if succeeds { identical(result.map, map) }
 
   ruler = ruler_of(music, rate)
-  proof tempo_map.sheets_keep_moving(music, rate.value())
   (sections, start) = (sections_of(music, rate), time_in(music.start, ruler, rate))
-  ends = end_of(sections, 0, start, proof_only(map))
-  Playhead { sections, start, index: 0, begins: start, ends, map: proof_only(map) }
+  fits = fitting.fit(music, sections, ruler, rate)
+  proof tempo_map.sheets_keep_moving(music, rate.value())
+  frames_per_beat = sections[0].pace(fits)
+  ends = end_of(sections, fits, 0, start, frames_per_beat, proof_only(map))
+  Playhead {
+    sections,
+    fits,
+    start,
+    index: 0,
+    frames_per_beat,
+    begins: start,
+    ends,
+    map: proof_only(map),
+  }
 }
 
 // Returns the time at which this many beats of the music have been played.
@@ -85,7 +100,7 @@ pub fn Playhead.time_of(edit self, beat: Fraction) -> Fraction {
   }
 
   proof is_steady_in_section(@sections, @map, @index, beat.value())
-  @sections[@index].time_of(beat, @begins)
+  @begins.plus(@sections[@index].beats_until(beat).times(@frames_per_beat))
 }
 
 // Returns how far the music has got by this frame: the beats below the result are those that land
@@ -122,8 +137,7 @@ pub fn Playhead.beat_at(edit self, time: Fraction) -> Fraction? {
 
   elapsed = try time.minus(@begins)
   proof finds_beat_in_section(@sections, @map, @index, time.value())
-  section = @sections[@index]
-  section.beat.plus(elapsed.over(section.frames_per_beat))
+  @sections[@index].beat.plus(elapsed.over(@frames_per_beat))
 }
 
 fn Playhead.enter(edit self, index: Size, take begins: Fraction) {
@@ -131,7 +145,8 @@ fn Playhead.enter(edit self, index: Size, take begins: Fraction) {
     and begins.value() == @map.time_of(@sections[index].beat.value())
   claim @index == index and identical(@map, old @map) and identical(@sections, old @sections)
 
-  @ends = end_of(@sections, index, begins, @map)
+  @frames_per_beat = @sections[index].pace(@fits)
+  @ends = end_of(@sections, @fits, index, begins, @frames_per_beat, @map)
   @index = index
   @begins = begins
 }
@@ -139,8 +154,10 @@ fn Playhead.enter(edit self, index: Size, take begins: Fraction) {
 // Returns the time at which a section ends, unless it's the last.
 fn end_of(
   sections: [Section],
+  fits: [Fit],
   index: Size,
   begins: Fraction,
+  frames_per_beat: Fraction,
   map: ProofOnly<TempoMap>,
 ) -> Fraction? {
   proved require follows(sections, map)
@@ -152,13 +169,23 @@ fn end_of(
   }
 
   next = try sections.get(index + 1)
+
+  // The sum below comes to a hit's own time, but in terms that would grow with every hit.
+  if fits.get(sections[index].next_hit) is some(fit) and fit.beat.compare(next.beat) == 0 {
+    return fit.time
+  }
+
   proof is_steady_in_section(sections, map, index, next.beat.value())
-  sections[index].time_of(next.beat, begins)
+  begins.plus(sections[index].beats_until(next.beat).times(frames_per_beat))
 }
 
-fn Section.time_of(self, beat: Fraction, begins: Fraction) -> Fraction {
-  beats_in = beat.minus(@beat) else panic("the beat is in this section")
-  begins.plus(beats_in.times(@frames_per_beat))
+pub fn Section.beats_until(self, beat: Fraction) -> Fraction {
+  beat.minus(@beat) else panic("the beat is in this section")
+}
+
+// Returns its frames per beat as it's played.
+fn Section.pace(self, fits: [Fit]) -> Fraction {
+  if fits.get(@next_hit) is some(fit) { @written_pace.over(fit.factor) } else { @written_pace }
 }
 
 // A change of meter starts a section too, since the tempo carries on in the same notes while the
@@ -170,10 +197,11 @@ fn sections_of(music: Sheet, rate: Rate) -> List<Section> {
   (tempos, runs) = (music.tempos, music.meters.runs)
   tempo_beats = tempos.map(tempo => tempo.beat)
   run_beats = runs.map(run => Fraction(run.first_beat))
-  prove (tempo_beats + run_beats).map(beat => beat.value()) == map.changes()
+  hit_beats = music.hits.map(hit => hit.beat)
+  prove (tempo_beats + run_beats + hit_beats).map(beat => beat.value()) == map.changes()
   prove fraction.are_in_order(tempo_beats) and fraction.are_in_order(run_beats)
-  prove (tempo_beats + run_beats)[0].value() == ratio.whole(0)
-  beats = in_order(tempo_beats + run_beats)
+  prove (tempo_beats + run_beats + hit_beats)[0].value() == ratio.whole(0)
+  beats = in_order(tempo_beats + run_beats + hit_beats)
   prove beats.size > 0 and beats[0].value() == ratio.whole(0)
 
   frames_per_minute = rate.times(Fraction(60))
@@ -182,13 +210,18 @@ fn sections_of(music: Sheet, rate: Rate) -> List<Section> {
     invariant sections.size == at
     invariant every i in 0..at {
       sections[i].beat.value() == beats[i].value()
-        and sections[i].frames_per_beat.value() == map.frames_per_beat(beats[i].value())
+        and sections[i].written_pace.value() == map.written_pace(beats[i].value())
+        and sections[i].next_hit == map.next_hit(beats[i].value())
     }
 
     (tempo, run) = (last_up_to(tempo_beats, beat), last_up_to(run_beats, beat))
     proof tempo_map.last_settings_apply(map, beat.value(), tempo, run)
     beats_per_minute = tempos[tempo].whole_notes_per_minute.times(Fraction(runs[run].meter.unit))
-    sections.push(Section { beat, frames_per_beat: frames_per_minute.over(beats_per_minute) })
+    sections.push(Section {
+      beat,
+      written_pace: frames_per_minute.over(beats_per_minute),
+      next_hit: last_up_to(hit_beats, beat) + 1,
+    })
   }
 
   // The sections begin at just the map's changes.
@@ -240,7 +273,8 @@ spec fn follows(sections: [Section], map: TempoMap) -> Bool {
     })
     and every section in sections {
       map.changes().has(section.beat.value())
-        and section.frames_per_beat.value() == map.frames_per_beat(section.beat.value())
+        and section.written_pace.value() == map.written_pace(section.beat.value())
+        and section.next_hit == map.next_hit(section.beat.value())
     }
 }
 
@@ -253,7 +287,7 @@ proof fn is_steady_in_section(sections: [Section], map: TempoMap, index: Int, be
   require index + 1 == sections.size or not sections[index + 1].beat.value().is_below(beat)
 
   claim map.time_of(beat)
-    == map.time_of(first).plus(beat.minus(first).times(sections[index].frames_per_beat.value()))
+    == map.time_of(first).plus(beat.minus(first).times(map.frames_per_beat(first)))
 
   tempo_map.is_steady(map, first, beat)
 }
@@ -262,7 +296,7 @@ proof fn finds_beat_in_section(sections: [Section], map: TempoMap, index: Int, t
   require follows(sections, map), map.keeps_moving(), 0 <= index < sections.size
 
   spec first = sections[index].beat.value()
-  spec pace = sections[index].frames_per_beat.value()
+  spec pace = map.frames_per_beat(first)
   spec begins = map.time_of(first)
   spec reached = first.plus(time.minus(begins).over(pace))
 

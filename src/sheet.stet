@@ -12,6 +12,7 @@ pub type Signal = streamer(length: Span, color: Color) | flash
 // Here and below, `beat` is the number of beats since the music began. `place` is as it's written.
 pub data Cue { line: Int, place: Text, beat: Fraction, signal: Signal }
 pub data LockedCue { line: Int, label: Timecode, signal: Signal }
+pub data Hit { line: Int, place: Text, beat: Fraction, time: Time }
 pub data Tempo { line: Int, beat: Fraction, whole_notes_per_minute: Fraction }
 
 pub type Sheet {
@@ -20,6 +21,7 @@ pub type Sheet {
   pub readonly start: Time,
   pub readonly meters: Meters,
   pub readonly tempos: List<Tempo>,
+  pub readonly hits: List<Hit>,
   pub readonly cues: List<Cue>,
   pub readonly locked: List<LockedCue>,
   pub readonly end: Fraction?,
@@ -30,9 +32,14 @@ pub type Sheet {
   // The tempos and the cues are in order of their beats.
   claim @tempos.sorted((a, b) => a.beat.value().is_below(b.beat.value()))
   claim @cues.sorted((a, b) => a.beat.value().is_below(b.beat.value()))
+  // Each hit has some music between it and the one before, or the start.
+  claim every j, hit in @hits {
+    ratio.whole(0).is_below(hit.beat.value())
+      and every earlier in @hits[..j] { earlier.beat.value().is_below(hit.beat.value()) }
+  }
 
 pub table Mistake  | message: Str {
-  unknown_line     | "expected `reel` or `start`, or a place and then `meter`, `tempo`, `streamer`, `flash` or `end`"
+  unknown_line     | "expected `reel` or `start`, or a place and then `meter`, `tempo`, `hit`, `streamer`, `flash` or `end`"
   bad_place        | "expected a place such as 12, 12:3 or 12:2.5, where bars and beats count from 1"
   locked_place     | "only a streamer or a flash can have a timecode for its place"
   no_such_beat     | "that bar doesn't have so many beats"
@@ -44,6 +51,8 @@ pub table Mistake  | message: Str {
   meter_inside_bar | "a meter can only change at the start of a bar"
   bad_tempo        | "expected a tempo above 0, such as `tempo 92.5` or `tempo 3/8=60`"
   ambiguous_note   | "write the note with a slash, as in `1/4=120` for quarter notes"
+  bad_hit          | "expected a time such as `hit 01:00:26:12`, `hit 26.5s` or `hit 636f`"
+  hit_on_start     | "a hit can't be on the music's very start, which `start` sets"
   bad_streamer     | "expected a length such as 2s or 48f, and then white, red, green, blue or yellow"
   extra_words      | "there's more on this line than expected"
   repeated         | "an earlier line has already set this"
@@ -116,11 +125,13 @@ type Draft {
   timecodes: List<Stamp> = [],
   start: Time? = none,
   tempos: List<Tempo> = [],
+  hits: List<Hit> = [],
   cues: List<Cue> = [],
   locked: List<LockedCue> = [],
   end: Fraction? = none,
 }
   claim every tempo in @tempos { tempo.whole_notes_per_minute.value() != ratio.whole(0) }
+  claim every hit in @hits { hit.beat.value() != ratio.whole(0) }
 
 fn Draft.add(edit self, line: Int, words: [Str]) {
   match words {
@@ -138,6 +149,13 @@ fn Draft.add(edit self, line: Int, words: [Str]) {
     [place, "tempo", ..] => {
       whole_notes_per_minute = parse_tempo(words[2..])
       @tempos.push(Tempo { line, beat: @beat_at(place), whole_notes_per_minute })
+    }
+    [place, "hit", ..] => {
+      beat = @beat_at(place)
+      if beat.is_zero() { fail Mistake.hit_on_start }
+      [_, _, word] = words else fail Mistake.bad_hit
+      time = @read_time(line, word) else fail Mistake.bad_hit
+      @hits.push(Hit { line, place, beat, time })
     }
     [place, "streamer", ..] => {
       @add_cue(line, place, parse_streamer(words[2..]) else fail Mistake.bad_streamer)
@@ -191,10 +209,12 @@ fn Draft.finish(take self) -> Sheet {
   }
 
   Draft { meters, reel, timecodes, start, locked, end, .. } = self
-  var tempos = take @tempos, cues = take @cues
+  var tempos = take @tempos, hits = take @hits, cues = take @cues
   tempos.sort_with((a, b) => a.beat.compare(b.beat) < 0)
+  hits.sort_with((a, b) => a.beat.compare(b.beat) < 0)
   cues.sort_with((a, b) => a.beat.compare(b.beat) < 0)
   fraction.confirm_order(tempos.map(tempo => tempo.beat))
+  fraction.confirm_order(hits.map(hit => hit.beat))
   fraction.confirm_order(cues.map(cue => cue.beat))
 
   if tempos.is_empty() or not tempos[0].beat.is_zero() { fail Error.no_opening_tempo }
@@ -204,12 +224,17 @@ fn Draft.finish(take self) -> Sheet {
     }
   }
 
+  for i in 1..hits.size {
+    if hits[i].beat.compare(hits[i - 1].beat) == 0 { fail Error.at_line(hits[i].line, :repeated) }
+  }
+
   Sheet {
     reel,
     timecodes,
     start: start else :after(:frames(Fraction(0))),
     meters,
     tempos,
+    hits,
     cues,
     locked,
     end,

@@ -107,6 +107,13 @@ const mistakes: List<(Text, Mistake)> = [
   ("1:00:00:00 flash", :bad_timecode),
   ("01:00:00:00 tempo 60", :locked_place),
   ("01:00:00;00 meter 3/4", :locked_place),
+  ("01:00:00:00 hit 2s", :locked_place),
+  ("2 hit", :bad_hit),
+  ("2 hit 48", :bad_hit),
+  ("2 hit 2s 3s", :bad_hit),
+  ("2 hit 01:00:02:00", :no_reel),
+  ("1 hit 0s", :hit_on_start),
+  ("1:1.0 hit 2s", :hit_on_start),
   ("2 flash red", :extra_words),
   ("1:1.0 tempo 61", :repeated),
   ("3 meter 5/4", :repeated),
@@ -128,6 +135,7 @@ expect parse("start 1s\nstart 2s") fails :at_line(2, :repeated)
 expect parse("reel 01:00:00:00\nreel 01:00:00:00") fails :at_line(2, :repeated)
 expect parse("reel 01:00:00:00\n1 tempo 60\n01:00:09:00 end") fails :at_line(3, :locked_place)
 expect parse("reel 01:00:00:00\n01:00:09:00 flash") fails :no_opening_tempo
+expect parse("1 tempo 60\n2 hit 4s\n3 hit 8s\n2:1 hit 4s") fails :at_line(4, :repeated)
 expect parse("") fails :no_opening_tempo
 expect parse("1:2 tempo 60") fails :no_opening_tempo
 

@@ -7,13 +7,26 @@ import ./ratio { Ratio, whole }
 import ./sheet { Sheet, Span, Tempo, Time }
 import ./timecode { Stamp }
 
-pub spec data TempoMap { start: Ratio, tempos: List<Tempo>, runs: List<Run>, rate: Ratio }
+// A beat, and the time that's named for it.
+pub spec data Target { beat: Ratio, time: Ratio }
+
+pub spec data TempoMap {
+  start: Ratio,
+  tempos: List<Tempo>,
+  runs: List<Run>,
+  hits: List<Target>,
+  rate: Ratio,
+}
 
 pub spec fn of(music: Sheet, rate: Ratio) -> TempoMap {
   TempoMap {
     start: time_in(music.start, music.reel, rate),
     tempos: music.tempos,
     runs: music.meters.runs,
+    hits: music.hits.map(hit => Target {
+      beat: hit.beat.value(),
+      time: time_in(hit.time, music.reel, rate),
+    }),
     rate,
   }
 }
@@ -32,14 +45,61 @@ pub spec fn TempoMap.time_of(self, beat: Ratio) -> Ratio {
   @time_of(change).plus(beat.minus(change).times(@frames_per_beat(change)))
 }
 
-// The beats at which the tempo or the meter is set.
+// The beats at which the tempo or the meter is set, or a hit splits a tempo.
 pub spec fn TempoMap.changes(self) -> [Ratio] {
   opaque
-  @tempos.map(tempo => tempo.beat.value()) + @runs.map(run => whole(run.first_beat))
+  @tempos.map(tempo => tempo.beat.value())
+    + @runs.map(run => whole(run.first_beat))
+    + @hits.map(hit => hit.beat)
+}
+
+// The length of a beat as it's played, with its tempo multiplied by the next hit's factor.
+pub spec fn TempoMap.frames_per_beat(self, beat: Ratio) -> Ratio {
+  opaque
+  next = @next_hit(beat)
+  if next < @hits.size { @written_pace(beat).over(@factor(next)) } else { @written_pace(beat) }
+}
+
+// The index of the first hit after this beat, or the number of hits if there's none.
+pub spec fn TempoMap.next_hit(self, beat: Ratio) -> Int {
+  opaque
+
+  claim 0 <= result <= @hits.size
+
+  @hits.find_where(hit => beat.is_below(hit.beat)) else @hits.size
+}
+
+// The previous hit, or the music's start.
+pub spec fn TempoMap.before_hit(self, index: Int) -> Target {
+  @hits.get(index - 1) else Target { beat: whole(0), time: @start }
+}
+
+// How long the music up to a hit would take as it's written, over how long it has. That's 0 if it
+// has no time at all.
+pub spec fn TempoMap.factor(self, index: Int) -> Ratio {
+  opaque
+  (from, some(to)) = (@before_hit(index), @hits.get(index)) else return whole(0)
+  @written_length(from.beat, to.beat).over(to.time.minus(from.time))
+}
+
+pub spec fn TempoMap.can_meet(self, index: Int) -> Bool {
+  not @factor(index).is_below(ratio.of(1, 2)) and not whole(2).is_below(@factor(index))
+}
+
+// How long the music would take from a change to a later beat, if there were no hits.
+pub spec fn TempoMap.written_length(self, from: Ratio, to: Ratio) -> Ratio {
+  opaque
+
+  decreases count_below(@changes(), to)
+
+  if not from.is_below(to) { return whole(0) }
+  change = greatest_below(@changes(), to) else return whole(0)
+  proof fewer_are_below(@changes(), change, to)
+  @written_length(from, change).plus(to.minus(change).times(@written_pace(change)))
 }
 
 // The length of a beat, under the last tempo and meter that were set at or before this one.
-pub spec fn TempoMap.frames_per_beat(self, beat: Ratio) -> Ratio {
+pub spec fn TempoMap.written_pace(self, beat: Ratio) -> Ratio {
   opaque
   tempo = @tempos.last_where(it => not beat.is_below(it.beat.value())) else return whole(0)
   run = @runs.last_where(it => not beat.is_below(whole(it.first_beat))) else return whole(0)
@@ -69,6 +129,10 @@ pub spec fn time_in(time: Time, reel: Stamp?, rate: Ratio) -> Ratio {
 
 // Whether the sheet can be played at this rate.
 pub spec fn is_playable(music: Sheet, rate: Ratio) -> Bool {
+  has_valid_timecodes(music, rate) and every i in 0..music.hits.size { of(music, rate).can_meet(i) }
+}
+
+pub spec fn has_valid_timecodes(music: Sheet, rate: Ratio) -> Bool {
   if music.reel is some(reel) {
     timecode.are_valid(reel, music.timecodes, rate.nearest())
   } else {
@@ -101,7 +165,7 @@ pub proof fn last_settings_apply(map: TempoMap, beat: Ratio, tempo: Int, run: In
   require 0 <= tempo < map.tempos.size, 0 <= run < map.runs.size
   require every i in 0..map.tempos.size { beat.is_below(map.tempos[i].beat.value()) == (i > tempo) }
   require every i in 0..map.runs.size { beat.is_below(whole(map.runs[i].first_beat)) == (i > run) }
-  claim map.frames_per_beat(beat) == beat_length(map.tempos[tempo], map.runs[run], map.rate)
+  claim map.written_pace(beat) == beat_length(map.tempos[tempo], map.runs[run], map.rate)
 }
 
 // Time passes steadily from one change until the next.
@@ -125,7 +189,7 @@ pub spec fn TempoMap.keeps_moving(self) -> Bool {
 }
 
 pub proof fn sheets_keep_moving(music: Sheet, rate: Ratio) {
-  require rate != whole(0)
+  require rate != whole(0), is_playable(music, rate)
   claim of(music, rate).keeps_moving()
 
   map = of(music, rate)
@@ -136,7 +200,7 @@ pub proof fn sheets_keep_moving(music: Sheet, rate: Ratio) {
 
 proof fn beats_take_time(music: Sheet, rate: Ratio, beat: Ratio) {
   require rate != whole(0)
-  claim of(music, rate).frames_per_beat(beat) != whole(0)
+  claim of(music, rate).written_pace(beat) != whole(0)
 
   if music.tempos.last_where(it => not beat.is_below(it.beat.value())) is some(tempo)
       and music.meters.runs.last_where(it => not beat.is_below(whole(it.first_beat))) is some(run) {
