@@ -165,6 +165,9 @@ pub fn Fraction.nearest(self) -> Int? {
   whole_part(@top.add(@top).add(@bottom), @bottom.add(@bottom))
 }
 
+// As `nearest`, for a number of any size.
+pub fn Fraction.round(self) -> Nat { @plus(Fraction(1, 2)).floor() }
+
 // Rounds down.
 pub fn Fraction.floor(self) -> Nat {
   claim 0 <= @numerator() - result.value() * @denominator() < @denominator()

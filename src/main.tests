@@ -415,3 +415,64 @@ test "a bar has its rim on a picture 16 pixels wide" with scenarios {
     expect contents("take/reel.y4m")[at..at + frame.size] == concat(["FRAME\n", row, row])
   })
 }
+
+test "each command refuses a wrong timecode or hit by its line, and leaves nothing" with scenarios {
+  command = each("plan bad --rate 24000/1001", "burn bad raw -o out", "redraw bad first -o out")
+  (text, message) = each(
+    (
+      "2 hit 48f\n3 hit 145f",
+      "line 3: this hit is too late to meet, even at half the written tempo",
+    ),
+    ("2 hit 23f", "line 2: this hit is too early to meet, even at twice the written tempo"),
+    ("reel 01:00:00;00", "line 2: drop-frame timecode needs a frame rate that rounds to 30 or 60"),
+    ("reel 01:00:00:01\n01:00:00:00 flash", "line 3: this timecode is before the reel's"),
+    (
+      "01:00:00:00 flash\nstart 01:00:00:00",
+      "line 2: a timecode needs a line that gives frame 0's, such as `reel 01:00:00:00`",
+    ),
+  )
+
+  with_burned_reel(() => {
+    write_file("bad", "1 tempo 120\n{text}")
+    before = file_names()
+    expect run_command(command) == refusal(1, message)
+    expect file_names() == before
+  })
+}
+
+test "a locked cue past the reel's end is refused, but a hit isn't" with scenarios {
+  text =
+    "reel 00:59:59:22\n1 tempo 120\n2 hit 01:00:02:00\n01:00:00:00 flash\n01:00:00:01 streamer\n"
+  with_tool(() => {
+    write_file("spots", text)
+    expect run_command("burn spots - -o take --frames 3", input: gray(3))
+      == refusal(1, "line 5: this cue lands on frame 3, but the reel ends before frame 3")
+    expect run_command("burn spots - -o take --frames 4", input: gray(4)) == CommandResult {}
+  })
+}
+
+test "a sheet with timecode and a hit draws as one that was worked out by hand" with scenarios {
+  with_burned_reel(() => {
+    write_file(
+      "by_hand",
+      "start 2f\n1 tempo 960000/1001\n2 tempo 720\n2 streamer 6f red\n2:2 streamer 6f\n2:3 flash",
+    )
+    write_file(
+      "spots",
+      """
+        reel 00:59:59:20
+        start 00:59:59:22
+        1 tempo 720
+        2 hit 01:00:00:04
+        2 streamer 6f red
+        01:00:00:06 streamer 6f
+        2:3 flash
+        """,
+    )
+    expect_success("burn by_hand raw -o expected")
+    expect_success("burn spots raw -o burned")
+    expect_success("redraw spots first -o redrawn")
+    expect contents("burned/reel.y4m") == contents("expected/reel.y4m")
+    expect contents("redrawn/reel.y4m") == contents("expected/reel.y4m")
+  })
+}

@@ -12,11 +12,21 @@ data Row { frame: Nat, line: Int, place: Text?, what: Text }
 // Returns a table, in order of frame and then of line.
 pub fn report(music: Sheet, rate: Rate) -> Text {
   var rows = cue_rows(Schedule(music, rate))
+  var head = Playhead(music, rate)
+  if not music.hits.is_empty() {
+    for tempo in music.tempos {
+      rows.push(tempo_row(edit head, tempo.line, tempo.place, tempo.beat, "tempo"))
+    }
+
+    for hit in music.hits {
+      rows.push(tempo_row(edit head, hit.line, hit.place, hit.beat, "hit, then tempo"))
+    }
+  }
+
   rows.sort_by(row => row.line)
   rows.sort_with((a, b) => a.frame.compare(b.frame) < 0)
 
   ruler = playhead.ruler_of(music, rate)
-  var head = Playhead(music, rate)
   var text = in_columns("place", "frame", ruler.map(_ => copy "timecode"), "cue")
   for row in rows {
     place = row.place else place_of(head.beat_at(Fraction.of_whole(row.frame)), music.meters)
@@ -45,6 +55,14 @@ fn cue_rows(cues: Schedule) -> List<Row> {
 
 fn cue_row(cue: Landing, what: Str) -> Row {
   Row { frame: Nat.from_u64(u64(cue.frame)), line: cue.line, place: cue.place, what }
+}
+
+// Gives the tempo that's played from this beat on, in quarter notes a minute.
+fn tempo_row(edit head: Playhead, line: Int, place: Str, beat: Fraction, title: Str) -> Row {
+  quarters = head.tempo_at(beat).times(Fraction(4))
+  (whole, thousandths) = fraction.split(quarters.times(Fraction(1000)).round(), 1000)
+  what = "{title} {whole.decimal()}.{thousandths.zero_pad(3)}"
+  Row { frame: head.time_of(beat).round(), line, place: copy place, what }
 }
 
 // Returns BAR:BEAT, with the beat rounded down to two decimals, or "-" before the music starts.

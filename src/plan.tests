@@ -98,3 +98,72 @@ test "of several wrong timecodes, the earliest line's is named" {
     mistake: :other_separator,
   }
 }
+
+test "with a hit, tempos and hits have rows with the tempo that's played" {
+  text = """
+    reel 02:00:00:00
+    start 02:00:01:00
+    1 tempo 120
+    3 tempo 60
+    4 hit 02:00:11:00
+    5 meter 6/8
+    6 hit 02:00:16:06
+    2 flash
+    4 streamer
+    5:4 flash
+    7 flash
+    02:00:07:00 flash
+    """
+  expected = """
+    place        frame  timecode     cue
+    1               24  02:00:01:00  tempo 96.000
+    2               84  02:00:03:12  flash
+    3              144  02:00:06:00  tempo 48.000
+    3:1.80         168  02:00:07:00  flash
+    4              264  02:00:11:00  hit, then tempo 80.000
+    4              264  02:00:11:00  white streamer from frame 216, in lane 1 of 1
+    5:4            363  02:00:15:03  flash
+    6              390  02:00:16:06  hit, then tempo 60.000
+    7              462  02:00:19:06  flash
+
+    """
+  expect plan_of(text) == expected
+}
+
+test "hits in frames and seconds, and a tempo at a hit's place" {
+  text = """
+    1 tempo 120
+    2 hit 24f
+    3 hit 5s
+    4 hit 170.5f
+    4 tempo 3/8=60
+    3:3 flash
+    5 flash
+    """
+  expected = """
+    place        frame  cue
+    1                0  tempo 240.000
+    2               24  hit, then tempo 60.000
+    3              120  hit, then tempo 114.059
+    3:3            145  flash
+    4              171  hit, then tempo 90.000
+    4              171  tempo 90.000
+    5              235  flash
+
+    """
+  expect plan_of(text) == expected
+}
+
+test "a tempo's half rounds up, and its row may be any distance away" {
+  text =
+    "1 tempo 60\n2 hit 4s\n2:1.0 tempo 59.9995\n2:2 tempo 0.00000000000000000001\n2:3 tempo 0.0005"
+  expect plan_of(text) == """
+    place        frame  cue
+    1                0  tempo 60.000
+    2               96  hit, then tempo 60.000
+    2:1.0           96  tempo 60.000
+    2:2            120  tempo 0.000
+    2:3        144000000000000000000120  tempo 0.001
+
+    """
+}

@@ -12,8 +12,12 @@ import ./timecode { Ruler }
 pub type Rate = Fraction where not it.is_zero()  // Frames a second.
 
 // A stretch of music with one tempo, one meter and no hit inside it, which lasts until the next.
-// `written_pace` is its frames per beat before fitting, and `next_hit` counts the hits up to it.
-pub data Section { beat: Fraction, written_pace: Fraction, next_hit: Size }
+pub data Section {
+  beat: Fraction,
+  written_tempo: Fraction,  // Whole notes a minute, before fitting.
+  written_pace: Fraction,   // Frames a beat, likewise.
+  next_hit: Size,           // An index, which is past the end after the last hit.
+}
 
 // After many tempo changes, an exact time runs to kilobytes, and so does a fitted tempo. So a
 // playhead keeps them only for its present section, and is quickest when it's asked in order.
@@ -91,16 +95,20 @@ pub fn Playhead.new(music: Sheet, rate: Rate) -> Playhead {
 pub fn Playhead.time_of(edit self, beat: Fraction) -> Fraction {
   claim identical(@map, old @map) and result.value() == @map.time_of(beat.value())
 
-  if beat.compare(@sections[@index].beat) < 0 { @enter(0, @start) }
-  while @ends is some(ends) and @sections[@index + 1].beat.compare(beat) <= 0 {
-    invariant identical(@map, old @map)
-      and not beat.value().is_below(@sections[@index].beat.value())
-
-    @enter(@index + 1, ends)
-  }
-
+  @seek(beat)
   proof is_steady_in_section(@sections, @map, @index, beat.value())
   @begins.plus(@sections[@index].beats_until(beat).times(@frames_per_beat))
+}
+
+// Returns the whole notes a minute that are played from this beat on.
+pub fn Playhead.tempo_at(edit self, beat: Fraction) -> Fraction {
+  @seek(beat)
+  section = @sections[@index]
+  if @fits.get(section.next_hit) is some(fit) {
+    section.written_tempo.times(fit.factor)
+  } else {
+    section.written_tempo
+  }
 }
 
 // Returns how far the music has got by this frame: the beats below the result are those that land
@@ -138,6 +146,20 @@ pub fn Playhead.beat_at(edit self, time: Fraction) -> Fraction? {
   elapsed = try time.minus(@begins)
   proof finds_beat_in_section(@sections, @map, @index, time.value())
   @sections[@index].beat.plus(elapsed.over(@frames_per_beat))
+}
+
+// Moves to the section that this beat is in.
+fn Playhead.seek(edit self, beat: Fraction) {
+  claim identical(@map, old @map) and not beat.value().is_below(@sections[@index].beat.value())
+  claim @index + 1 == @sections.size or beat.value().is_below(@sections[@index + 1].beat.value())
+
+  if beat.compare(@sections[@index].beat) < 0 { @enter(0, @start) }
+  while @ends is some(ends) and @sections[@index + 1].beat.compare(beat) <= 0 {
+    invariant identical(@map, old @map)
+      and not beat.value().is_below(@sections[@index].beat.value())
+
+    @enter(@index + 1, ends)
+  }
 }
 
 fn Playhead.enter(edit self, index: Size, take begins: Fraction) {
@@ -216,9 +238,11 @@ fn sections_of(music: Sheet, rate: Rate) -> List<Section> {
 
     (tempo, run) = (last_up_to(tempo_beats, beat), last_up_to(run_beats, beat))
     proof tempo_map.last_settings_apply(map, beat.value(), tempo, run)
-    beats_per_minute = tempos[tempo].whole_notes_per_minute.times(Fraction(runs[run].meter.unit))
+    written_tempo = tempos[tempo].whole_notes_per_minute
+    beats_per_minute = written_tempo.times(Fraction(runs[run].meter.unit))
     sections.push(Section {
       beat,
+      written_tempo,
       written_pace: frames_per_minute.over(beats_per_minute),
       next_hit: last_up_to(hit_beats, beat) + 1,
     })

@@ -13,7 +13,7 @@ pub type Signal = streamer(length: Span, color: Color) | flash
 pub data Cue { line: Int, place: Text, beat: Fraction, signal: Signal }
 pub data LockedCue { line: Int, label: Timecode, signal: Signal }
 pub data Hit { line: Int, place: Text, beat: Fraction, time: Time }
-pub data Tempo { line: Int, beat: Fraction, whole_notes_per_minute: Fraction }
+pub data Tempo { line: Int, place: Text, beat: Fraction, whole_notes_per_minute: Fraction }
 
 pub type Sheet {
   pub readonly reel: Stamp?,
@@ -148,7 +148,7 @@ fn Draft.add(edit self, line: Int, words: [Str]) {
     }
     [place, "tempo", ..] => {
       whole_notes_per_minute = parse_tempo(words[2..])
-      @tempos.push(Tempo { line, beat: @beat_at(place), whole_notes_per_minute })
+      @tempos.push(Tempo { line, place, beat: @beat_at(place), whole_notes_per_minute })
     }
     [place, "hit", ..] => {
       beat = @beat_at(place)
