@@ -1,11 +1,24 @@
 // Fits the tempos to the hits.
 import ./fraction { Fraction }
 import ./playhead { Rate, Section }
+import ./ratio { Ratio }
 import ./sheet { Sheet }
+import ./tempo_map { TempoMap }
 import ./timecode { Ruler }
 
 // A hit, and what the tempos between the previous one and it are multiplied by.
 pub data Fit { beat: Fraction, time: Fraction, factor: Fraction }
+
+pub spec fn are_fits_of(fits: [Fit], map: TempoMap) -> Bool {
+  fits.size == map.hits.size and every i, fit in fits { is_fit_of(fit, map, i) }
+}
+
+spec fn is_fit_of(fit: Fit, map: TempoMap, index: Int) -> Bool {
+  map.hits.get(index) is some(hit)
+    and fit.beat.value() == hit.beat
+    and fit.time.value() == hit.time
+    and fit.factor.value() == map.factor(index)
+}
 
 pub data Unmet { line: Int, is_early: Bool }
 
@@ -18,16 +31,23 @@ pub Unmet is Shown {
 
 // Returns a fit for each hit, or fails with the first in the music that can't be met.
 pub fn fit(music: Sheet, sections: [Section], ruler: Ruler?, rate: Rate) -> List<Fit> {
-  var fits = List<Fit>(), index = 0, from = playhead.time_in(music.start, ruler, rate)
-  for hit in music.hits {
-    var written = Fraction(0)
-    while sections[index].beat.compare(hit.beat) < 0 {
-      section = sections[index]
-      written =
-        written.plus(section.beats_until(sections[index + 1].beat).times(section.written_pace))
-      index += 1
-    }
+  spec map = tempo_map.of(music, rate.value())
 
+  proved require playhead.follows(sections, map) and playhead.is_ruler_of(ruler, music.reel, rate)
+
+  claim succeeds == every i in 0..music.hits.size { map.can_meet(i) }
+  claim if succeeds { are_fits_of(result, map) }
+
+  proof tempo_map.sheets_have_hits_in_order(music, rate.value())
+  var fits = List<Fit>(), index = 0, from = playhead.time_in(music.start, ruler, rate)
+  for at, hit in music.hits {
+    invariant fits.size == at
+      and every i in 0..at { is_fit_of(fits[i], map, i) and map.can_meet(i) }
+    invariant from.value() == map.before_hit(at).time
+    invariant 0 <= index < sections.size and sections[index].beat.value() == map.before_hit(at).beat
+
+    prove map.changes().has(hit.beat.value())
+    written = play_until(hit.beat, sections, edit index, proof_only(map))
     time = playhead.time_in(hit.time, ruler, rate)
     fits.push(Fit { beat: hit.beat, time, factor: factor_for(written, from, time, hit.line) })
     from = time
@@ -36,8 +56,41 @@ pub fn fit(music: Sheet, sections: [Section], ruler: Ruler?, rate: Rate) -> List
   fits
 }
 
+// Moves on to the section at this beat, and returns how long that takes at the written tempos.
+fn play_until(
+  beat: Fraction,
+  sections: [Section],
+  edit index: Int,
+  map: ProofOnly<TempoMap>,
+) -> Fraction {
+  proved require playhead.follows(sections, map) and map.changes().has(beat.value())
+  proved require 0 <= index < sections.size and sections[index].beat.value().is_below(beat.value())
+  claim 0 <= index < sections.size and sections[index].beat.value() == beat.value()
+  claim result.value() == map.written_length(sections[old index].beat.value(), beat.value())
+
+  spec from = sections[index].beat.value()
+  var length = Fraction(0)
+  while sections[index].beat.compare(beat) < 0 {
+    invariant old index <= index < sections.size
+      and not beat.value().is_below(sections[index].beat.value())
+    invariant length.value() == map.written_length(from, sections[index].beat.value())
+
+    (section, next) = (sections[index], sections[index + 1])
+    proof tempo_map.is_steady_as_written(map, from, section.beat.value(), next.beat.value())
+    length = length.plus(section.beats_until(next.beat).times(section.written_pace))
+    index += 1
+  }
+
+  length
+}
+
 // Returns how much faster to play music of this written length, so that it fills the time.
 fn factor_for(written: Fraction, from: Fraction, to: Fraction, line: Int) -> Fraction {
+  spec needed = written.value().over(to.value().minus(from.value()))
+  claim succeeds == (not needed.is_below(ratio.of(1, 2)) and not ratio.whole(2).is_below(needed))
+  claim if succeeds { result.value() == needed }
+
+  proof ratio.no_time_has_no_factor(written.value(), from.value(), to.value())
   allowed = to.minus(from) else fail Unmet { line, is_early: true }
   if allowed.is_zero() { fail Unmet { line, is_early: true } }
   factor = written.over(allowed)

@@ -7,7 +7,7 @@ import ./fraction { Fraction }
 import ./ratio { Ratio }
 import ./sheet { Sheet, Span, Time }
 import ./tempo_map { TempoMap }
-import ./timecode { Ruler }
+import ./timecode { Ruler, Stamp }
 
 pub type Rate = Fraction where not it.is_zero()  // Frames a second.
 
@@ -32,9 +32,12 @@ pub type Playhead {
   pub readonly map: ProofOnly<TempoMap>,
 }
   claim follows(@sections, @map) and @start.value() == @map.time_of(ratio.whole(0))
-  claim @map.keeps_moving()
+  claim @map.keeps_moving() and fitting.are_fits_of(@fits, @map)
+  // Each hit's place sounds at exactly its time.
+  claim meets_hits(@map)
   // The times that it keeps are never stale.
   claim @index < @sections.size and @begins.value() == @map.time_of(@sections[@index].beat.value())
+  claim @frames_per_beat.value() == @map.frames_per_beat(@sections[@index].beat.value())
   claim (@ends is none) == (@index + 1 == @sections.size)
   claim if @ends is some(ends) and @sections.get(@index + 1) is some(next) {
     ends.value() == @map.time_of(next.beat.value())
@@ -52,11 +55,30 @@ pub fn frames_in(span: Span, rate: Rate) -> Fraction {
 // Returns the labels of the reel's frames, if the sheet has a `reel` line. It fails if any of the
 // sheet's timecodes is wrong.
 pub fn ruler_of(music: Sheet, rate: Rate) -> Ruler? {
+  claim succeeds == tempo_map.has_valid_timecodes(music, rate.value())
+  claim if succeeds { is_ruler_of(result, music.reel, rate) }
+
   Ruler.of_reel(try music.reel, music.timecodes, rate)
+}
+
+pub spec fn is_ruler_of(ruler: Ruler?, reel: Stamp?, rate: Rate) -> Bool {
+  if ruler is some(labels) {
+    reel is some(first)
+      and labels.first == first.label
+      and labels.per_second == rate.value().nearest()
+  } else {
+    reel is none
+  }
 }
 
 // `time` and `ruler` are from one sheet.
 pub fn time_in(time: Time, ruler: Ruler?, rate: Rate) -> Fraction {
+  claim every reel: Stamp? {
+    if is_ruler_of(ruler, reel, rate) {
+      result.value() == tempo_map.time_in(time, reel, rate.value())
+    }
+  }
+
   match time {
     :after(span) => frames_in(span, rate)
     :at(label) => {
@@ -77,6 +99,7 @@ pub fn Playhead.new(music: Sheet, rate: Rate) -> Playhead {
   (sections, start) = (sections_of(music, rate), time_in(music.start, ruler, rate))
   fits = fitting.fit(music, sections, ruler, rate)
   proof tempo_map.sheets_keep_moving(music, rate.value())
+  proof tempo_map.hits_sound_on_time(music, rate.value())
   frames_per_beat = sections[0].pace(fits)
   ends = end_of(sections, fits, 0, start, frames_per_beat, proof_only(map))
   Playhead {
@@ -185,6 +208,8 @@ fn end_of(
   proved require follows(sections, map)
     and index < sections.size
     and begins.value() == map.time_of(sections[index].beat.value())
+  proved require fitting.are_fits_of(fits, map) and meets_hits(map)
+  proved require frames_per_beat.value() == map.frames_per_beat(sections[index].beat.value())
   claim (result is none) == (index + 1 == sections.size)
   claim if result is some(ends) {
     ends.value() == map.time_of(sections[index + 1].beat.value())
@@ -237,6 +262,8 @@ fn sections_of(music: Sheet, rate: Rate) -> List<Section> {
     }
 
     (tempo, run) = (last_up_to(tempo_beats, beat), last_up_to(run_beats, beat))
+    next_hit = last_up_to(hit_beats, beat) + 1
+    proof tempo_map.next_hit_is(map, beat.value(), next_hit)
     proof tempo_map.last_settings_apply(map, beat.value(), tempo, run)
     written_tempo = tempos[tempo].whole_notes_per_minute
     beats_per_minute = written_tempo.times(Fraction(runs[run].meter.unit))
@@ -244,7 +271,7 @@ fn sections_of(music: Sheet, rate: Rate) -> List<Section> {
       beat,
       written_tempo,
       written_pace: frames_per_minute.over(beats_per_minute),
-      next_hit: last_up_to(hit_beats, beat) + 1,
+      next_hit,
     })
   }
 
@@ -288,7 +315,7 @@ fn last_up_to(beats: [Fraction], limit: Fraction) -> Int {
 }
 
 // Whether there's a section for each of the map's changes, in order and at the map's pace.
-spec fn follows(sections: [Section], map: TempoMap) -> Bool {
+pub spec fn follows(sections: [Section], map: TempoMap) -> Bool {
   sections.size > 0
     and sections[0].beat.value() == ratio.whole(0)
     and sections.sorted((a, b) => a.beat.value().is_below(b.beat.value()))
@@ -300,6 +327,10 @@ spec fn follows(sections: [Section], map: TempoMap) -> Bool {
         and section.written_pace.value() == map.written_pace(section.beat.value())
         and section.next_hit == map.next_hit(section.beat.value())
     }
+}
+
+spec fn meets_hits(map: TempoMap) -> Bool {
+  every hit in map.hits { map.time_of(hit.beat) == hit.time }
 }
 
 proof fn is_steady_in_section(sections: [Section], map: TempoMap, index: Int, beat: Ratio) {

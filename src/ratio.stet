@@ -252,6 +252,101 @@ pub proof fn stays_above_zero(a: Ratio, b: Ratio) {
   has_value(a.top * b.bottom, a.bottom * b.top)
 }
 
+// ## Playing faster by a factor
+
+pub proof fn nothing_stays_nothing(time: Ratio, factor: Ratio) {
+  claim time.plus(whole(0).over(factor)) == time
+
+  cross_multiply(0, 1, 0, max(factor.top, 1))
+  prove whole(0).over(factor) == whole(0)
+  is_of_its_terms(time)
+}
+
+pub proof fn scaled_parts_add_up(
+  time: Ratio,
+  done: Ratio,
+  distance: Ratio,
+  pace: Ratio,
+  factor: Ratio,
+) {
+  require factor != whole(0)
+  claim time.plus(done.over(factor)).plus(distance.times(pace.over(factor)))
+    == time.plus(done.plus(distance.times(pace)).over(factor))
+
+  times_before_over(distance, pace, factor)
+  over_distributes(done, distance.times(pace), factor)
+  plus_associates(time, done.over(factor), distance.times(pace).over(factor))
+}
+
+pub proof fn factor_fills_the_time(length: Ratio, from: Ratio, to: Ratio) {
+  spec factor = length.over(to.minus(from))
+
+  require factor != whole(0)
+
+  claim from.plus(length.over(factor)) == to
+
+  allowed = to.minus(from)
+  no_time_has_no_factor(length, from, to)
+  prove allowed.top > 0
+  cross_multiply(0, 1, 0, length.bottom * allowed.top)
+  prove length.top > 0
+  is_of_its_terms(length)
+  is_of_its_terms(allowed)
+  (top, bottom) = (length.top * allowed.bottom, length.bottom * allowed.top)
+  quotient_rule(length.top, length.bottom, top, bottom)
+  cross_multiply(length.top * bottom, length.bottom * top, allowed.top, allowed.bottom)
+  prove length.over(factor) == allowed
+  plus_undoes_minus(from, to)
+}
+
+pub proof fn no_time_has_no_factor(length: Ratio, from: Ratio, to: Ratio) {
+  claim if to.is_below(from) { to.minus(from) == whole(0) }
+  claim length.over(whole(0)) == whole(0) and whole(0).is_below(of(1, 2))
+
+  cross_multiply(0, 1, 1, 2)
+}
+
+proof fn times_before_over(a: Ratio, b: Ratio, c: Ratio) {
+  require c != whole(0)
+  claim a.times(b.over(c)) == a.times(b).over(c)
+
+  prove c.top > 0
+
+  is_of_its_terms(a)
+  is_of_its_terms(c)
+  product_rule(a.top, a.bottom, b.top * c.bottom, b.bottom * c.top)
+  quotient_rule(a.top * b.top, a.bottom * b.bottom, c.top, c.bottom)
+}
+
+proof fn over_distributes(a: Ratio, b: Ratio, c: Ratio) {
+  require c != whole(0)
+  claim a.over(c).plus(b.over(c)) == a.plus(b).over(c)
+
+  prove c.top > 0
+
+  is_of_its_terms(c)
+  (top, bottom) = (a.top * b.bottom + b.top * a.bottom, a.bottom * b.bottom)
+  sum_rule(a.top * c.bottom, a.bottom * c.top, b.top * c.bottom, b.bottom * c.top)
+  quotient_rule(top, bottom, c.top, c.bottom)
+  cross_multiply(
+    a.top * c.bottom * (b.bottom * c.top) + b.top * c.bottom * (a.bottom * c.top),
+    a.bottom * c.top * (b.bottom * c.top),
+    top * c.bottom,
+    bottom * c.top,
+  )
+}
+
+proof fn plus_associates(a: Ratio, b: Ratio, c: Ratio) {
+  claim a.plus(b).plus(c) == a.plus(b.plus(c))
+
+  is_of_its_terms(a)
+  is_of_its_terms(c)
+  sum_rule(a.top * b.bottom + b.top * a.bottom, a.bottom * b.bottom, c.top, c.bottom)
+  sum_rule(a.top, a.bottom, b.top * c.bottom + c.top * b.bottom, b.bottom * c.bottom)
+}
+
+// ## Steps that those share
+
 proof fn is_of_its_terms(a: Ratio) { claim a == of(a.top, a.bottom) }
 
 proof fn plus_keeps_order(base: Ratio, a: Ratio, b: Ratio) {

@@ -91,7 +91,7 @@ pub OutOfReach is Shown {
 
 // `side` is -1, 0 or 1 if the cue's exact time is before its frame's, the same or after it.
 data Arrival { landing: Landing, side: Int, flight: Flight, color: Color? }
-  where flight.last == landing.frame
+  where flight.last == landing.frame and (color is not none or flight.first == flight.last)
 
 spec fn Arrival.promise(self) -> Promise { @landing.promise(@flight.last - @flight.first, @color) }
 
@@ -106,9 +106,32 @@ pub fn Schedule.new(music: Sheet, rate: Rate) -> Schedule {
       and every promise in promises(music, rate.value()) { promise.is_in_reach() })
 
   var arrivals = arrivals_of(music, rate)
+  spec as_written = arrivals
   arrivals.sort_by(arrival => arrival.order())
+  proof permutation_map(arrivals, as_written, arrival => arrival.promise())
+  spec asked = promises(music, rate.value())
+  spec kept = arrivals.map(arrival => arrival.promise())
+  prove is_permutation(kept, asked)
+  prove is_permutation(kept.filter(it => it.color is none), asked.filter(it => it.color is none))
+  prove is_permutation(
+    kept.filter(it => it.color is not none),
+    asked.filter(it => it.color is not none),
+  )
+  proof splits_by_kind(arrivals)
   flashes = arrivals.filter(arrival => arrival.color is none).map(flash => flash.landing)
   Schedule { streamers: with_lanes(arrivals.filter(arrival => arrival.color is not none)), flashes }
+}
+
+proof fn splits_by_kind(arrivals: [Arrival]) {
+  spec kept = arrivals.map(arrival => arrival.promise())
+  spec flashes = arrivals.filter(arrival => arrival.color is none)
+  spec streamers = arrivals.filter(arrival => arrival.color is not none)
+  claim flashes.size + streamers.size == arrivals.size
+  claim flashes.map(flash => flash.landing).map(flash => flash.promise(0, none))
+    == kept.filter(it => it.color is none)
+  claim streamers.map(it => it.promise()) == kept.filter(it => it.color is not none)
+
+  if arrivals.size > 0 { splits_by_kind(arrivals[..arrivals.size - 1]) }
 }
 
 // Orders cues by when they set off, then by their exact arrival, and then by line. Exact times are

@@ -225,6 +225,12 @@ fn Draft.finish(take self) -> Sheet {
   }
 
   for i in 1..hits.size {
+    invariant every later in 0..min(i, hits.size) {
+      every earlier in 0..later {
+        hits[earlier].beat.value().is_below(hits[later].beat.value())
+      }
+    }
+
     if hits[i].beat.compare(hits[i - 1].beat) == 0 { fail Error.at_line(hits[i].line, :repeated) }
   }
 

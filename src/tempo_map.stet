@@ -133,11 +133,8 @@ pub spec fn is_playable(music: Sheet, rate: Ratio) -> Bool {
 }
 
 pub spec fn has_valid_timecodes(music: Sheet, rate: Ratio) -> Bool {
-  if music.reel is some(reel) {
-    timecode.are_valid(reel, music.timecodes, rate.nearest())
-  } else {
-    true
-  }
+  reel = music.reel else return true
+  timecode.are_valid(reel, music.timecodes, rate.nearest())
 }
 
 spec fn greatest_below(beats: [Ratio], limit: Ratio) -> Ratio? {
@@ -195,6 +192,11 @@ pub proof fn sheets_keep_moving(music: Sheet, rate: Ratio) {
   map = of(music, rate)
   prove every beat in map.changes() { map.frames_per_beat(beat) != whole(0) } by {
     beats_take_time(music, rate, beat)
+    next = map.next_hit(beat)
+    if next < map.hits.size {
+      factors_are_above_zero(map, next)
+      ratio.stays_above_zero(map.written_pace(beat), map.factor(next))
+    }
   }
 }
 
@@ -243,6 +245,103 @@ pub proof fn frames_keep_order(map: TempoMap, earlier: Ratio, later: Ratio) {
   time_keeps_order(map, later, earlier)
   ratio.rounds_down_below_half(map.time_of(earlier), map.frame_of(later))
   ratio.rounds_down_below_half(map.time_of(later), map.frame_of(later))
+}
+
+// ## Hits
+
+// Whether each hit comes later in the music than the one before, or the start.
+pub spec fn TempoMap.has_hits_in_order(self) -> Bool {
+  @changes().has(whole(0)) and every j in 0..@hits.size {
+    whole(0).is_below(@hits[j].beat) and every i in 0..j { @hits[i].beat.is_below(@hits[j].beat) }
+  }
+}
+
+pub proof fn sheets_have_hits_in_order(music: Sheet, rate: Ratio) {
+  claim of(music, rate).has_hits_in_order()
+}
+
+// Each hit's place sounds at exactly the time that it names.
+pub proof fn hits_sound_on_time(music: Sheet, rate: Ratio) {
+  require is_playable(music, rate)
+  claim every i, hit in music.hits {
+    of(music, rate).time_of(hit.beat.value()) == time_in(hit.time, music.reel, rate)
+  } by {
+    sheets_have_hits_in_order(music, rate)
+    hit_is_met(of(music, rate), i)
+  }
+}
+
+proof fn hit_is_met(map: TempoMap, index: Int) {
+  require map.has_hits_in_order(), 0 <= index < map.hits.size
+  require every i in 0..map.hits.size { map.can_meet(i) }
+  decreases index
+  claim map.time_of(map.hits[index].beat) == map.hits[index].time
+
+  if index > 0 { hit_is_met(map, index - 1) } else { begins_at_start(map) }
+  (from, to) = (map.before_hit(index), map.hits[index])
+  factors_are_above_zero(map, index)
+  is_scaled_up_to_hit(map, index, to.beat)
+  ratio.factor_fills_the_time(map.written_length(from.beat, to.beat), from.time, to.time)
+}
+
+// From one hit to the next, all the music is played faster than it's written by one factor.
+proof fn is_scaled_up_to_hit(map: TempoMap, index: Int, beat: Ratio) {
+  require map.has_hits_in_order(), 0 <= index < map.hits.size, map.factor(index) != whole(0)
+
+  spec from = map.before_hit(index).beat
+
+  require not beat.is_below(from), not map.hits[index].beat.is_below(beat)
+  decreases count_below(map.changes(), beat)
+
+  claim map.time_of(beat)
+    == map.time_of(from).plus(map.written_length(from, beat).over(map.factor(index)))
+
+  prove map.changes().has(from)
+  if from.is_below(beat) and greatest_below(map.changes(), beat) is some(change) {
+    fewer_are_below(map.changes(), change, beat)
+    is_scaled_up_to_hit(map, index, change)
+    next_hit_is(map, change, index)
+    ratio.scaled_parts_add_up(
+      map.time_of(from),
+      map.written_length(from, change),
+      beat.minus(change),
+      map.written_pace(change),
+      map.factor(index),
+    )
+  } else {
+    ratio.nothing_stays_nothing(map.time_of(from), map.factor(index))
+  }
+}
+
+pub proof fn next_hit_is(map: TempoMap, beat: Ratio, index: Int) {
+  require 0 <= index <= map.hits.size
+  require every i in 0..map.hits.size { beat.is_below(map.hits[i].beat) == (i >= index) }
+  claim map.next_hit(beat) == index
+}
+
+proof fn factors_are_above_zero(map: TempoMap, index: Int) {
+  require map.can_meet(index)
+  claim map.factor(index) != whole(0)
+
+  ratio.cross_multiply(0, 1, 1, 2)
+}
+
+// As `is_steady`, for the music as it's written.
+pub proof fn is_steady_as_written(map: TempoMap, from: Ratio, change: Ratio, beat: Ratio) {
+  require map.changes().has(change), not change.is_below(from), not beat.is_below(change)
+  require every other in map.changes() { not (change.is_below(other) and other.is_below(beat)) }
+  claim map.written_length(from, beat)
+    == map.written_length(from, change).plus(beat.minus(change).times(map.written_pace(change)))
+
+  if beat == change {
+    ratio.no_distance_takes_no_time(
+      map.written_length(from, change),
+      change,
+      map.written_pace(change),
+    )
+  } else {
+    prove greatest_below(map.changes(), beat) == change
+  }
 }
 
 spec fn count_below(beats: [Ratio], limit: Ratio) -> Int {
