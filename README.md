@@ -39,16 +39,63 @@ can't be read or written. An HD reel goes about as fast as the disk can copy it,
 Lines may come in any order, and `#` starts a comment. A place is `BAR` or `BAR:BEAT`, counting from
 1. A number may be whole, a decimal or a fraction, so `5:2.5` is the "and" of two, and `5:4/3` is the
 second triplet of beat one. A time is in seconds, as `2.5s`, or in frames, as `48f`.
+`start` and `hit` count those from frame 0, and take a timecode too.
 
 | Line | Meaning |
 |-|-|
+| `reel 01:00:00:00` | Frame 0's timecode. A sheet with any timecode needs just one such line. |
 | `start 1s` | When bar 1 begins. Without this, it's on the reel's first frame, which is frame 0. |
 | `1 tempo 132` | Quarter notes a minute, from this place on. Bar 1 needs a tempo. |
 | `4 tempo 3/8=88` | A tempo in another note, here dotted quarters. `4=120` is refused: write `1/4=120` for quarter notes, or `2/1=30` for breves. |
 | `4 meter 6/8` | The meter from this bar on, where 6/8 has six beats. It's 4/4 to begin with. |
 | `3 streamer 3s red` | A bar that crosses the picture and reaches the right edge at this place. It's 2s and white unless you say. The other colors are green, blue and yellow. |
 | `3 flash` | A white disc in the middle of the picture. |
+| `01:00:14:06 flash` | A streamer or a flash that's locked to picture. It lands on that frame whatever the music does, even before it starts. |
+| `9 hit 01:00:26:12` | Fits the tempos so that this place sounds at exactly that time. It draws nothing, and may be past the reel's end. |
 | `6 end` | Where the counter stops. Without this, it runs to the end of the reel. |
+
+## Timecode and hits
+
+This spotting list is examples/spotting.cues, and fits the ten gray seconds above:
+
+    reel   01:00:00:00
+    start  01:00:01:00
+
+    1            tempo 132
+    01:00:00:12  flash              # a warning, before the music
+    3            hit 01:00:04:18    # the door bursts open
+    3            streamer 3s red
+    01:00:05:16  streamer 1s green  # a glass falls
+    4            tempo 100
+    5            hit 01:00:08:22    # cut to black
+    5            flash
+
+`./streamers plan examples/spotting.cues --rate 24000/1001` prints:
+
+    place        frame  timecode     cue
+    -               12  01:00:00:12  flash
+    1               24  01:00:01:00  tempo 127.872
+    3              114  01:00:04:18  hit, then tempo 133.499
+    3              114  01:00:04:18  red streamer from frame 42, in lane 1 of 2
+    3:3.04         136  01:00:05:16  green streamer from frame 112, in lane 2 of 2
+    4              157  01:00:06:13  tempo 101.135
+    5              214  01:00:08:22  hit, then tempo 100.000
+    5              214  01:00:08:22  flash
+
+A locked cue's place is the BAR:BEAT at its frame, rounded down, or `-` before the music starts. In a
+sheet with a hit, each tempo and hit has a row with what to set the click to from there on, in quarter
+notes a minute.
+
+**A timecode** is `HH:MM:SS:FF`, or `HH:MM:SS;FF` for drop-frame, with two digits in each part. Its
+second has as many frames as the rate rounded to a whole number, which must be from 1 to 100. Drop-frame
+needs 30 or 60, and skips `;00` and `;01` (to `;03` at 60) at the start of each minute that isn't a
+multiple of ten. Hours don't wrap. A label is refused if it doesn't exist, is before the reel's, or has
+another last separator than the `reel` line.
+
+**A hit** multiplies all the tempos since the previous hit, or the start, by one exact factor. A tempo
+that runs through a hit is split there, and after the last hit tempos are as written. The counter, `end`
+and cues on beats all follow. A hit that needs a factor below 1/2 or above 2 is refused as a likely
+typo, and so are one on the music's very start and two at one place.
 
 ## What's proved
 
@@ -57,12 +104,20 @@ trust the claims of Stet's libraries. `stet prove --list-claims` has the exact w
 
 **Timing.** src/tempo_map.stet says when each beat sounds, and shares no code with the playhead.
 These proofs start from a sheet that has been read. Reading it, which turns each BAR:BEAT into a
-number of beats, is only tested, and so is reading the frame rate.
+number of beats and a timecode's digits into numbers, is only tested, and so is reading the frame rate.
 
 - A beat's frame is the one nearest its exact time, under all the changes of tempo and meter before
-  it. A later beat never gets an earlier frame.
+  it, as they're fitted to the hits. A later beat never gets an earlier frame.
+- Each hit's place sounds at exactly the time that it names. The tempos between two hits share one
+  factor, and those after the last are as written. Fitting fails just when a factor would be below 1/2
+  or above 2. Which hit is named is only tested.
+- A timecode is accepted just when it exists at that rate, has the reel's separator and isn't before
+  the reel's. It names one frame, and that frame's label is the same timecode. Printing the plan is
+  only tested, including its timecodes' digits, its tempos and the places of locked cues.
 - A schedule has each cue once, with its own frame, length and color, and a streamer's flight ends on
-  that frame. Scheduling fails just when a cue is 2^32 frames away, or as long.
+  that frame. A locked cue's frame is its timecode's. Scheduling fails just when a timecode or a hit is
+  refused, or a cue is 2^32 frames away, or as long. The order in which streamers that set off together
+  take lanes is only tested.
 - The count that's chosen for a frame is the bar and beat of the last beat to have landed. There's one
   from the music's first frame until its `end`, for at least a billion beats. Showing it is only tested.
 
@@ -92,7 +147,7 @@ them back, and going through the reel a frame at a time are only tested.
 
 - Each restored frame has to match the original's CRC-64, or the command fails and names the frame.
   That's what catches a damaged file.
-- Tempos and cues are in order once they've been sorted, and each shape is inside the picture. The
+- Tempos, hits and cues are in order once they've been sorted, and each shape is inside the picture. The
   proofs rely on both, and the program would stop if either were false.
 
 ## What's tested
@@ -102,6 +157,8 @@ them back, and going through the reel a frame at a time are only tested.
   format still.
 - Frames for beats, from a sheet's text, against a plain model. Also the arrivals in the pixels of a
   three-hour reel, with a new tempo on every beat, against Python's fractions.
+- The whole plan for random spotting lists, up to hours of music with thousands of hits, against a plain
+  model in Python. Also every label in twelve minutes of each kind of timecode, and the list above.
 - That no comment hides a cue, under any mix of line endings, and that a tempo's note is read at its
   value or refused, however it's written.
 - In a burned reel's pixels: each color, the flash's roundness at several pixel aspects, and the yellow
