@@ -38,7 +38,6 @@ pub fn fit(music: Sheet, sections: [Section], ruler: Ruler?, rate: Rate) -> List
   claim succeeds == every i in 0..music.hits.size { map.can_meet(i) }
   claim if succeeds { are_fits_of(result, map) }
 
-  proof tempo_map.sheets_have_hits_in_order(music, rate.value())
   var fits = List<Fit>(), index = 0, from = playhead.time_in(music.start, ruler, rate)
   for at, hit in music.hits {
     invariant fits.size == at
@@ -46,7 +45,6 @@ pub fn fit(music: Sheet, sections: [Section], ruler: Ruler?, rate: Rate) -> List
     invariant from.value() == map.before_hit(at).time
     invariant 0 <= index < sections.size and sections[index].beat.value() == map.before_hit(at).beat
 
-    prove map.changes().has(hit.beat.value())
     written = play_until(hit.beat, sections, edit index, proof_only(map))
     time = playhead.time_in(hit.time, ruler, rate)
     fits.push(Fit { beat: hit.beat, time, factor: factor_for(written, from, time, hit.line) })

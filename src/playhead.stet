@@ -178,9 +178,6 @@ fn Playhead.seek(edit self, beat: Fraction) {
 
   if beat.compare(@sections[@index].beat) < 0 { @enter(0, @start) }
   while @ends is some(ends) and @sections[@index + 1].beat.compare(beat) <= 0 {
-    invariant identical(@map, old @map)
-      and not beat.value().is_below(@sections[@index].beat.value())
-
     @enter(@index + 1, ends)
   }
 }

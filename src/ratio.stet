@@ -239,7 +239,6 @@ pub proof fn rounds_down_below_half(number: Ratio, limit: Int) {
   require limit >= 0
   claim (number.nearest() <= limit) == number.is_below(of(2 * limit + 1, 2))
 
-  is_of_its_terms(number)
   cross_multiply(number.top, number.bottom, 2 * limit + 1, 2)
 }
 
@@ -248,8 +247,6 @@ pub proof fn stays_above_zero(a: Ratio, b: Ratio) {
   claim a.times(b) != whole(0) and a.over(b) != whole(0)
 
   prove a.top > 0 and b.top > 0
-
-  has_value(a.top * b.bottom, a.bottom * b.top)
 }
 
 // ## Playing faster by a factor
@@ -258,8 +255,6 @@ pub proof fn nothing_stays_nothing(time: Ratio, factor: Ratio) {
   claim time.plus(whole(0).over(factor)) == time
 
   cross_multiply(0, 1, 0, max(factor.top, 1))
-  prove whole(0).over(factor) == whole(0)
-  is_of_its_terms(time)
 }
 
 pub proof fn scaled_parts_add_up(
@@ -286,34 +281,24 @@ pub proof fn factor_fills_the_time(length: Ratio, from: Ratio, to: Ratio) {
   claim from.plus(length.over(factor)) == to
 
   allowed = to.minus(from)
-  no_time_has_no_factor(length, from, to)
-  prove allowed.top > 0
   cross_multiply(0, 1, 0, length.bottom * allowed.top)
-  prove length.top > 0
-  is_of_its_terms(length)
   is_of_its_terms(allowed)
   (top, bottom) = (length.top * allowed.bottom, length.bottom * allowed.top)
   quotient_rule(length.top, length.bottom, top, bottom)
   cross_multiply(length.top * bottom, length.bottom * top, allowed.top, allowed.bottom)
-  prove length.over(factor) == allowed
   plus_undoes_minus(from, to)
 }
 
 pub proof fn no_time_has_no_factor(length: Ratio, from: Ratio, to: Ratio) {
   claim if to.is_below(from) { to.minus(from) == whole(0) }
   claim length.over(whole(0)) == whole(0) and whole(0).is_below(of(1, 2))
-
-  cross_multiply(0, 1, 1, 2)
 }
 
 proof fn times_before_over(a: Ratio, b: Ratio, c: Ratio) {
   require c != whole(0)
   claim a.times(b.over(c)) == a.times(b).over(c)
 
-  prove c.top > 0
-
   is_of_its_terms(a)
-  is_of_its_terms(c)
   product_rule(a.top, a.bottom, b.top * c.bottom, b.bottom * c.top)
   quotient_rule(a.top * b.top, a.bottom * b.bottom, c.top, c.bottom)
 }
@@ -321,8 +306,6 @@ proof fn times_before_over(a: Ratio, b: Ratio, c: Ratio) {
 proof fn over_distributes(a: Ratio, b: Ratio, c: Ratio) {
   require c != whole(0)
   claim a.over(c).plus(b.over(c)) == a.plus(b).over(c)
-
-  prove c.top > 0
 
   is_of_its_terms(c)
   (top, bottom) = (a.top * b.bottom + b.top * a.bottom, a.bottom * b.bottom)
@@ -340,7 +323,6 @@ proof fn plus_associates(a: Ratio, b: Ratio, c: Ratio) {
   claim a.plus(b).plus(c) == a.plus(b.plus(c))
 
   is_of_its_terms(a)
-  is_of_its_terms(c)
   sum_rule(a.top * b.bottom + b.top * a.bottom, a.bottom * b.bottom, c.top, c.bottom)
   sum_rule(a.top, a.bottom, b.top * c.bottom + c.top * b.bottom, b.bottom * c.bottom)
 }

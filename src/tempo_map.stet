@@ -194,7 +194,6 @@ pub proof fn sheets_keep_moving(music: Sheet, rate: Ratio) {
     beats_take_time(music, rate, beat)
     next = map.next_hit(beat)
     if next < map.hits.size {
-      factors_are_above_zero(map, next)
       ratio.stays_above_zero(map.written_pace(beat), map.factor(next))
     }
   }
@@ -250,14 +249,10 @@ pub proof fn frames_keep_order(map: TempoMap, earlier: Ratio, later: Ratio) {
 // ## Hits
 
 // Whether each hit comes later in the music than the one before, or the start.
-pub spec fn TempoMap.has_hits_in_order(self) -> Bool {
+spec fn TempoMap.has_hits_in_order(self) -> Bool {
   @changes().has(whole(0)) and every j in 0..@hits.size {
     whole(0).is_below(@hits[j].beat) and every i in 0..j { @hits[i].beat.is_below(@hits[j].beat) }
   }
-}
-
-pub proof fn sheets_have_hits_in_order(music: Sheet, rate: Ratio) {
-  claim of(music, rate).has_hits_in_order()
 }
 
 // Each hit's place sounds at exactly the time that it names.
@@ -266,7 +261,6 @@ pub proof fn hits_sound_on_time(music: Sheet, rate: Ratio) {
   claim every i, hit in music.hits {
     of(music, rate).time_of(hit.beat.value()) == time_in(hit.time, music.reel, rate)
   } by {
-    sheets_have_hits_in_order(music, rate)
     hit_is_met(of(music, rate), i)
   }
 }
@@ -279,7 +273,6 @@ proof fn hit_is_met(map: TempoMap, index: Int) {
 
   if index > 0 { hit_is_met(map, index - 1) } else { begins_at_start(map) }
   (from, to) = (map.before_hit(index), map.hits[index])
-  factors_are_above_zero(map, index)
   is_scaled_up_to_hit(map, index, to.beat)
   ratio.factor_fills_the_time(map.written_length(from.beat, to.beat), from.time, to.time)
 }
@@ -298,7 +291,6 @@ proof fn is_scaled_up_to_hit(map: TempoMap, index: Int, beat: Ratio) {
 
   prove map.changes().has(from)
   if from.is_below(beat) and greatest_below(map.changes(), beat) is some(change) {
-    fewer_are_below(map.changes(), change, beat)
     is_scaled_up_to_hit(map, index, change)
     next_hit_is(map, change, index)
     ratio.scaled_parts_add_up(
@@ -317,13 +309,6 @@ pub proof fn next_hit_is(map: TempoMap, beat: Ratio, index: Int) {
   require 0 <= index <= map.hits.size
   require every i in 0..map.hits.size { beat.is_below(map.hits[i].beat) == (i >= index) }
   claim map.next_hit(beat) == index
-}
-
-proof fn factors_are_above_zero(map: TempoMap, index: Int) {
-  require map.can_meet(index)
-  claim map.factor(index) != whole(0)
-
-  ratio.cross_multiply(0, 1, 1, 2)
 }
 
 // As `is_steady`, for the music as it's written.
