@@ -1,5 +1,13 @@
 # Notes
 
+## Open questions
+- The fermata's ticket doesn't mention hits. Rules 9 and 11 both hold, so a hit stretches only the
+  beats that aren't held, and is refused if those would need a factor outside 1/2 to 2. Should that
+  limit be wider when a fermata leaves only a few beats to stretch?
+- In a sheet with a hit, what tempo should the plan give a `tempo` or `hit` line on a held beat, or
+  inside one? It gives the one that's heard from the next beat that isn't held, since that's what to
+  set the click to. So a tempo that's replaced before it's heard shows its replacement.
+
 ## Rules that must always hold
 1. Each streamer reaches the edge on the frame nearest its beat, however long the reel is and however
    often the tempo changes. Flashes and the counter land on that frame too. A cue that's locked to
@@ -13,9 +21,11 @@
    pixels.
 7. A folder that any earlier version burned still comes off.
 8. When the reel's length is stated, a burn succeeds only if its reel has just that many frames.
-9. Each hit's place sounds at exactly the time that it names, whatever tempos, meters and hits come
-   before it.
+9. Each hit's place sounds at exactly the time that it names, whatever tempos, meters, fermatas and
+   hits come before it.
 10. A timecode names one frame, and the plan prints that frame as the same timecode.
+11. A held beat lasts exactly as long as its fermata says, whatever tempos and hits fall on it or
+    around it.
 
 ## Other rules
 - Film is YUV4MPEG2 with 8-bit samples, and any other is refused.
@@ -44,15 +54,20 @@
   is refused, since it could mean a quarter note. `1=30`, `0.25=120` and `2/1=30` are taken as written.
 - When the meter changes, a quarter note keeps its length. A tempo changes at once, so an accelerando
   is written as a tempo on each beat.
-- Two tempos, meters or hits at one place are refused, by the later line. Two cues at one place are
-  both kept.
+- Two tempos, meters, fermatas or hits at one place are refused, by the later line. Two cues at one
+  place are both kept.
+- A fermata's beat is whole by its value, so `4:3.0` and `4:6/2` are both `4:3`.
+- A hit may be inside a held beat, and each side of it has its share of the fermata's length. If all the
+  music since the previous hit, or the start, is held, the hit is accepted only at the very time that
+  the fermatas give its place.
 - Streamers that set off together take lanes in order of exact arrival time, and then of line.
 - A rate that's halfway between two whole numbers has the greater as its timecode's count. If the count
   doesn't suit timecode, or drop-frame, the `reel` line is refused, even if it's the only timecode.
 - Of several wrong timecodes the `reel` line's is named first, and then the one on the earliest line.
   Mistakes in writing a sheet are named before those, and a hit that can't be met after them.
 - The plan prints hours past 99 with more digits, though a sheet can't name them. It gives a locked
-  cue's BAR:BEAT after `end` too. Its rows for tempos and hits may be any number of frames away.
+  cue's BAR:BEAT after `end` too. Its rows for tempos, fermatas and hits may be any number of frames
+  away.
 - Overlays don't follow the reel's color range or interlacing. Colors are in BT.709's video range, so on
   full-range film white is a light gray. An interlaced reel is drawn on by whole frames, so a bar moves
   only on every other field.
