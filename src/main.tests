@@ -477,6 +477,28 @@ test "a sheet with timecode and a hit draws as one that was worked out by hand" 
   })
 }
 
+test "each command refuses a wrong fermata by its line, and leaves nothing" with scenarios {
+  command = each("plan bad --rate 24", "burn bad raw -o out", "redraw bad first -o out")
+  (text, message) = each(
+    (
+      "1:2 fermata 1s\n2:2.5 fermata 1s\n",
+      "line 3: a fermata can only be on a whole beat, such as 4 or 4:3",
+    ),
+    ("2:1 fermata 1s\n3 flash\n2 fermata 2s\n", "line 4: an earlier line has already set this"),
+    (
+      "2 fermata 1f\n3 fermata 0s\n",
+      "line 3: expected a length above 0, such as `fermata 3s` or `fermata 72f`",
+    ),
+  )
+
+  with_burned_reel(() => {
+    write_file("bad", "1 tempo 120\n{text}")
+    before = file_names()
+    expect run_command(command) == refusal(1, message)
+    expect file_names() == before
+  })
+}
+
 const readme: [u8] = embed "../README.md"
 const spotting: [u8] = embed "../examples/spotting.cues"
 

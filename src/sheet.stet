@@ -14,6 +14,7 @@ pub data Cue { line: Int, place: Text, beat: Fraction, signal: Signal }
 pub data LockedCue { line: Int, label: Timecode, signal: Signal }
 pub data Hit { line: Int, place: Text, beat: Fraction, time: Time }
 pub data Tempo { line: Int, place: Text, beat: Fraction, whole_notes_per_minute: Fraction }
+pub data Fermata { line: Int, place: Text, beat: Size, length: Span }
 
 pub type Sheet {
   pub readonly reel: Stamp?,
@@ -21,6 +22,7 @@ pub type Sheet {
   pub readonly start: Time,
   pub readonly meters: Meters,
   pub readonly tempos: List<Tempo>,
+  pub readonly fermatas: List<Fermata>,
   pub readonly hits: List<Hit>,
   pub readonly cues: List<Cue>,
   pub readonly locked: List<LockedCue>,
@@ -32,6 +34,11 @@ pub type Sheet {
   // The tempos and the cues are in order of their beats.
   claim @tempos.sorted((a, b) => a.beat.value().is_below(b.beat.value()))
   claim @cues.sorted((a, b) => a.beat.value().is_below(b.beat.value()))
+  // The fermatas are in order too, each on a beat of its own, and none takes no time.
+  claim every j in 0..@fermatas.size {
+    every i in 0..j { @fermatas[i].beat < @fermatas[j].beat }
+  }
+  claim every fermata in @fermatas { not fermata.length.is_zero() }
   // Each hit has some music between it and the one before, or the start.
   claim every j, hit in @hits {
     ratio.whole(0).is_below(hit.beat.value())
@@ -39,7 +46,7 @@ pub type Sheet {
   }
 
 pub table Mistake  | message: Str {
-  unknown_line     | "expected `reel` or `start`, or a place and then `meter`, `tempo`, `hit`, `streamer`, `flash` or `end`"
+  unknown_line     | "expected `reel` or `start`, or a place and then `meter`, `tempo`, `fermata`, `hit`, `streamer`, `flash` or `end`"
   bad_place        | "expected a place such as 12, 12:3 or 12:2.5, where bars and beats count from 1"
   locked_place     | "only a streamer or a flash can have a timecode for its place"
   no_such_beat     | "that bar doesn't have so many beats"
@@ -51,6 +58,8 @@ pub table Mistake  | message: Str {
   meter_inside_bar | "a meter can only change at the start of a bar"
   bad_tempo        | "expected a tempo above 0, such as `tempo 92.5` or `tempo 3/8=60`"
   ambiguous_note   | "write the note with a slash, as in `1/4=120` for quarter notes"
+  bad_fermata      | "expected a length above 0, such as `fermata 3s` or `fermata 72f`"
+  fermata_off_beat | "a fermata can only be on a whole beat, such as 4 or 4:3"
   bad_hit          | "expected a time such as `hit 01:00:26:12`, `hit 26.5s` or `hit 636f`"
   hit_on_start     | "a hit can't be on the music's very start, which `start` sets"
   bad_streamer     | "expected a length such as 2s or 48f, and then white, red, green, blue or yellow"
@@ -125,12 +134,14 @@ type Draft {
   timecodes: List<Stamp> = [],
   start: Time? = none,
   tempos: List<Tempo> = [],
+  fermatas: List<Fermata> = [],
   hits: List<Hit> = [],
   cues: List<Cue> = [],
   locked: List<LockedCue> = [],
   end: Fraction? = none,
 }
   claim every tempo in @tempos { tempo.whole_notes_per_minute.value() != ratio.whole(0) }
+  claim every fermata in @fermatas { not fermata.length.is_zero() }
   claim every hit in @hits { hit.beat.value() != ratio.whole(0) }
 
 fn Draft.add(edit self, line: Int, words: [Str]) {
@@ -149,6 +160,13 @@ fn Draft.add(edit self, line: Int, words: [Str]) {
     [place, "tempo", ..] => {
       whole_notes_per_minute = parse_tempo(words[2..])
       @tempos.push(Tempo { line, place, beat: @beat_at(place), whole_notes_per_minute })
+    }
+    [place, "fermata", ..] => {
+      beat = as_whole_beat(@beat_at(place)) else fail Mistake.fermata_off_beat
+      [_, _, word] = words else fail Mistake.bad_fermata
+      length = parse_span(word) else fail Mistake.bad_fermata
+      if length.is_zero() { fail Mistake.bad_fermata }
+      @fermatas.push(Fermata { line, place, beat, length })
     }
     [place, "hit", ..] => {
       beat = @beat_at(place)
@@ -186,6 +204,11 @@ fn Draft.beat_at(self, place: Str) -> Fraction {
   Fraction(run.beats_before(bar)).plus(beats_in)
 }
 
+fn as_whole_beat(beat: Fraction) -> Size? {
+  whole = beat.ceiling() else panic("bars and meters have limits")
+  if beat.compare(Fraction(whole)) == 0 { Size(whole) } else { none }
+}
+
 fn Draft.read_time(edit self, line: Int, word: Str) -> Time? {
   if is_like_timecode(word) {
     :at(@read_timecode(line, word))
@@ -209,8 +232,9 @@ fn Draft.finish(take self) -> Sheet {
   }
 
   Draft { meters, reel, timecodes, start, locked, end, .. } = self
-  var tempos = take @tempos, hits = take @hits, cues = take @cues
+  var tempos = take @tempos, fermatas = take @fermatas, hits = take @hits, cues = take @cues
   tempos.sort_with((a, b) => a.beat.compare(b.beat) < 0)
+  fermatas.sort_by(fermata => fermata.beat)
   hits.sort_with((a, b) => a.beat.compare(b.beat) < 0)
   cues.sort_with((a, b) => a.beat.compare(b.beat) < 0)
   fraction.confirm_order(tempos.map(tempo => tempo.beat))
@@ -234,12 +258,17 @@ fn Draft.finish(take self) -> Sheet {
     if hits[i].beat.compare(hits[i - 1].beat) == 0 { fail Error.at_line(hits[i].line, :repeated) }
   }
 
+  for i in 1..fermatas.size {
+    if fermatas[i].beat == fermatas[i - 1].beat { fail Error.at_line(fermatas[i].line, :repeated) }
+  }
+
   Sheet {
     reel,
     timecodes,
     start: start else :after(:frames(Fraction(0))),
     meters,
     tempos,
+    fermatas,
     hits,
     cues,
     locked,
@@ -287,6 +316,12 @@ fn parse_note(word: Str) -> Fraction {
 fn parse_span(word: Str) -> Span? {
   if word.strip_suffix("s") is some(number) { return :seconds(try Fraction.parse(number)) }
   :frames(try Fraction.parse(try word.strip_suffix("f")))
+}
+
+pub fn Span.is_zero(self) -> Bool {
+  match self {
+    :seconds(number) | :frames(number) => number.is_zero()
+  }
 }
 
 fn parse_streamer(words: [Str]) -> Signal? {

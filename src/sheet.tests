@@ -35,6 +35,14 @@ test "a streamer is white and two seconds long unless it says otherwise" {
   expect cues[2].signal is :streamer(:seconds(third), :white) and has_value(third, 3)
 }
 
+test "a fermata is on a whole beat of its bar's meter, however that's written" {
+  text = "1 tempo 60\n3 fermata 1/3s\n2:6.0 fermata 0.7f\n2 meter 6/8\n1:6/2 fermata 3s"
+  fermatas = parse(text).fermatas
+  expect fermatas.map(it => (it.line, it.beat)) == [(5, 2), (3, 9), (2, 10)]
+  expect fermatas[1].length is :frames(frames) and has_value(frames, 7, 10)
+  expect fermatas[2].length is :seconds(seconds) and has_value(seconds, 1, 3)
+}
+
 test "a sheet that was saved on Windows" {
   expect parse("\u{feff}1 tempo 60\r\n2 flash\r\n").cues.size == 1
 }
@@ -108,6 +116,17 @@ const mistakes: List<(Text, Mistake)> = [
   ("01:00:00:00 tempo 60", :locked_place),
   ("01:00:00;00 meter 3/4", :locked_place),
   ("01:00:00:00 hit 2s", :locked_place),
+  ("2:2.5 fermata 1s", :fermata_off_beat),
+  ("2:4.99999999999999999999 fermata 1s", :fermata_off_beat),
+  ("3:4 fermata 1s", :no_such_beat),
+  ("01:00:00:00 fermata 1s", :locked_place),
+  ("2 fermata 00:00:02:00", :bad_fermata),
+  ("2 fermata", :bad_fermata),
+  ("2 fermata 3", :bad_fermata),
+  ("2 fermata 0s", :bad_fermata),
+  ("2 fermata 0.0f", :bad_fermata),
+  ("2 fermata -1s", :bad_fermata),
+  ("2 fermata 1s 2s", :bad_fermata),
   ("2 hit", :bad_hit),
   ("2 hit 48", :bad_hit),
   ("2 hit 2s 3s", :bad_hit),
@@ -136,6 +155,7 @@ expect parse("reel 01:00:00:00\nreel 01:00:00:00") fails :at_line(2, :repeated)
 expect parse("reel 01:00:00:00\n1 tempo 60\n01:00:09:00 end") fails :at_line(3, :locked_place)
 expect parse("reel 01:00:00:00\n01:00:09:00 flash") fails :no_opening_tempo
 expect parse("1 tempo 60\n2 hit 4s\n3 hit 8s\n2:1 hit 4s") fails :at_line(4, :repeated)
+expect parse("1 tempo 60\n2:1 fermata 1s\n1 fermata 1s\n2 fermata 1s") fails :at_line(4, :repeated)
 expect parse("") fails :no_opening_tempo
 expect parse("1:2 tempo 60") fails :no_opening_tempo
 
