@@ -1,4 +1,4 @@
-// Fits the tempos to the hits.
+// Fits the tempos to the hits. Held beats keep their lengths, so the others make up the difference.
 import ./fraction { Fraction }
 import ./playhead { Rate, Section }
 import ./ratio { Ratio }
@@ -45,51 +45,73 @@ pub fn fit(music: Sheet, sections: [Section], ruler: Ruler?, rate: Rate) -> List
     invariant from.value() == map.before_hit(at).time
     invariant 0 <= index < sections.size and sections[index].beat.value() == map.before_hit(at).beat
 
-    written = play_until(hit.beat, sections, edit index, proof_only(map))
+    (in_tempo, held) = play_until(hit.beat, sections, edit index, proof_only(map))
     time = playhead.time_in(hit.time, ruler, rate)
-    fits.push(Fit { beat: hit.beat, time, factor: factor_for(written, from, time, hit.line) })
+    factor = factor_for(in_tempo, from.plus(held), time, hit.line)
+    fits.push(Fit { beat: hit.beat, time, factor })
     from = time
   }
 
   fits
 }
 
-// Moves on to the section at this beat, and returns how long that takes at the written tempos.
+// Moves on to the section at this beat, and returns how long the beats on the way take as they're
+// written: those in tempo, and those that are held.
 fn play_until(
   beat: Fraction,
   sections: [Section],
   edit index: Int,
   map: ProofOnly<TempoMap>,
-) -> Fraction {
+) -> (Fraction, Fraction) {
   proved require playhead.follows(sections, map) and map.changes().has(beat.value())
   proved require 0 <= index < sections.size and sections[index].beat.value().is_below(beat.value())
   claim 0 <= index < sections.size and sections[index].beat.value() == beat.value()
-  claim result.value() == map.written_length(sections[old index].beat.value(), beat.value())
+  claim result.0.value()
+    == map.written_length(sections[old index].beat.value(), beat.value(), held: false)
+  claim result.1.value()
+    == map.written_length(sections[old index].beat.value(), beat.value(), held: true)
 
   spec from = sections[index].beat.value()
-  var length = Fraction(0)
+  var in_tempo = Fraction(0), held = Fraction(0)
   while sections[index].beat.compare(beat) < 0 {
     invariant old index <= index < sections.size
       and not beat.value().is_below(sections[index].beat.value())
-    invariant length.value() == map.written_length(from, sections[index].beat.value())
+    invariant in_tempo.value()
+      == map.written_length(from, sections[index].beat.value(), held: false)
+    invariant held.value() == map.written_length(from, sections[index].beat.value(), held: true)
 
     (section, next) = (sections[index], sections[index + 1])
-    proof tempo_map.is_steady_as_written(map, from, section.beat.value(), next.beat.value())
-    length = length.plus(section.beats_until(next.beat).times(section.written_pace))
+    proof tempo_map.is_steady_as_written(
+      map,
+      from,
+      section.beat.value(),
+      next.beat.value(),
+      held: false,
+    )
+    proof tempo_map.is_steady_as_written(
+      map,
+      from,
+      section.beat.value(),
+      next.beat.value(),
+      held: true,
+    )
+    length = section.beats_until(next.beat).times(section.written_pace)
+    if section.is_held { held = held.plus(length) } else { in_tempo = in_tempo.plus(length) }
     index += 1
   }
 
-  length
+  (in_tempo, held)
 }
 
 // Returns how much faster to play music of this written length, so that it fills the time.
 fn factor_for(written: Fraction, from: Fraction, to: Fraction, line: Int) -> Fraction {
-  spec needed = written.value().over(to.value().minus(from.value()))
+  spec needed = tempo_map.factor_to_fill(written.value(), from.value(), to.value())
   claim succeeds == (not needed.is_below(ratio.of(1, 2)) and not ratio.whole(2).is_below(needed))
   claim if succeeds { result.value() == needed }
 
   proof ratio.no_time_has_no_factor(written.value(), from.value(), to.value())
   allowed = to.minus(from) else fail Unmet { line, is_early: true }
+  if allowed.is_zero() and written.is_zero() { return Fraction(1) }  // Held beats fill it exactly.
   if allowed.is_zero() { fail Unmet { line, is_early: true } }
   factor = written.over(allowed)
   if factor.compare(Fraction(2)) > 0 { fail Unmet { line, is_early: true } }

@@ -499,6 +499,31 @@ test "each command refuses a wrong fermata by its line, and leaves nothing" with
   })
 }
 
+test "a cue that a fermata puts past the reel's end is refused, but a fermata isn't"
+    with scenarios {
+  with_tool(() => {
+    write_file("held", "1 tempo 1440\n9 fermata 1s\n1 fermata 3f\n1:1.5 flash\n1:2 flash\n")
+    before = file_names()
+    expect run_command("burn held - -o take", input: gray(3))
+      == refusal(1, "line 5: this cue lands on frame 3, but the reel ends before frame 3")
+    expect file_names() == before
+    expect run_command("burn held - -o take", input: gray(4)) == CommandResult {}
+  })
+}
+
+test "a fermata draws as a slow tempo that was worked out by hand" with scenarios {
+  rest = "1 tempo 720\n1:2.5 flash\n1:4 streamer 6f red\n"
+  with_burned_reel(() => {
+    write_file("by_hand", rest + "1:2 tempo 240000/1001\n1:3 tempo 720")
+    write_file("held", rest + "1:2 fermata 6f")
+    expect_success("burn by_hand raw -o expected")
+    expect_success("burn held raw -o burned")
+    expect_success("redraw held first -o redrawn")
+    expect contents("burned/reel.y4m") == contents("expected/reel.y4m")
+    expect contents("redrawn/reel.y4m") == contents("expected/reel.y4m")
+  })
+}
+
 const readme: [u8] = embed "../README.md"
 const spotting: [u8] = embed "../examples/spotting.cues"
 

@@ -121,3 +121,9 @@ test "the counter and its end follow a hit, which draws nothing and may be past 
   expect watch(text, 11, mark => count_in(mark) else copy "other").map(seen => seen.join("+"))
     == ["1:1", "1:1", "1:2", "1:2", "2:1", "2:1", "2:1", "2:1", "2:1", "2:1", ""]
 }
+
+test "the counter stays on a held beat, and a fermata draws nothing and may be past the reel" {
+  text = "1 fermata 1f\n1:2 fermata 6f\n1:4 fermata 2f\n1:4.5 end\n9 fermata 1s"
+  expect watch(text, 13, mark => count_in(mark) else copy "other").map(seen => seen.join("+"))
+    == ["1:1", "1:2", "1:2", "1:2", "1:2", "1:2", "1:2", "1:3", "1:3", "1:3", "1:3", "1:4", ""]
+}

@@ -12,10 +12,12 @@ import ./timecode { Ruler, Stamp }
 pub type Rate = Fraction where not it.is_zero()  // Frames a second.
 
 // A stretch of music with one tempo, one meter and no hit inside it, which lasts until the next.
+// Either all of it is under one fermata, or none of it is held.
 pub data Section {
   beat: Fraction,
   written_tempo: Fraction,  // Whole notes a minute, before fitting.
   written_pace: Fraction,   // Frames a beat, likewise.
+  is_held: Bool,            // If so, its pace is the fermata's length, and is never fitted.
   next_hit: Size,           // An index, which is past the end after the last hit.
 }
 
@@ -229,7 +231,11 @@ pub fn Section.beats_until(self, beat: Fraction) -> Fraction {
 
 // Returns its frames per beat as it's played.
 fn Section.pace(self, fits: [Fit]) -> Fraction {
-  if fits.get(@next_hit) is some(fit) { @written_pace.over(fit.factor) } else { @written_pace }
+  if not @is_held and fits.get(@next_hit) is some(fit) {
+    @written_pace.over(fit.factor)
+  } else {
+    @written_pace
+  }
 }
 
 // A change of meter starts a section too, since the tempo carries on in the same notes while the
@@ -242,10 +248,13 @@ fn sections_of(music: Sheet, rate: Rate) -> List<Section> {
   tempo_beats = tempos.map(tempo => tempo.beat)
   run_beats = runs.map(run => Fraction(run.first_beat))
   hit_beats = music.hits.map(hit => hit.beat)
-  prove (tempo_beats + run_beats + hit_beats).map(beat => beat.value()) == map.changes()
+  held_beats = music.fermatas.map(fermata => Fraction(fermata.beat))
+  releases = music.fermatas.map(fermata => Fraction(fermata.beat + 1))
+  changes = tempo_beats + run_beats + hit_beats + held_beats + releases
+  prove changes.map(beat => beat.value()) == map.changes()
   prove fraction.are_in_order(tempo_beats) and fraction.are_in_order(run_beats)
-  prove (tempo_beats + run_beats + hit_beats)[0].value() == ratio.whole(0)
-  beats = in_order(tempo_beats + run_beats + hit_beats)
+  prove changes[0].value() == ratio.whole(0)
+  beats = in_order(changes)
   prove beats.size > 0 and beats[0].value() == ratio.whole(0)
 
   frames_per_minute = rate.times(Fraction(60))
@@ -255,6 +264,7 @@ fn sections_of(music: Sheet, rate: Rate) -> List<Section> {
     invariant every i in 0..at {
       sections[i].beat.value() == beats[i].value()
         and sections[i].written_pace.value() == map.written_pace(beats[i].value())
+        and sections[i].is_held == map.is_held(beats[i].value())
         and sections[i].next_hit == map.next_hit(beats[i].value())
     }
 
@@ -263,13 +273,15 @@ fn sections_of(music: Sheet, rate: Rate) -> List<Section> {
     proof tempo_map.next_hit_is(map, beat.value(), next_hit)
     proof tempo_map.last_settings_apply(map, beat.value(), tempo, run)
     written_tempo = tempos[tempo].whole_notes_per_minute
-    beats_per_minute = written_tempo.times(Fraction(runs[run].meter.unit))
-    sections.push(Section {
-      beat,
-      written_tempo,
-      written_pace: frames_per_minute.over(beats_per_minute),
-      next_hit,
-    })
+    fermata = last_up_to(held_beats, beat)
+    is_held = fermata >= 0 and beat.compare(releases[fermata]) < 0
+    written_pace = if is_held {
+      frames_in(music.fermatas[fermata].length, rate)
+    } else {
+      frames_per_minute.over(written_tempo.times(Fraction(runs[run].meter.unit)))
+    }
+
+    sections.push(Section { beat, written_tempo, written_pace, is_held, next_hit })
   }
 
   // The sections begin at just the map's changes.
@@ -322,6 +334,7 @@ pub spec fn follows(sections: [Section], map: TempoMap) -> Bool {
     and every section in sections {
       map.changes().has(section.beat.value())
         and section.written_pace.value() == map.written_pace(section.beat.value())
+        and section.is_held == map.is_held(section.beat.value())
         and section.next_hit == map.next_hit(section.beat.value())
     }
 }

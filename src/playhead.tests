@@ -30,6 +30,21 @@ test "a quarter note keeps its length when the meter changes" {
   expect playhead.frame_of(Fraction(4 + 6 + 3)) == 4 * 24 + 6 * 12 + 24
 }
 
+test "a held beat's places are spread evenly, and then the music goes on in tempo" {
+  var playhead = playhead_for("1 tempo 120\n1:2 fermata 3s", Fraction(24))
+  for (halves, frame) in [(1, 6), (2, 12), (3, 48), (4, 84), (6, 96)] {
+    expect playhead.time_of(Fraction(halves, 2)).compare(Fraction(frame)) == 0
+    expect playhead.beat_at(Fraction(frame))?.compare(Fraction(halves, 2)) == 0
+  }
+}
+
+test "a tempo that's set under a fermata is heard from the next beat that isn't held" {
+  place = each("1:2", "1:2.5", "1:3", "1:3.5")
+  text = "1 tempo 120\n1:2 fermata 1s\n1:3 fermata 2f\n{place} tempo 30"
+  var playhead = playhead_for(text, Fraction(24))
+  expect [1, 2, 3, 4].map(beat => playhead.frame_of(Fraction(beat))) == [12, 36, 38, 86]
+}
+
 test "a frame too far off to count" {
   var playhead = playhead_for("1 tempo 0.00000000000000000001", film)
   expect playhead.frame_of(Fraction(1)) is none

@@ -10,10 +10,14 @@ import ./timecode { Stamp }
 // A beat, and the time that's named for it.
 pub spec data Target { beat: Ratio, time: Ratio }
 
+// A whole beat that has a fermata, and how long it lasts.
+pub spec data Hold { beat: Int, length: Ratio }
+
 pub spec data TempoMap {
   start: Ratio,
   tempos: List<Tempo>,
   runs: List<Run>,
+  holds: List<Hold>,
   hits: List<Target>,
   rate: Ratio,
 }
@@ -23,6 +27,7 @@ pub spec fn of(music: Sheet, rate: Ratio) -> TempoMap {
     start: time_in(music.start, music.reel, rate),
     tempos: music.tempos,
     runs: music.meters.runs,
+    holds: music.fermatas.map(it => Hold { beat: it.beat, length: frames_in(it.length, rate) }),
     hits: music.hits.map(hit => Target {
       beat: hit.beat.value(),
       time: time_in(hit.time, music.reel, rate),
@@ -45,20 +50,33 @@ pub spec fn TempoMap.time_of(self, beat: Ratio) -> Ratio {
   @time_of(change).plus(beat.minus(change).times(@frames_per_beat(change)))
 }
 
-// The beats at which the tempo or the meter is set, or a hit splits a tempo.
+// The beats at which the tempo or the meter is set, a hit splits a tempo, or a held beat begins or
+// ends.
 pub spec fn TempoMap.changes(self) -> [Ratio] {
   opaque
   @tempos.map(tempo => tempo.beat.value())
     + @runs.map(run => whole(run.first_beat))
     + @hits.map(hit => hit.beat)
+    + @holds.map(hold => whole(hold.beat))
+    + @holds.map(hold => whole(hold.beat + 1))
 }
 
-// The length of a beat as it's played, with its tempo multiplied by the next hit's factor.
+// The length of a beat as it's played, with its tempo multiplied by the next hit's factor. A held
+// beat has no tempo to multiply.
 pub spec fn TempoMap.frames_per_beat(self, beat: Ratio) -> Ratio {
   opaque
   next = @next_hit(beat)
-  if next < @hits.size { @written_pace(beat).over(@factor(next)) } else { @written_pace(beat) }
+  if @is_held(beat) or next == @hits.size { return @written_pace(beat) }
+  @written_pace(beat).over(@factor(next))
 }
+
+// The fermata that this place is on, or inside.
+pub spec fn TempoMap.hold_at(self, beat: Ratio) -> Hold? {
+  opaque
+  @holds.first_where(it => not beat.is_below(whole(it.beat)) and beat.is_below(whole(it.beat + 1)))
+}
+
+pub spec fn TempoMap.is_held(self, beat: Ratio) -> Bool { @hold_at(beat) is not none }
 
 // The index of the first hit after this beat, or the number of hits if there's none.
 pub spec fn TempoMap.next_hit(self, beat: Ratio) -> Int {
@@ -74,20 +92,27 @@ pub spec fn TempoMap.before_hit(self, index: Int) -> Target {
   @hits.get(index - 1) else Target { beat: whole(0), time: @start }
 }
 
-// How long the music up to a hit would take as it's written, over how long it has. That's 0 if it
-// has no time at all.
+// The factor by which the beats in tempo up to a hit fill the time that the held ones leave them.
 pub spec fn TempoMap.factor(self, index: Int) -> Ratio {
   opaque
   (from, some(to)) = (@before_hit(index), @hits.get(index)) else return whole(0)
-  @written_length(from.beat, to.beat).over(to.time.minus(from.time))
+  earliest = from.time.plus(@written_length(from.beat, to.beat, held: true))
+  factor_to_fill(@written_length(from.beat, to.beat, held: false), earliest, to.time)
+}
+
+// How long some music would take, over how long it has. That's 0 if it has no time at all, unless
+// it needs none.
+pub spec fn factor_to_fill(length: Ratio, from: Ratio, to: Ratio) -> Ratio {
+  if length == whole(0) and from == to { whole(1) } else { length.over(to.minus(from)) }
 }
 
 pub spec fn TempoMap.can_meet(self, index: Int) -> Bool {
   not @factor(index).is_below(ratio.of(1, 2)) and not whole(2).is_below(@factor(index))
 }
 
-// How long the music would take from a change to a later beat, if there were no hits.
-pub spec fn TempoMap.written_length(self, from: Ratio, to: Ratio) -> Ratio {
+// How long the held beats, or else the others, would take from a change to a later beat, if there
+// were no hits.
+pub spec fn TempoMap.written_length(self, from: Ratio, to: Ratio, held: Bool) -> Ratio {
   opaque
 
   decreases count_below(@changes(), to)
@@ -95,11 +120,19 @@ pub spec fn TempoMap.written_length(self, from: Ratio, to: Ratio) -> Ratio {
   if not from.is_below(to) { return whole(0) }
   change = greatest_below(@changes(), to) else return whole(0)
   proof fewer_are_below(@changes(), change, to)
-  @written_length(from, change).plus(to.minus(change).times(@written_pace(change)))
+  before = @written_length(from, change, held)
+  if @is_held(change) != held { return before }
+  before.plus(to.minus(change).times(@written_pace(change)))
+}
+
+// The length of a beat before it's fitted to a hit.
+pub spec fn TempoMap.written_pace(self, beat: Ratio) -> Ratio {
+  opaque
+  if @hold_at(beat) is some(hold) { hold.length } else { @usual_pace(beat) }
 }
 
 // The length of a beat, under the last tempo and meter that were set at or before this one.
-pub spec fn TempoMap.written_pace(self, beat: Ratio) -> Ratio {
+pub spec fn TempoMap.usual_pace(self, beat: Ratio) -> Ratio {
   opaque
   tempo = @tempos.last_where(it => not beat.is_below(it.beat.value())) else return whole(0)
   run = @runs.last_where(it => not beat.is_below(whole(it.first_beat))) else return whole(0)
@@ -162,7 +195,7 @@ pub proof fn last_settings_apply(map: TempoMap, beat: Ratio, tempo: Int, run: In
   require 0 <= tempo < map.tempos.size, 0 <= run < map.runs.size
   require every i in 0..map.tempos.size { beat.is_below(map.tempos[i].beat.value()) == (i > tempo) }
   require every i in 0..map.runs.size { beat.is_below(whole(map.runs[i].first_beat)) == (i > run) }
-  claim map.written_pace(beat) == beat_length(map.tempos[tempo], map.runs[run], map.rate)
+  claim map.usual_pace(beat) == beat_length(map.tempos[tempo], map.runs[run], map.rate)
 }
 
 // Time passes steadily from one change until the next.
@@ -274,7 +307,11 @@ proof fn hit_is_met(map: TempoMap, index: Int) {
   if index > 0 { hit_is_met(map, index - 1) } else { begins_at_start(map) }
   (from, to) = (map.before_hit(index), map.hits[index])
   is_scaled_up_to_hit(map, index, to.beat)
-  ratio.factor_fills_the_time(map.written_length(from.beat, to.beat), from.time, to.time)
+  ratio.factor_fills_the_time(
+    map.written_length(from.beat, to.beat, held: false),
+    from.time,
+    to.time,
+  )
 }
 
 // From one hit to the next, all the music is played faster than it's written by one factor.
@@ -287,7 +324,7 @@ proof fn is_scaled_up_to_hit(map: TempoMap, index: Int, beat: Ratio) {
   decreases count_below(map.changes(), beat)
 
   claim map.time_of(beat)
-    == map.time_of(from).plus(map.written_length(from, beat).over(map.factor(index)))
+    == map.time_of(from).plus(map.written_length(from, beat, held: false).over(map.factor(index)))
 
   prove map.changes().has(from)
   if from.is_below(beat) and greatest_below(map.changes(), beat) is some(change) {
@@ -295,7 +332,7 @@ proof fn is_scaled_up_to_hit(map: TempoMap, index: Int, beat: Ratio) {
     next_hit_is(map, change, index)
     ratio.scaled_parts_add_up(
       map.time_of(from),
-      map.written_length(from, change),
+      map.written_length(from, change, held: false),
       beat.minus(change),
       map.written_pace(change),
       map.factor(index),
@@ -312,18 +349,26 @@ pub proof fn next_hit_is(map: TempoMap, beat: Ratio, index: Int) {
 }
 
 // As `is_steady`, for the music as it's written.
-pub proof fn is_steady_as_written(map: TempoMap, from: Ratio, change: Ratio, beat: Ratio) {
+pub proof fn is_steady_as_written(
+  map: TempoMap,
+  from: Ratio,
+  change: Ratio,
+  beat: Ratio,
+  held: Bool,
+) {
   require map.changes().has(change), not change.is_below(from), not beat.is_below(change)
   require every other in map.changes() { not (change.is_below(other) and other.is_below(beat)) }
-  claim map.written_length(from, beat)
-    == map.written_length(from, change).plus(beat.minus(change).times(map.written_pace(change)))
+
+  spec before = map.written_length(from, change, held)
+  claim map.written_length(from, beat, held)
+    == if map.is_held(change) == held {
+      before.plus(beat.minus(change).times(map.written_pace(change)))
+    } else {
+      before
+    }
 
   if beat == change {
-    ratio.no_distance_takes_no_time(
-      map.written_length(from, change),
-      change,
-      map.written_pace(change),
-    )
+    ratio.no_distance_takes_no_time(before, change, map.written_pace(change))
   } else {
     prove greatest_below(map.changes(), beat) == change
   }
