@@ -4,7 +4,7 @@ import ./fraction { Fraction }
 import ./meters { Meters }
 import ./playhead { Playhead, Rate }
 import ./schedule { Landing, Schedule }
-import ./sheet { Sheet }
+import ./sheet { Fermata, Sheet }
 
 // A locked cue has no place, until its frame's is looked up.
 data Row { frame: Nat, line: Int, place: Text?, what: Text }
@@ -13,6 +13,7 @@ data Row { frame: Nat, line: Int, place: Text?, what: Text }
 pub fn report(music: Sheet, rate: Rate) -> Text {
   var rows = cue_rows(Schedule(music, rate))
   var head = Playhead(music, rate)
+  for fermata in music.fermatas { rows.push(fermata_row(edit head, fermata)) }
   if not music.hits.is_empty() {
     for tempo in music.tempos {
       rows.push(tempo_row(edit head, tempo.line, tempo.place, tempo.beat, "tempo"))
@@ -55,6 +56,13 @@ fn cue_rows(cues: Schedule) -> List<Row> {
 
 fn cue_row(cue: Landing, what: Str) -> Row {
   Row { frame: Nat.from_u64(u64(cue.frame)), line: cue.line, place: cue.place, what }
+}
+
+fn fermata_row(edit head: Playhead, fermata: Fermata) -> Row {
+  frame = head.time_of(Fraction(fermata.beat)).round()
+  until = head.time_of(Fraction(fermata.beat + 1)).round()
+  what = "fermata until frame {until.decimal()}"
+  Row { frame, line: fermata.line, place: fermata.place, what }
 }
 
 // Gives the tempo that's played from this beat on, in quarter notes a minute.

@@ -167,3 +167,120 @@ test "a tempo's half rounds up, and its row may be any distance away" {
 
     """
 }
+
+test "a fermata has a row, which gives the next beat's frame" {
+  text = """
+    1 tempo 120
+    2:3 flash
+    2:3 fermata 3s
+    2:4 streamer 1s red
+    3 flash
+    """
+  expected = """
+    place        frame  cue
+    2:3             72  flash
+    2:3             72  fermata until frame 144
+    2:4            144  red streamer from frame 120, in lane 1 of 1
+    3              156  flash
+
+    """
+  expect plan_of(text) == expected
+}
+
+test "a fermata in 6/8 holds an eighth note, and a locked cue has its place inside it" {
+  text = """
+    reel 01:00:00:00
+    1:6 fermata 48f
+    1 meter 6/8
+    1 tempo 3/8=60
+    1:6.5 flash
+    01:00:02:04 flash
+    2 streamer
+    """
+  expected = """
+    place        frame  timecode     cue
+    1:6             40  01:00:01:16  fermata until frame 88
+    1:6.25          52  01:00:02:04  flash
+    1:6.5           64  01:00:02:16  flash
+    2               88  01:00:03:16  white streamer from frame 40, in lane 1 of 1
+
+    """
+  expect plan_of(text, film) == expected
+}
+
+test "fermatas' lengths aren't rounded, and may be shorter than the beat" {
+  text = """
+    1 tempo 120
+    1 fermata 10.4f
+    1:2 fermata 10.4f
+    1:3 fermata 0.7f
+    2 flash
+    """
+  expected = """
+    place        frame  cue
+    1                0  fermata until frame 10
+    1:2             10  fermata until frame 21
+    1:3             21  fermata until frame 22
+    2               34  flash
+
+    """
+  expect plan_of(text) == expected
+}
+
+test "a tempo that's set inside a held beat is heard after it" {
+  text = """
+    start 1s
+    1 tempo 150
+    1:4 fermata 2s
+    1:4.5 tempo 60
+    1:4.8 flash
+    2 flash
+    2:2 flash
+    """
+  expected = """
+    place        frame  cue
+    1:4             55  fermata until frame 105
+    1:4.8           95  flash
+    2              105  flash
+    2:2            130  flash
+
+    """
+  expect plan_of(text, Fraction(25)) == expected
+}
+
+test "a row on a held beat gives the tempo that's heard when the music goes on" {
+  text = """
+    1 tempo 120
+    1:4 fermata 2s
+    1:4 tempo 60
+    1:4.5 hit 54f
+    2 fermata 1s
+    2:2 hit 102f
+    3 hit 198f
+    """
+  expected = """
+    place        frame  cue
+    1                0  tempo 144.000
+    1:4             30  fermata until frame 78
+    1:4             30  tempo 45.000
+    1:4.5           54  hit, then tempo 45.000
+    2               78  fermata until frame 102
+    2:2            102  hit, then tempo 45.000
+    3              198  hit, then tempo 60.000
+
+    """
+  expect plan_of(text) == expected
+}
+
+test "a fermata may be any distance away, and as long" {
+  text = """
+    1 tempo 120
+    1000000000:4.0 fermata 100000000000000000000f
+    """
+  expected = """
+    place        frame  cue
+    1000000000:4.0 47999999988  fermata until frame 100000000047999999988
+
+    """
+  expect plan_of(text) == expected
+}

@@ -25,6 +25,7 @@ pub data Section {
 // playhead keeps them only for its present section, and is quickest when it's asked in order.
 pub type Playhead {
   sections: List<Section>,
+  in_tempo: List<Size>,  // The indexes of those that aren't held, which include the last.
   fits: List<Fit>,
   start: Fraction,
   index: Size,
@@ -104,8 +105,10 @@ pub fn Playhead.new(music: Sheet, rate: Rate) -> Playhead {
   proof tempo_map.hits_sound_on_time(music, rate.value())
   frames_per_beat = sections[0].pace(fits)
   ends = end_of(sections, fits, 0, start, frames_per_beat, proof_only(map))
+  in_tempo = List.filled_by(sections.size, i => Size(i)).filter(i => not sections[i].is_held)
   Playhead {
     sections,
+    in_tempo,
     fits,
     start,
     index: 0,
@@ -125,10 +128,11 @@ pub fn Playhead.time_of(edit self, beat: Fraction) -> Fraction {
   @begins.plus(@sections[@index].beats_until(beat).times(@frames_per_beat))
 }
 
-// Returns the whole notes a minute that are played from this beat on.
+// Returns the whole notes a minute that are played from this beat on, or if it's held, from the
+// next that isn't.
 pub fn Playhead.tempo_at(edit self, beat: Fraction) -> Fraction {
   @seek(beat)
-  section = @sections[@index]
+  section = @sections[@in_tempo[@in_tempo.partition_point(index => index < @index)]]
   if @fits.get(section.next_hit) is some(fit) {
     section.written_tempo.times(fit.factor)
   } else {
