@@ -45,24 +45,42 @@ def write_music(bars, rate, lines):
     return steps
 
 
-def write_hits(steps, start, rate, labels, lines, has_typos):
+def write_fermatas(steps, share, rate, lines):
+    """Holds about this share of the beats, and returns the length of each step that's held."""
+    held = {}
+    for step in range(0, len(steps) if share else 0, 2):
+        if rng.random() < share:
+            length = F(rng.randint(1, 900), rng.choice([10, 70]))
+            word = rng.choice([f"{length}f", f"{length / rate}s"])
+            lines.append({"text": f"{steps[step][0]}:{steps[step][1]} fermata {word}", "holds": step})
+            held[step] = held[step + 1] = length / 2
+    return held
+
+
+def write_hits(steps, held, start, rate, labels, lines, has_typos):
     """Returns each step's factor, and the first hit that can't be met."""
     factors, last_time, unmet = [], start, None
     for step in range(1, len(steps)):
         if rng.random() > 0.12:
             continue
-        written = sum(length for *_, length in steps[len(factors) : step])
+        since = range(len(factors), step)
+        written = sum(steps[at][3] for at in since if at not in held)
+        last_time += sum(held.get(at, 0) for at in since)
         stretch = rng.choice([F(1, 2), 2, F(rng.randint(50, 200), 100)])
         if has_typos and rng.random() < 0.3:
             stretch = rng.choice([0, F(499, 1000), F(2001, 1000)])
         time = last_time + written * stretch
+        if has_typos and not written:
+            time += rng.choice([0, F(1, 1000), -F(1, 1000)])
         word = rng.choice([f"{time}f", f"{time / rate}s"])
-        if 0.8 < stretch < 1.5:
+        if written and 0.8 < stretch < 1.5:
             time = nearest(time)
             word = labels[time]
         text = f"{steps[step][0]}:{steps[step][1]} hit {word}"
         lines.append({"text": text, "step": step, "title": "hit, then tempo"})
         factor = written / (time - last_time) if time > last_time else 99
+        if not written and time == last_time:
+            factor = 1
         if not F(1, 2) <= factor <= 2:
             unmet = unmet or lines[-1]
         factors += [factor] * (step - len(factors))
@@ -103,7 +121,7 @@ def name_streamers(streamers):
             member["what"] = f"{text} of {len(busy_until)}"
 
 
-def check(bars, has_typos):
+def check(bars, has_typos, share_held=0):
     """Returns whether the sheet was accepted."""
     rate_text, separator = rng.choice(RATES)
     rate = F(rate_text)
@@ -112,8 +130,10 @@ def check(bars, has_typos):
     start = rng.randrange(100)
     lines = [{"text": f"reel {labels[0]}"}, {"text": f"start {labels[start]}"}]
     steps = write_music(bars, rate, lines)
-    factors, unmet = write_hits(steps, start, rate, labels, lines, has_typos)
-    times = list(accumulate([step[3] / by for step, by in zip(steps, factors)], initial=start))
+    held = write_fermatas(steps, share_held, rate, lines)
+    factors, unmet = write_hits(steps, held, start, rate, labels, lines, has_typos)
+    lengths = [held.get(at) or step[3] / factors[at] for at, step in enumerate(steps)]
+    times = list(accumulate(lengths, initial=start))
     write_cues(steps, times, labels, lines)
     rng.shuffle(lines)
     with open("cues", "w") as file:
@@ -126,9 +146,15 @@ def check(bars, has_typos):
 
     if any(" hit " in line["text"] for line in lines):
         for line in (line for line in lines if "step" in line):
-            tempo = nearest(steps[line["step"]][2] * factors[line["step"]] * 1000)
+            heard = next(at for at in count(line["step"]) if at not in held)
+            tempo = steps[heard][2] * factors[heard] if heard < len(steps) else steps[-1][2]
+            tempo = nearest(tempo * 1000)
             line["what"] = f"{line['title']} {tempo // 1000}.{tempo % 1000:03}"
             line["place"], line["time"] = line["text"].split()[0], times[line["step"]]
+
+    for line in (line for line in lines if "holds" in line):
+        line["what"] = f"fermata until frame {nearest(times[line['holds'] + 2])}"
+        line["place"], line["time"] = line["text"].split()[0], times[line["holds"]]
 
     name_streamers([line for line in lines if line.get("length") is not None])
     expected = ["place        frame  timecode     cue"]
@@ -144,3 +170,7 @@ def check(bars, has_typos):
 accepted = [check(rng.randint(1, 8), has_typos=number % 3 == 0) for number in range(400)]
 assert 30 < accepted.count(False) < 200, "both kinds of sheet were tried"
 assert check(5400, has_typos=False), "hours of music, with thousands of hits"
+
+accepted = [check(rng.randint(1, 8), number % 3 == 0, rng.choice([0.1, 0.5, 0.9])) for number in range(400)]
+assert 30 < accepted.count(False) < 200, "both kinds of sheet were tried with fermatas"
+assert check(5400, has_typos=False, share_held=0.2), "hours of music, with thousands of fermatas too"
