@@ -111,6 +111,7 @@ fn factor_for(written: Fraction, from: Fraction, to: Fraction, line: Int) -> Fra
 
   proof ratio.no_time_has_no_factor(written.value(), from.value(), to.value())
   allowed = to.minus(from) else fail Unmet { line, is_early: true }
+  proof ratio.no_time_is_left(from.value(), to.value())
   if allowed.is_zero() and written.is_zero() { return Fraction(1) }  // Held beats fill it exactly.
   if allowed.is_zero() { fail Unmet { line, is_early: true } }
   factor = written.over(allowed)

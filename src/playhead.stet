@@ -38,6 +38,8 @@ pub type Playhead {
   claim @map.keeps_moving() and fitting.are_fits_of(@fits, @map)
   // Each hit's place sounds at exactly its time.
   claim meets_hits(@map)
+  // Each held beat lasts exactly as long as its fermata says.
+  claim @map.keeps_holds()
   // The times that it keeps are never stale.
   claim @index < @sections.size and @begins.value() == @map.time_of(@sections[@index].beat.value())
   claim @frames_per_beat.value() == @map.frames_per_beat(@sections[@index].beat.value())
@@ -103,6 +105,7 @@ pub fn Playhead.new(music: Sheet, rate: Rate) -> Playhead {
   fits = fitting.fit(music, sections, ruler, rate)
   proof tempo_map.sheets_keep_moving(music, rate.value())
   proof tempo_map.hits_sound_on_time(music, rate.value())
+  proof tempo_map.held_beats_last_as_written(map)
   frames_per_beat = sections[0].pace(fits)
   ends = end_of(sections, fits, 0, start, frames_per_beat, proof_only(map))
   in_tempo = List.filled_by(sections.size, i => Size(i)).filter(i => not sections[i].is_held)
@@ -278,6 +281,7 @@ fn sections_of(music: Sheet, rate: Rate) -> List<Section> {
     proof tempo_map.last_settings_apply(map, beat.value(), tempo, run)
     written_tempo = tempos[tempo].whole_notes_per_minute
     fermata = last_up_to(held_beats, beat)
+    proof tempo_map.last_hold_applies(map, beat.value(), fermata)
     is_held = fermata >= 0 and beat.compare(releases[fermata]) < 0
     written_pace = if is_held {
       frames_in(music.fermatas[fermata].length, rate)

@@ -207,6 +207,32 @@ pub proof fn no_distance_takes_no_time(time: Ratio, place: Ratio, pace: Ratio) {
   prove distance.times(pace) == whole(0)
 }
 
+pub proof fn one_step_takes_its_pace(place: Int, pace: Ratio) {
+  require place >= 0
+  claim whole(place + 1).minus(whole(place)).times(pace) == pace
+
+  prove whole(place + 1).minus(whole(place)) == whole(1)
+
+  is_of_its_terms(pace)
+}
+
+pub proof fn distances_add_up(time: Ratio, place: Ratio, near: Ratio, far: Ratio, pace: Ratio) {
+  require not near.is_below(place), not far.is_below(near)
+  claim time.plus(near.minus(place).times(pace)).plus(far.minus(near).times(pace))
+    == time.plus(far.minus(place).times(pace))
+
+  (first, second) = (near.minus(place), far.minus(near))
+  prove first.plus(second) == far.minus(place) by {
+    plus_undoes_minus(place, near)
+    plus_undoes_minus(near, far)
+    plus_associates(place, first, second)
+    minus_undoes_plus(place, first.plus(second))
+  }
+
+  times_distributes(first, second, pace)
+  plus_associates(time, first.times(pace), second.times(pace))
+}
+
 pub proof fn further_is_later(time: Ratio, place: Ratio, pace: Ratio, near: Ratio, far: Ratio) {
   require pace != whole(0), not near.is_below(place), near.is_below(far)
 
@@ -273,6 +299,30 @@ pub proof fn scaled_parts_add_up(
   plus_associates(time, done.over(factor), distance.times(pace).over(factor))
 }
 
+pub proof fn unscaled_parts_add_up(time: Ratio, done: Ratio, scaled: Ratio, more: Ratio) {
+  claim time.plus(done).plus(scaled).plus(more) == time.plus(done.plus(more)).plus(scaled)
+
+  plus_associates(time.plus(done), scaled, more)
+  prove scaled.plus(more) == more.plus(scaled)
+  plus_associates(time.plus(done), more, scaled)
+  plus_associates(time, done, more)
+}
+
+pub proof fn zero_adds_nothing(time: Ratio) {
+  claim time.plus(whole(0)) == time
+
+  is_of_its_terms(time)
+}
+
+pub proof fn no_time_is_left(from: Ratio, to: Ratio) {
+  require not to.is_below(from)
+  claim (to.minus(from) == whole(0)) == (from == to)
+
+  plus_undoes_minus(from, to)
+  zero_adds_nothing(from)
+  minus_undoes_plus(from, whole(0))
+}
+
 pub proof fn factor_fills_the_time(length: Ratio, from: Ratio, to: Ratio) {
   spec factor = length.over(to.minus(from))
 
@@ -316,6 +366,21 @@ proof fn over_distributes(a: Ratio, b: Ratio, c: Ratio) {
     a.bottom * c.top * (b.bottom * c.top),
     top * c.bottom,
     bottom * c.top,
+  )
+}
+
+proof fn times_distributes(a: Ratio, b: Ratio, c: Ratio) {
+  claim a.times(c).plus(b.times(c)) == a.plus(b).times(c)
+
+  is_of_its_terms(c)
+  (top, bottom) = (a.top * b.bottom + b.top * a.bottom, a.bottom * b.bottom)
+  sum_rule(a.top * c.top, a.bottom * c.bottom, b.top * c.top, b.bottom * c.bottom)
+  product_rule(top, bottom, c.top, c.bottom)
+  cross_multiply(
+    a.top * c.top * (b.bottom * c.bottom) + b.top * c.top * (a.bottom * c.bottom),
+    a.bottom * c.bottom * (b.bottom * c.bottom),
+    top * c.top,
+    bottom * c.bottom,
   )
 }
 

@@ -73,7 +73,11 @@ pub spec fn TempoMap.frames_per_beat(self, beat: Ratio) -> Ratio {
 // The fermata that this place is on, or inside.
 pub spec fn TempoMap.hold_at(self, beat: Ratio) -> Hold? {
   opaque
-  @holds.first_where(it => not beat.is_below(whole(it.beat)) and beat.is_below(whole(it.beat + 1)))
+  @holds.first_where(hold => hold.covers(beat))
+}
+
+pub spec fn Hold.covers(self, place: Ratio) -> Bool {
+  not place.is_below(whole(@beat)) and place.is_below(whole(@beat + 1))
 }
 
 pub spec fn TempoMap.is_held(self, beat: Ratio) -> Bool { @hold_at(beat) is not none }
@@ -236,6 +240,10 @@ proof fn beats_take_time(music: Sheet, rate: Ratio, beat: Ratio) {
   require rate != whole(0)
   claim of(music, rate).written_pace(beat) != whole(0)
 
+  prove every fermata in music.fermatas { frames_in(fermata.length, rate) != whole(0) } by {
+    if fermata.length is :seconds(seconds) { ratio.stays_above_zero(seconds.value(), rate) }
+  }
+
   if music.tempos.last_where(it => not beat.is_below(it.beat.value())) is some(tempo)
       and music.meters.runs.last_where(it => not beat.is_below(whole(it.first_beat))) is some(run) {
     (notes, unit) = (tempo.whole_notes_per_minute.value(), whole(run.meter.unit))
@@ -279,6 +287,85 @@ pub proof fn frames_keep_order(map: TempoMap, earlier: Ratio, later: Ratio) {
   ratio.rounds_down_below_half(map.time_of(later), map.frame_of(later))
 }
 
+// ## Fermatas
+
+// Whether each held beat comes later in the music than the one before.
+pub spec fn TempoMap.has_holds_in_order(self) -> Bool {
+  every j in 0..@holds.size {
+    @holds[j].beat >= 0 and every i in 0..j { @holds[i].beat < @holds[j].beat }
+  }
+}
+
+// Whether each held beat lasts just its fermata's length, with the places inside it spread evenly.
+pub spec fn TempoMap.keeps_holds(self) -> Bool {
+  opaque
+  every hold in @holds {
+    @time_of(whole(hold.beat + 1)) == @time_of(whole(hold.beat)).plus(hold.length)
+      and every beat: Ratio {
+        if hold.covers(beat) { @is_spread_evenly(hold, beat) }
+      }
+  }
+}
+
+spec fn TempoMap.is_spread_evenly(self, hold: Hold, beat: Ratio) -> Bool {
+  first = whole(hold.beat)
+  @time_of(beat) == @time_of(first).plus(beat.minus(first).times(hold.length))
+}
+
+// No tempo or hit can change a held beat.
+pub proof fn held_beats_last_as_written(map: TempoMap) {
+  require map.has_holds_in_order()
+  claim map.keeps_holds()
+
+  prove every i, hold in map.holds {
+    map.time_of(whole(hold.beat + 1)) == map.time_of(whole(hold.beat)).plus(hold.length)
+  } by {
+    is_steady_while_held(map, i, whole(hold.beat + 1))
+    ratio.one_step_takes_its_pace(hold.beat, hold.length)
+  }
+
+  prove every i, hold in map.holds {
+    every beat: Ratio {
+      if hold.covers(beat) { map.is_spread_evenly(hold, beat) }
+    }
+  } by {
+    is_steady_while_held(map, i, beat)
+  }
+}
+
+proof fn is_steady_while_held(map: TempoMap, index: Int, beat: Ratio) {
+  require map.has_holds_in_order(), 0 <= index < map.holds.size
+
+  spec hold = map.holds[index]
+  spec first = whole(hold.beat)
+
+  require not beat.is_below(first), not whole(hold.beat + 1).is_below(beat)
+  decreases count_below(map.changes(), beat)
+
+  claim map.is_spread_evenly(hold, beat)
+
+  prove map.changes().has(first)
+  if first.is_below(beat) and greatest_below(map.changes(), beat) is some(change) {
+    fewer_are_below(map.changes(), change, beat)
+    is_steady_while_held(map, index, change)
+    last_hold_applies(map, change, index)
+    ratio.distances_add_up(map.time_of(first), first, change, beat, hold.length)
+  } else {
+    ratio.no_distance_takes_no_time(map.time_of(first), first, hold.length)
+  }
+}
+
+// Only the last fermata to have begun can still be held. `index` is -1 if none has.
+pub proof fn last_hold_applies(map: TempoMap, beat: Ratio, index: Int) {
+  require map.has_holds_in_order(), -1 <= index < map.holds.size
+  require every i in 0..map.holds.size { beat.is_below(whole(map.holds[i].beat)) == (i > index) }
+  claim if index >= 0 and map.holds[index].covers(beat) {
+    map.hold_at(beat) == map.holds[index]
+  } else {
+    map.hold_at(beat) is none
+  }
+}
+
 // ## Hits
 
 // Whether each hit comes later in the music than the one before, or the start.
@@ -307,14 +394,17 @@ proof fn hit_is_met(map: TempoMap, index: Int) {
   if index > 0 { hit_is_met(map, index - 1) } else { begins_at_start(map) }
   (from, to) = (map.before_hit(index), map.hits[index])
   is_scaled_up_to_hit(map, index, to.beat)
-  ratio.factor_fills_the_time(
-    map.written_length(from.beat, to.beat, held: false),
-    from.time,
-    to.time,
-  )
+  in_tempo = map.written_length(from.beat, to.beat, held: false)
+  earliest = from.time.plus(map.written_length(from.beat, to.beat, held: true))
+  if in_tempo == whole(0) and earliest == to.time {
+    ratio.nothing_stays_nothing(earliest, whole(1))
+  } else {
+    ratio.factor_fills_the_time(in_tempo, earliest, to.time)
+  }
 }
 
-// From one hit to the next, all the music is played faster than it's written by one factor.
+// From one hit to the next, all the beats in tempo are played faster than they're written by one
+// factor, and the held ones as they're written.
 proof fn is_scaled_up_to_hit(map: TempoMap, index: Int, beat: Ratio) {
   require map.has_hits_in_order(), 0 <= index < map.hits.size, map.factor(index) != whole(0)
 
@@ -324,21 +414,27 @@ proof fn is_scaled_up_to_hit(map: TempoMap, index: Int, beat: Ratio) {
   decreases count_below(map.changes(), beat)
 
   claim map.time_of(beat)
-    == map.time_of(from).plus(map.written_length(from, beat, held: false).over(map.factor(index)))
+    == map.time_of(from)
+      .plus(map.written_length(from, beat, held: true))
+      .plus(map.written_length(from, beat, held: false).over(map.factor(index)))
 
   prove map.changes().has(from)
+  (begins, factor) = (map.time_of(from), map.factor(index))
   if from.is_below(beat) and greatest_below(map.changes(), beat) is some(change) {
+    fewer_are_below(map.changes(), change, beat)
     is_scaled_up_to_hit(map, index, change)
     next_hit_is(map, change, index)
-    ratio.scaled_parts_add_up(
-      map.time_of(from),
-      map.written_length(from, change, held: false),
-      beat.minus(change),
-      map.written_pace(change),
-      map.factor(index),
-    )
+    held = map.written_length(from, change, held: true)
+    in_tempo = map.written_length(from, change, held: false)
+    (distance, pace) = (beat.minus(change), map.written_pace(change))
+    if map.is_held(change) {
+      ratio.unscaled_parts_add_up(begins, held, in_tempo.over(factor), distance.times(pace))
+    } else {
+      ratio.scaled_parts_add_up(begins.plus(held), in_tempo, distance, pace, factor)
+    }
   } else {
-    ratio.nothing_stays_nothing(map.time_of(from), map.factor(index))
+    ratio.zero_adds_nothing(begins)
+    ratio.nothing_stays_nothing(begins, factor)
   }
 }
 
