@@ -74,8 +74,6 @@ fn play_until(
   spec from = sections[index].beat.value()
   var in_tempo = Fraction(0), held = Fraction(0)
   while sections[index].beat.compare(beat) < 0 {
-    invariant old index <= index < sections.size
-      and not beat.value().is_below(sections[index].beat.value())
     invariant in_tempo.value()
       == map.written_length(from, sections[index].beat.value(), held: false)
     invariant held.value() == map.written_length(from, sections[index].beat.value(), held: true)

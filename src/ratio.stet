@@ -212,8 +212,6 @@ pub proof fn one_step_takes_its_pace(place: Int, pace: Ratio) {
   claim whole(place + 1).minus(whole(place)).times(pace) == pace
 
   prove whole(place + 1).minus(whole(place)) == whole(1)
-
-  is_of_its_terms(pace)
 }
 
 pub proof fn distances_add_up(time: Ratio, place: Ratio, near: Ratio, far: Ratio, pace: Ratio) {
@@ -224,13 +222,11 @@ pub proof fn distances_add_up(time: Ratio, place: Ratio, near: Ratio, far: Ratio
   (first, second) = (near.minus(place), far.minus(near))
   prove first.plus(second) == far.minus(place) by {
     plus_undoes_minus(place, near)
-    plus_undoes_minus(near, far)
     plus_associates(place, first, second)
     minus_undoes_plus(place, first.plus(second))
   }
 
   times_distributes(first, second, pace)
-  plus_associates(time, first.times(pace), second.times(pace))
 }
 
 pub proof fn further_is_later(time: Ratio, place: Ratio, pace: Ratio, near: Ratio, far: Ratio) {
@@ -303,16 +299,10 @@ pub proof fn unscaled_parts_add_up(time: Ratio, done: Ratio, scaled: Ratio, more
   claim time.plus(done).plus(scaled).plus(more) == time.plus(done.plus(more)).plus(scaled)
 
   plus_associates(time.plus(done), scaled, more)
-  prove scaled.plus(more) == more.plus(scaled)
   plus_associates(time.plus(done), more, scaled)
-  plus_associates(time, done, more)
 }
 
-pub proof fn zero_adds_nothing(time: Ratio) {
-  claim time.plus(whole(0)) == time
-
-  is_of_its_terms(time)
-}
+pub proof fn zero_adds_nothing(time: Ratio) { claim time.plus(whole(0)) == time }
 
 pub proof fn no_time_is_left(from: Ratio, to: Ratio) {
   require not to.is_below(from)

@@ -211,8 +211,6 @@ pub proof fn is_steady(map: TempoMap, change: Ratio, beat: Ratio) {
 
   if beat == change {
     ratio.no_distance_takes_no_time(map.time_of(change), change, map.frames_per_beat(change))
-  } else {
-    prove greatest_below(map.changes(), beat) == change
   }
 }
 
@@ -324,6 +322,7 @@ pub proof fn held_beats_last_as_written(map: TempoMap) {
     ratio.one_step_takes_its_pace(hold.beat, hold.length)
   }
 
+  // The same induction covers each place inside the beat.
   prove every i, hold in map.holds {
     every beat: Ratio {
       if hold.covers(beat) { map.is_spread_evenly(hold, beat) }
@@ -421,7 +420,6 @@ proof fn is_scaled_up_to_hit(map: TempoMap, index: Int, beat: Ratio) {
   prove map.changes().has(from)
   (begins, factor) = (map.time_of(from), map.factor(index))
   if from.is_below(beat) and greatest_below(map.changes(), beat) is some(change) {
-    fewer_are_below(map.changes(), change, beat)
     is_scaled_up_to_hit(map, index, change)
     next_hit_is(map, change, index)
     held = map.written_length(from, change, held: true)
@@ -465,8 +463,6 @@ pub proof fn is_steady_as_written(
 
   if beat == change {
     ratio.no_distance_takes_no_time(before, change, map.written_pace(change))
-  } else {
-    prove greatest_below(map.changes(), beat) == change
   }
 }
 
