@@ -48,11 +48,34 @@ second triplet of beat one. A time is in seconds, as `2.5s`, or in frames, as `4
 | `1 tempo 132` | Quarter notes a minute, from this place on. Bar 1 needs a tempo. |
 | `4 tempo 3/8=88` | A tempo in another note, here dotted quarters. `4=120` is refused: write `1/4=120` for quarter notes, or `2/1=30` for breves. |
 | `4 meter 6/8` | The meter from this bar on, where 6/8 has six beats. It's 4/4 to begin with. |
+| `4:3 fermata 3s` | Holds this one beat for that long, in `s` or `f`. Then the music goes on in tempo. It draws nothing, and may be past the reel's end. |
 | `3 streamer 3s red` | A bar that crosses the picture and reaches the right edge at this place. It's 2s and white unless you say. The other colors are green, blue and yellow. |
 | `3 flash` | A white disc in the middle of the picture. |
 | `01:00:14:06 flash` | A streamer or a flash that's locked to picture. It lands on that frame whatever the music does, even before it starts. |
 | `9 hit 01:00:26:12` | Fits the tempos so that this place sounds at exactly that time. It draws nothing, and may be past the reel's end. |
 | `6 end` | Where the counter stops. Without this, it runs to the end of the reel. |
+
+## Fermatas
+
+This is examples/fermata.cues:
+
+    1    tempo 120
+    2:3  fermata 3s       # "I never said that I'd come back."
+    2:4  streamer 1s red  # the music goes on
+    3    flash
+
+`./streamers plan examples/fermata.cues --rate 24` prints:
+
+    place        frame  cue
+    2:3             72  fermata until frame 144
+    2:4            144  red streamer from frame 120, in lane 1 of 1
+    3              156  flash
+
+A fermata's row ends with the next beat's frame, and the counter stays on the held beat until then. Its
+place is a whole beat of the bar's meter, so an eighth note in 6/8, and a beat can have only one. Its
+length is above 0, isn't rounded, and may be shorter than the usual beat. Places inside the held beat are
+spread evenly, so `2:3.5` is halfway through. A tempo that's set on the held beat, or inside it, is heard
+from the next beat that isn't held.
 
 ## Timecode and hits
 
@@ -84,7 +107,7 @@ This spotting list is examples/spotting.cues, and fits the ten gray seconds abov
 
 A locked cue's place is the BAR:BEAT at its frame, rounded down, or `-` before the music starts. In a
 sheet with a hit, each tempo and hit has a row with what to set the click to from there on, in quarter
-notes a minute.
+notes a minute. On a held beat, that's the tempo at the next one that isn't held.
 
 **A timecode** is `HH:MM:SS:FF`, or `HH:MM:SS;FF` for drop-frame, with two digits in each part. Its
 second has as many frames as the rate rounded to a whole number, which must be from 1 to 100. Drop-frame
@@ -95,7 +118,9 @@ another last separator than the `reel` line.
 **A hit** multiplies all the tempos since the previous hit, or the start, by one exact factor. A tempo
 that runs through a hit is split there, and after the last hit tempos are as written. The counter, `end`
 and cues on beats all follow. A hit that needs a factor below 1/2 or above 2 is refused as a likely
-typo, and so are one on the music's very start and two at one place.
+typo, and so are one on the music's very start and two at one place. A hit never changes a held beat's
+length, so the factor is the one that fits the other beats into the time that's left. If there are no
+others, the fermatas have to fill the time exactly.
 
 ## What's proved
 
@@ -106,14 +131,18 @@ trust the claims of Stet's libraries. `stet prove --list-claims` has the exact w
 These proofs start from a sheet that has been read. Reading it, which turns each BAR:BEAT into a
 number of beats and a timecode's digits into numbers, is only tested, and so is reading the frame rate.
 
-- A beat's frame is the one nearest its exact time, under all the changes of tempo and meter before
-  it, as they're fitted to the hits. A later beat never gets an earlier frame.
+- A beat's frame is the one nearest its exact time, under all the fermatas and changes of tempo and meter
+  before it, as they're fitted to the hits. A later beat never gets an earlier frame.
+- A held beat lasts exactly as long as its fermata says, whatever the tempos and hits, and the places
+  inside it are spread evenly.
 - Each hit's place sounds at exactly the time that it names. The tempos between two hits share one
-  factor, and those after the last are as written. Fitting fails just when a factor would be below 1/2
-  or above 2. Which hit is named is only tested.
+  factor, and those after the last are as written. Fitting fails just when no factor from 1/2 to 2
+  would fit the beats that aren't held into the time that's left for them. Which hit is named is only
+  tested.
 - A timecode is accepted just when it exists at that rate, has the reel's separator and isn't before
   the reel's. It names one frame, and that frame's label is the same timecode. Printing the plan is
-  only tested, including its timecodes' digits, its tempos and the places of locked cues.
+  only tested, including its timecodes' digits, its tempos, its fermatas' rows and the places of locked
+  cues.
 - A schedule has each cue once, with its own frame, length and color, and a streamer's flight ends on
   that frame. A locked cue's frame is its timecode's. Scheduling fails just when a timecode or a hit is
   refused, or a cue is 2^32 frames away, or as long. The order in which streamers that set off together
@@ -157,8 +186,9 @@ them back, and going through the reel a frame at a time are only tested.
   format still.
 - Frames for beats, from a sheet's text, against a plain model. Also the arrivals in the pixels of a
   three-hour reel, with a new tempo on every beat, against Python's fractions.
-- The whole plan for random spotting lists, up to hours of music with thousands of hits, against a plain
-  model in Python. Also every label in twelve minutes of each kind of timecode, and the list above.
+- The whole plan for random spotting lists, up to hours of music with thousands of hits and fermatas,
+  against a plain model in Python. Also every label in twelve minutes of each kind of timecode, and the
+  two sheets above.
 - That no comment hides a cue, under any mix of line endings, and that a tempo's note is read at its
   value or refused, however it's written.
 - In a burned reel's pixels: each color, the flash's roundness at several pixel aspects, and the yellow

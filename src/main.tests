@@ -526,6 +526,7 @@ test "a fermata draws as a slow tempo that was worked out by hand" with scenario
 
 const readme: [u8] = embed "../README.md"
 const spotting: [u8] = embed "../examples/spotting.cues"
+const fermata: [u8] = embed "../examples/fermata.cues"
 
 fn is_in_readme(block: Str) -> Bool {
   lines = block.lines().map(line => if line.is_empty() { copy "\n" } else { "    {line}\n" })
@@ -540,5 +541,14 @@ test "the README's spotting list runs as it's written there" with scenarios {
     expect planned.exit_code == 0 and is_in_readme(planned.stdout)
     expect is_in_readme(spotting.utf8_lossy())
     expect_success("burn spotting film -o take")
+  })
+}
+
+test "the README's fermata runs as it's written there" with scenarios {
+  with_tool(() => {
+    write_file("fermata", fermata)
+    planned = run_command("plan fermata --rate 24")
+    expect planned.exit_code == 0 and is_in_readme(planned.stdout)
+    expect is_in_readme(fermata.utf8_lossy())
   })
 }
