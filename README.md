@@ -124,53 +124,55 @@ others, the fermatas have to fill the time exactly.
 
 ## What's proved
 
-Each proof is about calls that return. None rules out a panic or running out of memory, and they
-trust the claims of Stet's libraries. `stet prove --list-claims` has the exact words.
+The proofs cover the arithmetic between reading and writing. None rules out a crash or running out of
+memory, and they trust the claims of Stet's libraries. `stet prove --list-claims` has the exact words.
 
-**Timing.** src/tempo_map.stet says when each beat sounds, and shares no code with the playhead.
-These proofs start from a sheet that has been read. Reading it, which turns each BAR:BEAT into a
-number of beats and a timecode's digits into numbers, is only tested, and so is reading the frame rate.
+**Timing.** These take the sheet and the frame rate as they were read. Reading them is only tested,
+including that no line is lost and that each BAR:BEAT becomes the right beat. So is all that `plan`
+prints, including the tempos to set the click to.
 
-- A beat's frame is the one nearest its exact time, under all the fermatas and changes of tempo and meter
-  before it, as they're fitted to the hits. A later beat never gets an earlier frame.
+- A beat's frame is the one nearest its exact time, under all the tempos, meters, fermatas and hits. A
+  later beat never gets an earlier frame. src/tempo_map.stet defines that time, apart from the code that
+  works it out.
 - A held beat lasts exactly as long as its fermata says, whatever the tempos and hits, and the places
   inside it are spread evenly.
 - Each hit's place sounds at exactly the time that it names. The tempos between two hits share one
-  factor, and those after the last are as written. Fitting fails just when no factor from 1/2 to 2
-  would fit the beats that aren't held into the time that's left for them. Which hit is named is only
+  factor, and those after the last are as written.
+- The hits are met unless one needs a factor outside 1/2 to 2. Which one the message names is only
   tested.
 - A timecode is accepted just when it exists at that rate, has the reel's separator and isn't before
-  the reel's. It names one frame, and that frame's label is the same timecode. Printing the plan is
-  only tested, including its timecodes' digits, its tempos, its fermatas' rows and the places of locked
-  cues.
-- A schedule has each cue once, with its own frame, length and color, and a streamer's flight ends on
-  that frame. A locked cue's frame is its timecode's. Scheduling fails just when a timecode or a hit is
-  refused, or a cue is 2^32 frames away, or as long. The order in which streamers that set off together
-  take lanes is only tested.
-- The count that's chosen for a frame is the bar and beat of the last beat to have landed. There's one
-  from the music's first frame until its `end`, for at least a billion beats. Showing it is only tested.
+  the reel's. It names one frame, and that frame's timecode is the same one.
+- Each cue is kept once, with its own frame, length and color, and a streamer's flight ends on that
+  frame. A locked cue's frame is its timecode's.
+- Every cue gets a frame, unless a timecode or a hit is refused, or a cue is 2^32 frames away or as long.
+- A frame's count is the bar and beat of the last beat to have landed. There's a count from the music's
+  first frame until its `end`, for at least a billion beats. Showing it is only tested.
 
-**What's on each frame.** These stop at a frame's list of shapes. Painting those as pixels on the
-right frame of the film is only tested. So are a bar's width, a disc's size, place and color, and
-refusing a sheet that needs too many lanes.
+**What's on each frame.** These are about which shapes are chosen for a frame. Painting them, on the
+right frame of the film, is only tested.
 
-- A frame has a bar for every streamer in flight, and no other bar, and they come after the other
-  shapes. Each has its streamer's color and its lane's rows, and no two share a row.
+- A frame has a bar for every streamer in flight, and no other bar. Bars go on top of flashes and the
+  counter.
+- Each bar has its streamer's color and its lane's rows, and no two share a row. Which lane it gets, how
+  many lanes there are, and refusing a sheet that needs too many are only tested.
 - A bar follows a steady speed to within 1/256 of a pixel. It's at the right edge on its cue's frame,
-  and no earlier, unless the picture is one pixel wide.
-- There's a solid disc on just the frames that have a flash.
-- The check at the end of a reel passes just when every cue's frame was in the reel. That a burn
-  makes this check, and fails by it, is only tested.
+  and no earlier, unless the picture is one pixel wide. Its width is only tested.
+- There's a solid disc on just the frames that have a flash. Its size, place and color are only tested.
+- The check for cues past the reel's end passes just when there are none. That a burn makes this check,
+  and fails by it, is only tested.
 
-**A stated length.** A burn that's given a reel's length succeeds only if it has read just that many
-frames. Passing `--frames` on to it is only tested. So are writing each frame that's read, leaving no
-folder after a failure, refusing a late cue early, and that a reel of the right length is accepted.
+**A stated length.** With `--frames N`, a burn succeeds only if the reel has just N frames. The proved
+part is the count: a burn that's given N can't succeed unless it has counted N frames. These are only
+tested:
 
-**Taking it off.** These are about one frame and its record. Writing those to the two files, reading
-them back, and going through the reel a frame at a time are only tested.
+- Noticing that a frame is cut short, or that the film goes on after the last one.
+- Reading the option, accepting a reel of the right length, and refusing a late cue early.
+- Writing each frame that's counted, and leaving no folder after a failure.
 
-- Uncovering a covered frame is never refused, and gives back every byte, for any picture and any pile
-  of shapes. That includes the compression: unpacking undoes packing.
+**Taking it off.** Removing the overlays from one frame always succeeds and gives back every byte, for
+any picture and however the shapes overlap. That includes compressing the covered pixels and expanding
+them again. Writing the two files, reading them back, and going through the reel a frame at a time are
+only tested.
 
 ## What's checked on every run
 
