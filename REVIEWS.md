@@ -68,3 +68,46 @@ The owner has already settled these, which are still so:
 - Files replaced or cut while in use, links, odd names, an output inside its input, a reel burned
   twice, two reels joined, `remove` piped into `burn`, pipes stalled for 75 s, a full or closed output,
   two burns to one name, and signals.
+
+## 2027-01-09, at 1d05be7
+
+I looked where the review above didn't, and found no new bug. The code hasn't changed since, so its bug
+is still open.
+
+### For the owner to decide
+
+I saw each of these. The first two could cost you footage once the original is gone.
+
+- **One changed byte locks away the rest of the reel.** I burned examples/chase.cues on 240 frames, and
+  changed one pixel of frame 10 in reel.y4m. `remove` and `redraw` then fail and leave no folder, and
+  `remove -o -` gives frames 0 to 9. That keeps rule 4, but no command can get the 229 undamaged frames
+  that follow.
+- **`burn` in place of `redraw` succeeds with no warning.** `burn revised.cues take1/reel.y4m -o take2`
+  draws the new cues over the old ones, though `covered` lies beside its input. `remove take2` then gives
+  take1's burned reel. So whoever deletes take1 as out of date has lost the clean picture.
+- **`plan` takes a rate's nickname at its value.** Take `1 tempo 132` and a flash on each of bars 2 to 659,
+  which is twenty minutes. `--rate 23.976` puts 10 flashes a frame from where 24000/1001 does, such as bar
+  125 on 5,405 for 5,406. `--rate 23.98` moves 590 of them, and the last by five frames. `--rate 29.97`
+  moves 10 against 30000/1001. `burn` takes the reel's own rate, so only the plan misleads.
+- **`redraw` finds a cue past the end only after writing the whole reel,** and has no `--frames`. That took
+  17 s for 100 seconds of HD, where `burn --frames 2400` refused the same sheet at once.
+- **A second Ctrl-C leaves the hidden unfinished folder,** if it comes while the film in it is being
+  deleted. I sent two, 0.3 s apart, late in a 7.5 GB burn. The film was gone, and only 8 KB was left.
+- **An HD burn took 23 to 29 MB of memory,** from 4:2:0 to 4:4:4, where README.md says 20.
+
+### What I tried
+
+- The color planes: 300 random sheets of streamers in 4:2:0, 4:2:2 and 4:4:4, at odd and even sizes,
+  against a model of my own. I looked at frames with five lanes, a flash and the counter, on green and
+  on white. There's still no player here.
+- Round trips of a 13 GB `covered`, of grainy HD in those three samplings, of frames that are all zeros
+  up to 4096x2160, and of 30 redraws in a row.
+- Paths outside /tmp: `.` and `..`, linked folders, another disk, a folder shared by a group, and
+  /dev/stdin. Also ten forms of $TMPDIR, with enough covered pixels to need it.
+- Non-blocking pipes, FRAME lines that arrive a few bytes at a time, a socket, closed standard streams,
+  and limits on file size and open files. One Ctrl-C or SIGTERM, as late as the last frame, left nothing.
+- Another take's `covered`, a frame added to a burned reel, and its header edited. Each is refused.
+- About 30 more odd lines and encodings, 5,000-digit numbers, and which late cue `--frames` names.
+- The speed of 14 other kinds of long sheet. A hit on every beat, thousands of fermatas or locked cues,
+  100,000 meters and 300,000 flashes each take under a second to plan or to burn on a tiny picture. The
+  slowest had 24 tempos a beat for twenty minutes, and took 4 s to plan and 14 s to burn.
