@@ -552,3 +552,13 @@ test "the README's fermata runs as it's written there" with scenarios {
     expect is_in_readme(fermata.utf8_lossy())
   })
 }
+
+const burned_already = "this reel has been burned already: use `redraw` on its folder"
+
+test "a burned reel isn't burned again" with scenarios {
+  with_burned_reel(() => {
+    before = file_names()
+    expect run_command("burn revised first/reel.y4m -o second") == refusal(1, burned_already)
+    expect file_names() == before
+  })
+}
