@@ -562,3 +562,52 @@ test "a burned reel isn't burned again" with scenarios {
     expect file_names() == before
   })
 }
+
+type Pick = Int where 0 <= it <= 5
+type Spelling = plain | dotted | doubled | roundabout | absolute
+
+// Each makes a new folder from an earlier one.
+type Step = burn(Pick, Spelling) | redraw(Pick) | remove(Pick)
+
+fn reel_in(folder: Str, spelling: Spelling) -> Text {
+  match spelling {
+    :plain => "{folder}/reel.y4m"
+    :dotted => "./{folder}/./reel.y4m"
+    :doubled => "{folder}//reel.y4m"
+    :roundabout => "first/../{folder}/reel.y4m"
+    :absolute => "/here/{folder}/reel.y4m"
+  }
+}
+
+test "however a take was made from earlier ones, it comes off to the clean picture" (
+  steps: List<Step>,
+) with scenarios {
+  with_burned_reel(() => {
+    expect_success("remove first -o clean")
+    var takes: List<Text> = ["first"], clean: List<Text> = ["clean"]
+    for number, step in steps.first_items(5) {
+      out = "take{number}"
+      match step {
+        :burn(pick, spelling) => {
+          folder = (takes + clean)[pick % (takes.size + clean.size)]
+          burn = run_command("burn revised {reel_in(folder, spelling)} -o {out}")
+          if clean.has(folder) { expect burn == CommandResult {} }
+          if read_file_bytes("{out}/reel.y4m") is not none { takes.push(out) }
+        }
+        :redraw(pick) => {
+          expect_success("redraw cues {takes[pick % takes.size]} -o {out}")
+          takes.push(out)
+        }
+        :remove(pick) => {
+          expect_success("remove {takes[pick % takes.size]} -o {out}")
+          clean.push(out)
+        }
+      }
+    }
+
+    for folder in takes {
+      expect_success("remove {folder} -o {folder}_off")
+      expect contents("{folder}_off/reel.y4m") == raw
+    }
+  })
+}

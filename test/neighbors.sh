@@ -1,0 +1,45 @@
+#!/bin/sh
+# Tells burned reels from clean ones on a real disk, with links, pipes and other people's files.
+set -eu
+
+archive=$(dirname "$0")/archive
+printf '1 tempo 120\n1 flash\n' > cues
+cp "$archive/mono.y4m" raw.y4m
+"$PROGRAM" burn cues raw.y4m -o take
+
+is_refused() {
+  status=0
+  message=$("$PROGRAM" burn "${2:-cues}" "$1" -o out 2>&1) || status=$?
+  test "$status" = 1 && test "${message#*redraw}" != "$message" && ! test -e out ||
+    { echo "$1 wasn't refused as burned: exit $status $message" && exit 1; }
+}
+
+burns_as_usual() {
+  "$PROGRAM" burn cues "$1" -o out
+  cmp out/reel.y4m take/reel.y4m
+  rm -r out
+}
+
+# A burned reel is refused by any name that leads to it, and wherever it is.
+is_refused "$archive/mono/reel.y4m"
+(cd take && is_refused reel.y4m ../cues)
+ln -s take latest && is_refused latest/reel.y4m
+ln -s take/reel.y4m latest.y4m && is_refused latest.y4m
+mkdir split && cp take/covered split && cp take/reel.y4m away.y4m
+ln -s ../away.y4m split/reel.y4m && is_refused split/reel.y4m
+
+# A clean one burns, whatever is beside it.
+cp raw.y4m take/raw.y4m && burns_as_usual take/raw.y4m
+ln -s take/raw.y4m linked.y4m && burns_as_usual linked.y4m
+cat raw.y4m | burns_as_usual /dev/stdin
+mkdir clean && cp raw.y4m clean/reel.y4m
+for make in 'touch' 'cp cues' 'mkdir' 'mkfifo' 'ln -s nowhere'; do
+  $make clean/covered
+  burns_as_usual clean/reel.y4m
+  rm -r clean/covered
+done
+
+# `remove` follows no link out of a burned folder.
+status=0
+"$PROGRAM" remove split -o out 2> /dev/null || status=$?
+test "$status" = 2
