@@ -33,7 +33,9 @@
 - A cue that can't be drawn refuses the whole run. That's one that falls after the reel's last frame, or
   a streamer among more overlapping ones than the picture has rows for.
 - A link that leads out of a folder is refused. That includes a burned folder's file that links to
-  another disk, and a path through a link that leads out of /tmp.
+  another disk, and an output path through a link that leads out of /tmp.
+- If a reel.y4m has a file called `covered` beside it that can't be read, `burn` fails with exit 2,
+  since it can't tell whether the reel is burned. A `covered` is this program's if its first line is.
 - A sheet is UTF-8. Its lines, and so its comments, end at any of Unicode's line breaks, such as LF,
   CR LF, a lone CR or a word processor's line separator.
 - A streamer's length is rounded to whole frames. One that would set off before the reel begins is

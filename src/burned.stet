@@ -27,6 +27,7 @@ pub type Error =
   | cut_short
   | mismatch(frame: Int)
   | lost_frames(from: Int)
+  | burned_already
 
 pub Error is Shown {
   fn text(self) -> Text {
@@ -36,8 +37,36 @@ pub Error is Shown {
       :cut_short => "the file of covered pixels is cut short or damaged"
       :mismatch(frame) => "frame {frame} can't be restored: it or its covered pixels have changed"
       :lost_frames(from) => "the burned reel has lost its frames from {from} on"
+      :burned_already => "this reel has been burned already: use `redraw` on its folder"
     }
   }
+}
+
+// Fails if this file is a burned folder's reel, or a link to one.
+pub fn check_unburned(name: system.Setting) {
+  file: Path = "{name}"
+  if is_reel_of("{name.parent_folder()}", file)
+      or (folder_of_linked_reel(file) is some(folder) and is_reel_of(folder, file)) {
+    fail Error.burned_already
+  }
+}
+
+// Whether the file is the folder's reel.y4m, and this program wrote the `covered` beside it.
+fn is_reel_of(folder: Path, file: Path) -> Bool {
+  if not io.is_same_file(file, "{folder}/reel.y4m") { return false }
+  if io.stat("{folder}/covered")?.kind != :file { return false }
+  var covered = io.reader("{folder}/covered")
+  reading.is_next(edit covered, signature)
+}
+
+// Returns none unless the file is a link that leads to a reel.y4m.
+fn folder_of_linked_reel(file: Path) -> Path? {
+  if io.stat_no_follow(file)?.kind != :link { return none }
+
+  // A link to a pipe, as /dev/stdin may be, leads to no path.
+  target = io.real_path(file) catch io.Error { reason: :missing, .. } { return none }
+  root: Path = "/"
+  root.inside((try target.strip_suffix("/reel.y4m")).trim_prefix("/")) else root
 }
 
 // Frames with no overlays: a raw reel's, or a burned one's as they're restored.
@@ -48,12 +77,19 @@ pub fn Footage.of_raw(take input: io.Reader, take length: Length? = none) -> Foo
 }
 
 pub fn Footage.of_burned(folder: Path) -> Footage {
-  reel = Reel(io.reader("{folder}/reel.y4m"))
-  var covered = io.reader("{folder}/covered")
+  reel = Reel(reader_inside(folder, "{folder}/reel.y4m"))
+  var covered = reader_inside(folder, "{folder}/covered")
   if not reading.is_next(edit covered, signature) { fail Error.unknown_format }
   covered.skip(signature.size)
   if read_entry(edit covered) != reel.header { fail Error.other_reel }
   Footage { reel, covered }
+}
+
+// Refuses a link that leads out of the folder.
+fn reader_inside(folder: Path, file: Path) -> io.Reader {
+  input = io.reader(file)
+  if not io.is_within(file, folder) { fail io.error(file, :denied) }
+  input
 }
 
 fn Footage.next(edit self, edit frame: Frame) -> Bool {

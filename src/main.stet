@@ -78,6 +78,7 @@ fn run(command: Command) {
     :plan(cues, options) => print_plan(cues.path(), options)
     :burn(cues, raw, options) => {
       music = read_sheet(cues.path())
+      if raw.file() is some(file) { burned.check_unburned(file.setting()) }
       var footage = Footage.of_raw(io.reader_or_stdin(raw.path()), options.frames)
       until_stopped(() => burned.save(edit footage, music, options.out.path()))
     }

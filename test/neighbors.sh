@@ -25,12 +25,15 @@ is_refused "$archive/mono/reel.y4m"
 (cd take && is_refused reel.y4m ../cues)
 ln -s take latest && is_refused latest/reel.y4m
 ln -s take/reel.y4m latest.y4m && is_refused latest.y4m
+latin=$(printf 'caf\351') && cp -r take "$latin"
+ln -s "$latin/reel.y4m" latin.y4m && is_refused latin.y4m
 mkdir split && cp take/covered split && cp take/reel.y4m away.y4m
 ln -s ../away.y4m split/reel.y4m && is_refused split/reel.y4m
 
 # A clean one burns, whatever is beside it.
 cp raw.y4m take/raw.y4m && burns_as_usual take/raw.y4m
 ln -s take/raw.y4m linked.y4m && burns_as_usual linked.y4m
+cp raw.y4m "$latin/raw.y4m" && ln -s "$latin/raw.y4m" raw_latin.y4m && burns_as_usual raw_latin.y4m
 cat raw.y4m | burns_as_usual /dev/stdin
 mkdir clean && cp raw.y4m clean/reel.y4m
 for make in 'touch' 'cp cues' 'mkdir' 'mkfifo' 'ln -s nowhere'; do

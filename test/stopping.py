@@ -24,10 +24,11 @@ with open("first/reel.y4m", "rb") as file:
     burned = file.read()
 os.remove("first/reel.y4m")
 os.mkfifo("first/reel.y4m")
+os.link("first/reel.y4m", "film")  # The same pipe, by a name that isn't a burned reel's.
 
 COMMANDS = [
-    ("burn cues first/reel.y4m", raw),
-    ("burn cues first/reel.y4m --frames 20", raw),
+    ("burn cues film", raw),
+    ("burn cues film --frames 20", raw),
     ("redraw cues first", burned),
     ("remove first", burned),
 ]
