@@ -611,3 +611,24 @@ test "however a take was made from earlier ones, it comes off to the clean pictu
     }
   })
 }
+
+fn unrestored(frames: [Int]) -> Text {
+  frames
+    .map(frame => "streamers: frame {frame} can't be restored, and is left as it stands\n")
+    .join("")
+}
+
+test "one changed byte doesn't lock away the rest of the reel" with scenarios {
+  with_tool(() => {
+    write_file("late", "start 1s\n1 tempo 120\n")
+    expect run_command("burn late - -o take", input: gray(4)) == CommandResult {}
+    expect run_command("remove take -o - --salvage") == CommandResult { stdout: gray(4) }
+
+    damaged = gray(1) + "FRAME\n~~~X~~~~" + "FRAME\n~~~~~~~~".repeat(2)
+    write_file("take/reel.y4m", damaged)
+    expect run_command("remove take -o - --salvage")
+      == CommandResult { exit_code: 3, stdout: damaged, stderr: unrestored([1]) }
+    expect run_command("remove take -o -")
+      == CommandResult { ..refusal(1, changed(1)), stdout: gray(1) }
+  })
+}
