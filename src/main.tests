@@ -632,3 +632,70 @@ test "one changed byte doesn't lock away the rest of the reel" with scenarios {
       == CommandResult { ..refusal(1, changed(1)), stdout: gray(1) }
   })
 }
+
+// Returns where each frame of `raw`, or of a burn of it, begins, and then where the last ends.
+fn frame_starts() -> List<Int> {
+  var starts: List<Int> = [header.size]
+  for frame in 0..13 {
+    starts.push(
+      starts[frame] + (if frame == 1 { "FRAME Ip\n" } else { "FRAME\n" }).size + frame_size
+    )
+  }
+
+  starts
+}
+
+// Returns where each frame's record is in `covered`, and its size.
+fn records_in(covered: [u8]) -> List<(Int, Int)> {
+  var records = List<(Int, Int)>(), at = "streamers covered 1\n".size + 8 + header.size
+  for _ in 0..13 {
+    size = Int(covered.le64(at) else panic("each frame has a record"))
+    records.push((at + 8, size))
+    at += 8 + size
+  }
+
+  records
+}
+
+type Burned = Int where 0 <= it < 13
+type Flip = u8 where it > 0
+data Damage { frame: Burned, is_in_picture: Bool, at: u16, bits: Flip }
+
+test "salvage gives each frame as it was, or names it and leaves it as it stands" (
+  damages: List<Damage>,
+) with scenarios {
+  with_burned_reel(() => {
+    var film = contents("first/reel.y4m"), covered = contents("first/covered")
+    (starts, records) = (frame_starts(), records_in(covered))
+    for damage in damages {
+      if damage.is_in_picture {
+        film[starts[damage.frame + 1] - 1 - damage.at % frame_size] ^= damage.bits
+      } else {
+        (at, size) = records[damage.frame]
+        covered[at + damage.at % size] ^= damage.bits
+      }
+    }
+
+    write_file("first/reel.y4m", film)
+    write_file("first/covered", covered)
+    salvage = run_command("remove first -o out --salvage")
+    var expected = copy header.bytes, named = List<Int>()
+    for frame in 0..13 {
+      is_named = salvage.stderr.contains(unrestored([frame]))
+      if is_named { named.push(frame) }
+      expected.extend((if is_named { film } else { raw })[starts[frame]..starts[frame + 1]])
+    }
+
+    expect salvage == CommandResult {
+      exit_code: if named.is_empty() { 0 } else { 3 },
+      stderr: unrestored(named),
+    }
+
+    expect contents("out/reel.y4m") == expected
+
+    // It gives up on no sound frame, and first on the one where a plain `remove` stops.
+    expect named.all(frame => damages.any(damage => damage.frame == frame))
+    expect run_command("remove first -o plain")
+      == if named.first() is some(frame) { refusal(1, changed(frame)) } else { CommandResult {} }
+  })
+}
