@@ -15,7 +15,7 @@
 2. Two streamers that are on screen together never share a row of the picture.
 3. No cue is dropped. If one can't be drawn, the run fails and says which.
 4. Removing the overlays gives back every byte of the original reel, or else fails. It never gives a
-   wrong frame.
+   wrong frame, unless `--salvage` was asked for and has named that frame.
 5. Redrawing a burned reel gives just what burning the original would.
 6. No run destroys footage or saved pixels, and a burned reel's file never appears without its saved
    pixels.
@@ -78,7 +78,10 @@
 - While burning, covered pixels beyond 16 MB wait in a temporary file, in $TMPDIR or /tmp.
 - Ctrl-C, SIGTERM or a hangup removes the unfinished folder. `kill -9` or a power cut leaves it hidden
   beside the output, as `.partial-tree-of-NAME`, until you delete it or write to that name again.
-- `remove -o -` may have written some frames before it fails, but only correct ones.
+- `remove -o -` may have written some frames before it fails, but only correct ones, or with
+  `--salvage` those that it has named.
+- `--salvage` doesn't name a frame that was changed only where an overlay hid the picture, since it's
+  restored all the same. A burned reel that has gained or lost frames is refused, as it is without it.
 - With `--frames N`, a reel that's cut inside a frame is refused with both counts too. A longer one is
   refused as soon as frame N begins, and anything else after the last frame counts as damage.
 - With `--frames N`, a cue on frame N or later is refused once the reel's header is read. The message

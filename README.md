@@ -36,7 +36,22 @@ The burn then fails, and leaves no folder, unless the reel has just that many fr
 would land past them is refused before any frame is read.
 
 The exit code is 1 if the cues or the film are refused, and 2 for a wrong command line or a file that
-can't be read or written. An HD reel goes about as fast as the disk can copy it, in 20 MB of memory.
+can't be read or written. An HD reel goes about as fast as the disk can copy it, in 30 MB of memory.
+
+## A damaged reel
+
+`remove` and `redraw` fail at the first frame whose picture or saved pixels have changed so that it can't
+be restored. To get the rest of the film:
+
+    ./streamers remove take1 -o rescued --salvage
+
+This restores every frame that it can, to a folder or a pipe. Any other is written just as it stands in
+the burned reel, overlays and all, so the film keeps its length. Standard error names each of those, as
+`frame 10`, counting from 0. The exit code is then 3, and the output is kept. With no damage it's a plain
+`remove`.
+
+A cut file, a changed header, or damage that hides where a frame or its saved pixels begin may still
+fail, with exit code 1 and no folder. A pipe may have had the earlier frames by then.
 
 ## Cue sheets
 
@@ -175,13 +190,15 @@ tested:
 
 **Taking it off.** Removing the overlays from one frame always succeeds and gives back every byte, for
 any picture and however the shapes overlap. That includes compressing the covered pixels and expanding
-them again. Writing the two files, reading them back, and going through the reel a frame at a time are
+them again. Salvaging a frame restores it too, if it's undamaged. Otherwise it either matches the
+original's CRC-64, or is left just as it stands, which `remove` allows only with `--salvage`. Naming that
+frame, writing the two files, reading them back, and going through the reel a frame at a time are
 only tested.
 
 ## What's checked on every run
 
 - Each restored frame has to match the original's CRC-64, or the command fails and names the frame.
-  That's what catches a damaged file.
+  That's what catches a damaged file. With `--salvage`, the frame is named and the command goes on.
 - Tempos, hits and cues are in order once they've been sorted, and each shape is inside the picture. The
   proofs rely on both, and the program would stop if either were false.
 
@@ -207,5 +224,7 @@ only tested.
   longer, from a file or a pipe, without waiting for an endless one.
 - That `burn` refuses a burned folder's reel by any path or link, and burns a clean one whatever is
   beside it. So each take in a random run of commands comes off to the clean picture.
+- That `--salvage` writes only the original's frames and those that it names, and gives up on no sound
+  one, with random damage and with each byte of a small folder changed in turn.
 - That damaged files are refused, that nothing is overwritten, and that a kill, a power cut, a failing
   disk or a second run leaves an output folder whole or absent. Ctrl-C leaves no unfinished one.

@@ -5,6 +5,7 @@
 //
 // `covered` is a signature line and then entries, each after its size in 8 bytes, little-endian.
 // They're the reel's header line, a record for each frame (see covering.stet), and an empty one.
+import error
 import file_changes { Spool }
 import file_trees
 import io
@@ -93,18 +94,23 @@ fn reader_inside(folder: Path, file: Path) -> io.Reader {
 }
 
 fn Footage.next(edit self, edit frame: Frame) -> Bool {
+  if @covered is none { return @reel.next(edit frame) }
+
+  number = @reel.frames_read
+  record = @next_burned(edit frame) else return false
+  covering.uncover(edit frame, @reel.format.shape, record) catch _ { fail Error.mismatch(number) }
+  true
+}
+
+// Reads a burned frame as it stands, and returns its record, or none at the end of the reel.
+fn Footage.next_burned(edit self, edit frame: Frame) -> List<u8>? {
   number = @reel.frames_read
   has_frame = @reel.next(edit frame)
-  edit covered = @covered else return has_frame
-
+  edit covered = @covered else panic("the reel is a burned one")
   record = read_entry(edit covered)
-  if has_frame {
-    covering.uncover(edit frame, @reel.format.shape, record) catch _ { fail Error.mismatch(number) }
-  } else if not record.is_empty() {
-    fail Error.lost_frames(number)
-  }
-
-  has_frame
+  if has_frame and record.is_empty() { fail Error.mismatch(number) }
+  if not has_frame and not record.is_empty() { fail Error.lost_frames(number) }
+  if has_frame { record } else { none }
 }
 
 // Passes `add` the bytes of the reel as it was before any burning.
@@ -112,6 +118,18 @@ pub fn Footage.write<E>(edit self, add: fn([u8]) fails E) {
   add(@reel.header)
   var frame = Frame {}
   while @next(edit frame) {
+    add(frame.line)
+    add(frame.samples)
+  }
+}
+
+// As `write`, for a burned reel. A frame that can't be restored is passed on as it stands, once
+// `name` has been given its number.
+pub fn Footage.salvage<E>(edit self, name: fn(Int), add: fn([u8]) fails E) {
+  add(@reel.header)
+  var frame = Frame {}
+  while @next_burned(edit frame) is some(record) {
+    if not covering.salvage(edit frame, @reel.format.shape, record) { name(@reel.frames_read - 1) }
     add(frame.line)
     add(frame.samples)
   }
@@ -139,11 +157,11 @@ pub fn save(edit footage: Footage, music: Sheet, folder: Path) {
   })
 }
 
-// Makes a new folder with just the footage. Unlike a plain file's save, a folder's never replaces
-// what another run has put there meanwhile.
-pub fn save_restored(edit footage: Footage, folder: Path) {
+// Makes a new folder with just the reel that `write` gives. Unlike a plain file's save, a folder's
+// never replaces what another run has put there meanwhile.
+pub fn save_restored<E>(folder: Path, write: fn(fn([u8]) fails error.Error) fails E) {
   file_trees.save_tree_with(folder, tree_options(), (edit tree) => {
-    tree.add_file("reel.y4m", add => footage.write(add))
+    tree.add_file("reel.y4m", add => write(add))
   })
 }
 

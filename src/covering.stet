@@ -59,6 +59,24 @@ pub fn uncover(edit frame: Frame, shape: Shape, record: [u8]) fails Mismatch {
   if checksum(frame) != expected { fail Mismatch {} }
 }
 
+// As `uncover`, but where that fails, it returns false and leaves the frame as it stands.
+pub fn salvage(edit frame: Frame, shape: Shape, record: [u8]) -> Bool {
+  require frame.samples.size == shape.frame_size()
+  claim if result { record.le64(0) == checksum(frame) } else { frame == old frame }
+  claim every original: Frame {
+    if original.line == old frame.line
+        and record.le64(0) == checksum(original)
+        and leads_back(record[8..], shape, old frame.samples, original.samples) {
+      result and frame == original
+    }
+  }
+
+  var restored = copy frame
+  uncover(edit restored, shape, record) catch _ { return false }
+  frame = restored
+  true
+}
+
 fn checksum(frame: Frame) -> u64 { crc.crc64(crc.crc64(0, frame.line), frame.samples) }
 
 fn draw(edit samples: [u8], shape: Shape, all_marks: [Mark], edit record: List<u8>) {

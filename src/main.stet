@@ -19,7 +19,7 @@ type Command =
   | plan(cues: cli.File, Plan)                          // list the frame that each cue lands on
   | burn(cues: cli.File, reel: cli.FileOrDash, Burn)    // draw the cues on a raw reel
   | redraw(cues: cli.File, burned: cli.File, ToFolder)  // draw revised cues on a burned reel
-  | remove(burned: cli.File, ToFolderOrPipe)            // restore the raw reel from a burned one
+  | remove(burned: cli.File, Remove)                    // restore the raw reel from a burned one
 
 data Plan {
   rate: Text,  // frames a second, such as 25 or 24000/1001
@@ -34,14 +34,15 @@ data ToFolder {
   out: cli.File,  // a new folder, for reel.y4m and the pixels that were covered
 }
 
-data ToFolderOrPipe {
+data Remove {
   out: cli.FileOrDash,  // a new folder for reel.y4m, or - for standard output
+  salvage: Bool,        // keep and name each frame that can't be restored, and exit with 3
 }
 
 Command is cli.Cli
 Burn is cli.Cli { out as "-o --out FOLDER", frames as "--frames N" }
 ToFolder is cli.Cli { out as "-o --out FOLDER" }
-ToFolderOrPipe is cli.Cli { out as "-o --out FOLDER" }
+Remove is cli.Cli { out as "-o --out FOLDER" }
 Plan is cli.Cli { rate as "--rate RATE" }
 
 data BadRate {}
@@ -64,16 +65,31 @@ fn until_stopped<E>(save: fn() fails E) {
   if received is some(signal) { Signals.exit_with_signal(signal) }
 }
 
-fn remove(folder: Path, out: Path?) {
-  var footage = Footage.of_burned(folder)
+// Returns the exit code.
+fn remove(folder: Path, options: Remove) -> u8 {
+  claim if not options.salvage { Footage.salvage never called }
+
+  var footage = Footage.of_burned(folder), exit_code: u8 = 0
+  write_reel(options.out.path(), add => {
+    if not options.salvage { return footage.write(add) }
+    footage.salvage(frame => {
+      exit_code = report(3, "frame {frame} can't be restored, and is left as it stands")
+    }, add)
+  })
+
+  exit_code
+}
+
+fn write_reel<E>(out: Path?, write: fn(fn([u8]) fails io.Error | error.Error) fails E) {
   if out is some(new_folder) {
-    until_stopped(() => burned.save_restored(edit footage, new_folder))
+    until_stopped(() => burned.save_restored(new_folder, write))
   } else {
-    io.with_stdout(add => footage.write(add))
+    io.with_stdout(write)
   }
 }
 
-fn run(command: Command) {
+// Returns the exit code, unless it fails.
+fn run(command: Command) -> u8 {
   match command {
     :plan(cues, options) => print_plan(cues.path(), options)
     :burn(cues, raw, options) => {
@@ -87,8 +103,10 @@ fn run(command: Command) {
       var footage = Footage.of_burned(folder.path())
       until_stopped(() => burned.save(edit footage, music, to.out.path()))
     }
-    :remove(folder, to) => remove(folder.path(), to.out.path())
+    :remove(folder, options) => return remove(folder.path(), options)
   }
+
+  0
 }
 
 // A failure to save a folder has only the last part of its name.
@@ -97,14 +115,14 @@ fn Command.output_name(self) -> Str {
     :plan(_, _) => "-"
     :burn(_, _, options) => options.out.text()
     :redraw(_, _, to) => to.out.text()
-    :remove(_, to) => to.out.text()
+    :remove(_, options) => options.out.text()
   }
 }
 
 fn main() -> u8 {
   command = cli.read<Command>("streamers") catch e { return cli.report(e) }
   run(command) catch e {
-    return match e {
+    match e {
       io.Error(reason) => report(2, reason.unquoted())
       error.Error(reason) => report(2, "{command.output_name()}: {reason}")
       BadRate(reason) => report(2, reason.text())
@@ -117,8 +135,6 @@ fn main() -> u8 {
       schedule.OutOfReach(reason) => report(1, reason.text())
     }
   }
-
-  0
 }
 
 fn report(exit_code: u8, message: Str) -> u8 {
