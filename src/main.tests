@@ -699,3 +699,21 @@ test "salvage gives each frame as it was, or names it and leaves it as it stands
       == if named.first() is some(frame) { refusal(1, changed(frame)) } else { CommandResult {} }
   })
 }
+
+test "a rate's nickname puts cues where the film does" with scenarios {
+  (rate, text, rows) = each(
+    (
+      "23.98",
+      "17 flash\n125 flash\n659 flash\n",
+      "17             697  flash\n125           5406  flash\n659          28684  flash\n",
+    ),
+    ("29.970", "222 flash\n", "222          12043  flash\n"),
+    ("2997/100", "222 flash\n", "222          12042  flash\n"),
+  )
+
+  with_tool(() => {
+    write_file("long", "1 tempo 132\n{text}")
+    expect run_command("plan long --rate {rate}")
+      == CommandResult { stdout: "place        frame  cue\n{rows}" }
+  })
+}
