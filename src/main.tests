@@ -717,3 +717,38 @@ test "a rate's nickname puts cues where the film does" with scenarios {
       == CommandResult { stdout: "place        frame  cue\n{rows}" }
   })
 }
+
+fn nearest(top: Int, bottom: Int) -> Int { (2 * top + bottom) / (2 * bottom) }
+
+// People call a rate of N x 1000/1001 by its value to two or three places. A cue a million seconds
+// in tells apart any two rates here.
+test "--rate is taken as written, unless it's a decimal that people call a slowed rate by"
+    with scenarios {
+  nominal = each(24, 30, 48, 60, 120)
+  called = [nearest(nominal * 1_000_000, 1001), 10 * nearest(nominal * 100_000, 1001)]
+  with_tool(() => {
+    write_file("far", "1 tempo 240\n1000001 flash\n")
+    for thousandths in called[0] - 10..=called[0] + 10 {
+      as_written = thousandths * 1000
+      meant = if called.has(thousandths) {
+        nearest(nominal * 1_000_000_000, 1001)
+      } else {
+        as_written
+      }
+
+      decimal = "{thousandths / 1000}.{(thousandths % 1000).zero_pad(3)}"
+      for rate in [decimal, "0{decimal}00", decimal.trim_suffix("0")] {
+        expect planned_frame(rate) == meant
+      }
+
+      expect planned_frame("{decimal}00000000000000000001") == as_written
+      expect planned_frame("{thousandths}/1000") == as_written
+      burn = run_command("burn far - -o out", input: "YUV4MPEG2 W4 H2 F{thousandths}:1000\n")
+      expect burn.stderr.contains("lands on frame {as_written},")
+    }
+  })
+}
+
+fn planned_frame(rate: Str) -> Int? {
+  (try run_command("plan far --rate {rate}").stdout.words().get(4)).to_int()
+}
