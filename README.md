@@ -35,6 +35,17 @@ last cue, `burn` takes that for the reel's end and succeeds. To rule that out, s
 The burn then fails, and leaves no folder, unless the reel has just that many frames. A cue that
 would land past them is refused before any frame is read.
 
+`plan` has no film to ask, so give it the reel's `--rate`. A decimal with one of these values is a
+nickname. Any other decimal, any fraction such as 2997/100, and a reel's own header are taken as written.
+
+| Nickname | Rate |
+|-|-|
+| 23.976 or 23.98 | 24000/1001 |
+| 29.97 | 30000/1001 |
+| 47.95 or 47.952 | 48000/1001 |
+| 59.94 | 60000/1001 |
+| 119.88 | 120000/1001 |
+
 The exit code is 1 if the cues or the film are refused, and 2 for a wrong command line or a file that
 can't be read or written. An HD reel goes about as fast as the disk can copy it, in 30 MB of memory.
 
@@ -214,6 +225,7 @@ only tested.
   two sheets above.
 - That no comment hides a cue, under any mix of line endings, and that a tempo's note is read at its
   value or refused, however it's written.
+- That each nickname means its rate however it's padded with zeros, and that no rate near it does.
 - In a burned reel's pixels: each color, the flash's roundness at several pixel aspects, and the yellow
   downbeat. Also the counter's digits, the flash's fading, and that a shape keeps its color where
   pixels share theirs.

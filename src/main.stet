@@ -51,10 +51,30 @@ BadRate is Shown {
   fn text(self) -> Text { "--rate takes a number above 0, such as 25 or 24000/1001" }
 }
 
+// What people call the rates that are slowed by 1000/1001.
+const nicknames: List<(Fraction, Rate)> = [
+  (Fraction(23_976, 1000), Fraction(24_000, 1001)),
+  (Fraction(2398, 100), Fraction(24_000, 1001)),
+  (Fraction(2997, 100), Fraction(30_000, 1001)),
+  (Fraction(4795, 100), Fraction(48_000, 1001)),
+  (Fraction(47_952, 1000), Fraction(48_000, 1001)),
+  (Fraction(5994, 100), Fraction(60_000, 1001)),
+  (Fraction(11_988, 100), Fraction(120_000, 1001)),
+]
+
+fn parse_rate(text: Str) -> Rate? {
+  written = try Fraction.parse(text)
+  for (nickname, rate) in nicknames {
+    if not text.has('/') and written.compare(nickname) == 0 { return rate }
+  }
+
+  Rate.of(written)
+}
+
 fn read_sheet(cues: Path) -> sheet.Sheet { sheet.parse(io.read_text(cues)) }
 
 fn print_plan(cues: Path, options: Plan) {
-  rate = Rate.of(Fraction.parse(options.rate) else fail BadRate {}) else fail BadRate {}
+  rate = parse_rate(options.rate) else fail BadRate {}
   io.write_stdout(plan.report(read_sheet(cues), rate))
 }
 
