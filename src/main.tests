@@ -752,3 +752,31 @@ test "--rate is taken as written, unless it's a decimal that people call a slowe
 fn planned_frame(rate: Str) -> Int? {
   (try run_command("plan far --rate {rate}").stdout.words().get(4)).to_int()
 }
+
+test "a note or a meter isn't taken for a tempo" with scenarios {
+  command = each("plan bad --rate 24", "burn bad raw -o out", "redraw bad first -o out")
+  tempo = each("3/8=1/4", "6/8")
+  message = "line 3: that looks like a note or a meter: give the tempo in beats a minute, as in `tempo 120` or `tempo 3/8=80`"
+  with_burned_reel(() => {
+    write_file("bad", "1 tempo 120\n2 meter 6/8\n2 tempo {tempo}\n")
+    before = file_names()
+    expect run_command(command) == refusal(1, message)
+    expect file_names() == before
+  })
+}
+
+test "a tempo may still be a fraction from 10 up, or a small decimal" with scenarios {
+  expected = """
+    place        frame  cue
+    222          12042  flash
+    222:3        13421  flash
+
+    """
+  with_tool(() => {
+    write_file(
+      "slow",
+      "1 tempo 264/2\n222 flash\n222 tempo 1/4=20/2\n222:2 tempo 1.5\n222:3 flash\n",
+    )
+    expect run_command("plan slow --rate 2997/100") == CommandResult { stdout: expected }
+  })
+}
