@@ -192,3 +192,18 @@ test "a tempo's note is read at its value, unless it could mean another note" (
     expect has_value(parse(text).tempos[1].whole_notes_per_minute, top * count, bottom)
   }
 }
+
+// Notes and meters are written with a slash, and none in use comes to 10 whole notes.
+test "a tempo's count is read at its value, unless it could be a note or a meter" (
+  count: Note,
+  note: (Small, Small)?,
+) {
+  (written, top, bottom) = spell(count)
+  (length, unit) = note else (1, 4)
+  text = "1 tempo 60\n2 tempo {if note is none { "" } else { "{length}/{unit}=" }}{written}"
+  if top == 0 or (count is :slashed(_, _) and top < 10 * bottom) {
+    expect parse(text) fails :at_line(2, _)
+  } else {
+    expect has_value(parse(text).tempos[1].whole_notes_per_minute, length * top, unit * bottom)
+  }
+}
