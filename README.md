@@ -85,6 +85,10 @@ second triplet of beat one. A time is in seconds, as `2.5s`, or in frames, as `4
 | `9 hit 01:00:26:12` | Fits the tempos so that this place sounds at exactly that time. It draws nothing, and may be past the reel's end. |
 | `6 end` | Where the counter stops. Without this, it runs to the end of the reel. |
 
+A tempo's count a minute is refused if it's written with a slash and is below 10, with or without a note
+before it. That catches a metric modulation, such as `tempo 3/8=1/4`, and a meter, such as `tempo 6/8`.
+Write the beats a minute instead. `20/2` and `1.5` are taken as written.
+
 ## Fermatas
 
 This is examples/fermata.cues:
@@ -223,8 +227,8 @@ only tested.
 - The whole plan for random spotting lists, up to hours of music with thousands of hits and fermatas,
   against a plain model in Python. Also every label in twelve minutes of each kind of timecode, and the
   two sheets above.
-- That no comment hides a cue, under any mix of line endings, and that a tempo's note is read at its
-  value or refused, however it's written.
+- That no comment hides a cue, under any mix of line endings, and that a tempo's note and count are
+  each read at their value or refused, however they're written.
 - That each nickname means its rate however it's padded with zeros, and that no rate near it does.
 - In a burned reel's pixels: each color, the flash's roundness at several pixel aspects, and the yellow
   downbeat. Also the counter's digits, the flash's fading, and that a shape keeps its color where

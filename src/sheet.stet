@@ -58,6 +58,7 @@ pub table Mistake  | message: Str {
   meter_inside_bar | "a meter can only change at the start of a bar"
   bad_tempo        | "expected a tempo above 0, such as `tempo 92.5` or `tempo 3/8=60`"
   ambiguous_note   | "write the note with a slash, as in `1/4=120` for quarter notes"
+  note_for_count   | "that looks like a note or a meter: give the tempo in beats a minute, as in `tempo 120` or `tempo 3/8=80`"
   bad_fermata      | "expected a length above 0, such as `fermata 3s` or `fermata 72f`"
   fermata_off_beat | "a fermata can only be on a whole beat, such as 4 or 4:3"
   bad_hit          | "expected a time such as `hit 01:00:26:12`, `hit 26.5s` or `hit 636f`"
@@ -301,9 +302,15 @@ fn parse_meter(words: [Str]) -> Meter? {
 fn parse_tempo(words: [Str]) -> Fraction {
   [word] = words else fail Mistake.bad_tempo
   (note, count) = if word.cut('=') is (left, some(right)) { (left, right) } else { ("1/4", word) }
+  if is_like_note(count) { fail Mistake.note_for_count }
   tempo = parse_note(note).times(Fraction.parse(count) else fail Mistake.bad_tempo)
   if tempo.is_zero() { fail Mistake.bad_tempo }
   tempo
+}
+
+// Whether it's more likely a note or a meter, as in `3/8=1/4` or `6/8`, than a count a minute.
+fn is_like_note(word: Str) -> Bool {
+  word.has('/') and Fraction.parse(word) is some(number) and number.compare(Fraction(10)) < 0
 }
 
 // Returns a note's length in whole notes. A plain 4 could be four of those, or a quarter note.
