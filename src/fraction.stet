@@ -137,6 +137,8 @@ pub fn Fraction.times(self, other: Fraction) -> Fraction {
   Fraction { top: @top.mul(other.top), bottom: @bottom.mul(other.bottom) }
 }
 
+// What the denominators share is canceled. So all the tempos that are fitted to a hit get one
+// denominator, and adding them up never multiplies two long numbers.
 pub fn Fraction.over(self, other: Fraction) -> Fraction {
   require not other.is_zero()
   claim result.equals(@numerator() * other.denominator(), @denominator() * other.numerator())
@@ -144,7 +146,8 @@ pub fn Fraction.over(self, other: Fraction) -> Fraction {
     ratio.quotient_rule(@numerator(), @denominator(), other.numerator(), other.denominator())
   }
 
-  Fraction { top: @top.mul(other.bottom), bottom: @bottom.mul(other.top) }
+  (mine, theirs) = common_scales(@bottom, other.bottom)
+  Fraction { top: @top.mul(mine), bottom: other.top.mul(theirs) }
 }
 
 // Returns the nearest whole number, or the greater of two that are as near. It's none if that
