@@ -227,6 +227,8 @@ only tested.
 - The whole plan for random spotting lists, up to hours of music with thousands of hits and fermatas,
   against a plain model in Python. Also every label in twelve minutes of each kind of timecode, and the
   two sheets above.
+- That a hit after an hour with a tempo on every beat is planned and burned in seconds. Also other long
+  sheets with a hit, for their time and for each tempo's row.
 - That no comment hides a cue, under any mix of line endings, and that a tempo's note and count are
   each read at their value or refused, however they're written.
 - That each nickname means its rate however it's padded with zeros, and that no rate near it does.

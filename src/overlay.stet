@@ -10,7 +10,7 @@ import ./ratio { whole }
 import ./reel { Format }
 import ./schedule { Landing, Schedule, Streamer }
 import ./sheet { Sheet }
-import ./tempo_map
+import ./tempo_map { TempoMap }
 
 // A flash is solid on its beat's frame, and then fades.
 const flash_opacities: List<Opacity> = [parts, parts / 2, parts / 5]
@@ -36,7 +36,13 @@ pub type Overlay {
   frame: Size = 0,  // The next to be drawn.
   launched: Size = 0,
   flying: List<Streamer> = [],
+  counted: Count? = none,
+  recount_on: Int = 0,  // A frame. Exact times can be long, so they're worked out only once a beat.
 }
+  // The count that it keeps is never stale.
+  claim every frame in @frame..@recount_on {
+    is_count_on(frame, @counted, @playhead.map, @meters, @end)
+  }
   // `flying` is the streamers that have been launched and haven't landed, and none lands
   // unlaunched.
   claim @launched <= @cues.streamers.size
@@ -84,15 +90,22 @@ spec fn shows(mark: Mark, streamer: Streamer, frame: Int, shape: Shape) -> Bool 
 
 spec fn is_solid_disc(mark: Mark) -> Bool { mark.figure is :disc(disc) and disc.opacity == parts }
 
-// Whether this is the last beat whose frame has come.
-spec fn Overlay.is_on_beat(self, beat: Int) -> Bool {
-  beat >= 0
-    and @playhead.map.frame_of(whole(beat)) <= @frame < @playhead.map.frame_of(whole(beat + 1))
+// Whether this is the last beat whose frame has come, while the music is playing, and else none.
+spec fn is_count_on(
+  frame: Int,
+  count: Count?,
+  map: TempoMap,
+  bars: Meters,
+  end: Fraction?,
+) -> Bool {
+  is_playing = map.frame_of(whole(0)) <= frame
+    and not (end is some(stop) and map.frame_of(stop.value()) <= frame)
+  shown = count else return not is_playing or map.frame_of(whole(meters.last_bar)) <= frame
+  is_playing and any beat: Int { is_on_beat(frame, beat, map) and bars.names(shown, beat) }
 }
 
-spec fn Overlay.is_playing(self) -> Bool {
-  @playhead.map.frame_of(whole(0)) <= @frame
-    and not (@end is some(end) and @playhead.map.frame_of(end.value()) <= @frame)
+spec fn is_on_beat(frame: Int, beat: Int, map: TempoMap) -> Bool {
+  beat >= 0 and map.frame_of(whole(beat)) <= frame < map.frame_of(whole(beat + 1))
 }
 
 spec fn bars_share_no_row(found: [Mark]) -> Bool {
@@ -222,21 +235,45 @@ pub fn Overlay.check_cues_within(self, frames: Int) {
 
 // Returns the latest beat to have landed, while the music lasts.
 fn Overlay.count(edit self) -> Count? {
-  claim identical(self, Overlay { ..old self, playhead: @playhead })
+  claim identical(self, Overlay {
+    ..old self,
+    playhead: @playhead,
+    counted: @counted,
+    recount_on: @recount_on,
+  })
+
   claim identical(@playhead.map, old @playhead.map)
-  claim if result is some(count) {
-    @is_playing() and any beat: Int { @is_on_beat(beat) and @meters.names(count, beat) }
-  } else {
-    not @is_playing() or @playhead.map.frame_of(whole(meters.last_bar)) <= @frame
+  claim is_count_on(@frame, result, @playhead.map, @meters, @end)
+
+  if @frame >= @recount_on {
+    (@counted, @recount_on) = count_from(@frame, edit @playhead, @meters, @end)
   }
 
-  reached = @playhead.beats_reached(@frame)
-  if reached.is_zero() or (@end is some(end) and end.compare(reached) < 0) { return none }
+  @counted
+}
+
+// Returns this frame's count, and the frame of the next beat or the end, which may change it.
+fn count_from(frame: Size, edit head: Playhead, bars: Meters, end: Fraction?) -> (Count?, Int) {
+  claim identical(head.map, old head.map)
+  claim is_count_on(frame, result.0, head.map, bars, end)
+  claim every later in frame..result.1 { is_count_on(later, result.0, head.map, bars, end) }
+
+  never_again = Int.max_value()
+  reached = head.beats_reached(frame)
+  if end is some(stop) and stop.compare(reached) < 0 { return (none, never_again) }
   proof fraction.compare_with_whole(reached, meters.last_bar)
-  beat = try reached.ceiling() - 1
-  proof fraction.compare_with_whole(reached, beat)
-  proof fraction.compare_with_whole(reached, beat + 1)
-  @meters.count(beat)
+  landed = reached.ceiling() else return (none, never_again)
+  proof fraction.compare_with_whole(reached, max(landed - 1, 0))
+  proof fraction.compare_with_whole(reached, landed)
+  count = if landed == 0 { none } else { bars.count(landed - 1) }
+
+  var next = Fraction(landed)
+  if end is some(stop) and stop.compare(next) < 0 { next = stop }
+  until = head.time_of(next).nearest() else never_again
+  proof tempo_map.frames_keep_order(head.map, next.value(), whole(landed))
+  proof tempo_map.frames_keep_order(head.map, next.value(), (end else next).value())
+  prove every later in frame..until { landed == 0 or is_on_beat(later, landed - 1, head.map) }
+  (count, until)
 }
 
 fn Overlay.flash_opacity(self) -> Opacity? {

@@ -64,6 +64,12 @@ test "the counter runs from the start to the end" {
     == "- - 1:1 1:1 1:1 1:1 1:2 1:2 1:2 1:2 2:1 2:1 2:2 2:2 2:3 2:3 -"
 }
 
+test "the counter keeps up with beats that are quicker than frames, and may end inside one" {
+  seen = watch("1:2 tempo 2880\n2:2 tempo 360\n2:2.5 end", 10, mark => count_in(mark))
+  expect seen.map(counts => counts.first() else "-").join(" ")
+    == "1:1 1:1 1:1 1:1 1:2 1:4 2:2 2:2 - -"
+}
+
 test "a cue after the last frame is refused" {
   text = each("1:2 streamer", "1:2 flash")
   _ = watch(text, 5, mark => bar_in(mark))
