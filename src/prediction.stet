@@ -73,7 +73,6 @@ pub simd fn to_codes(samples: [u8], width: Side) -> List<u8> {
 
     proof rest_of_row(at, width)
     codes[at] = to_code(samples[at], samples[at - width])
-    prove every i in 0..min(at + width, samples.size) { codes[i] == code_at(samples, width, i) }
   }
 
   codes

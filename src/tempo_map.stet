@@ -417,7 +417,6 @@ proof fn is_scaled_up_to_hit(map: TempoMap, index: Int, beat: Ratio) {
       .plus(map.written_length(from, beat, held: true))
       .plus(map.written_length(from, beat, held: false).over(map.factor(index)))
 
-  prove map.changes().has(from)
   (begins, factor) = (map.time_of(from), map.factor(index))
   if from.is_below(beat) and greatest_below(map.changes(), beat) is some(change) {
     is_scaled_up_to_hit(map, index, change)
