@@ -205,10 +205,13 @@ tested:
 
 **Taking it off.** Removing the overlays from one frame always succeeds and gives back every byte, for
 any picture and however the shapes overlap. That includes compressing the covered pixels and expanding
-them again. Salvaging a frame restores it too, if it's undamaged. Otherwise it either matches the
-original's CRC-64, or is left just as it stands, which `remove` allows only with `--salvage`. Naming that
-frame, writing the two files, reading them back, and going through the reel a frame at a time are
+them again. Writing the two files, reading them back, and going through the reel a frame at a time are
 only tested.
+
+**Salvage.** Salvaging an undamaged frame gives back every byte too. Any other frame either comes to
+match the CRC-64 that was saved for it, or is reported as lost and left just as it stands. Only
+`remove --salvage` salvages a frame. Naming the lost frames, writing them and the exit code are only
+tested.
 
 ## What's checked on every run
 

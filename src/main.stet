@@ -4,6 +4,7 @@ import io
 import sockets
 import system
 import ./burned { Footage }
+import ./covering
 import ./fitting
 import ./fraction { Fraction }
 import ./overlay
@@ -87,7 +88,7 @@ fn until_stopped<E>(save: fn() fails E) {
 
 // Returns the exit code.
 fn remove(folder: Path, options: Remove) -> u8 {
-  claim if not options.salvage { Footage.salvage never called }
+  claim if not options.salvage { covering.salvage never called }
 
   var footage = Footage.of_burned(folder), exit_code: u8 = 0
   write_reel(options.out.path(), add => {
@@ -110,6 +111,8 @@ fn write_reel<E>(out: Path?, write: fn(fn([u8]) fails io.Error | error.Error) fa
 
 // Returns the exit code, unless it fails.
 fn run(command: Command) -> u8 {
+  claim never uses covering.salvage except [remove]
+
   match command {
     :plan(cues, options) => print_plan(cues.path(), options)
     :burn(cues, raw, options) => {
