@@ -1,12 +1,7 @@
 # Notes
 
 ## Open questions
-- The fermata's ticket doesn't mention hits. Rules 9 and 11 both hold, so a hit stretches only the
-  beats that aren't held, and is refused if those would need a factor outside 1/2 to 2. Should that
-  limit be wider when a fermata leaves only a few beats to stretch?
-- In a sheet with a hit, what tempo should the plan give a `tempo` or `hit` line on a held beat, or
-  inside one? It gives the one that's heard from the next beat that isn't held, since that's what to
-  set the click to. So a tempo that's replaced before it's heard shows its replacement.
+None.
 
 ## Rules that must always hold
 1. Each streamer reaches the edge on the frame nearest its beat, however long the reel is and however
@@ -62,6 +57,8 @@
 - A hit may be inside a held beat, and each side of it has its share of the fermata's length. If all the
   music since the previous hit, or the start, is held, the hit is accepted only at the very time that
   the fermatas give its place.
+- The plan's row for a tempo or a hit on a held beat gives the tempo that's heard next. So a tempo that's
+  replaced before it's heard shows its replacement.
 - Streamers that set off together take lanes in order of exact arrival time, and then of line.
 - A rate that's halfway between two whole numbers has the greater as its timecode's count. If the count
   doesn't suit timecode, or drop-frame, the `reel` line is refused, even if it's the only timecode.
