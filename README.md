@@ -23,9 +23,9 @@ Build it with `stet build -o streamers`. Film is YUV4MPEG2 (.y4m) with 8-bit sam
 unchanged. `burn` reads standard input if the reel is `-`, and `remove` writes standard output with
 `-o -`, so either can be piped to a converter such as ffmpeg, which calls the format `yuv4mpegpipe`.
 
-`burn` refuses a `reel.y4m` that has this program's `covered` beside it, or a link to one, since it
-would take the old overlays for the picture. Use `redraw` on that folder. A burned reel that's piped,
-moved or renamed can't be recognized, and burns like any other.
+`burn` refuses a `reel.y4m` that has this program's `covered` beside it, or a symbolic link to one,
+since it would take the old overlays for the picture. Use `redraw` on that folder. A burned reel that's
+piped, moved, copied or renamed can't be recognized, and burns like any other.
 
 The film doesn't state its length. So if a pipe or a file stops just between two frames, after the
 last cue, `burn` takes that for the reel's end and succeeds. To rule that out, state the length:
@@ -243,8 +243,8 @@ tested.
   compression is compared with a plain version.
 - That `--frames` changes no byte of a burn that succeeds, and refuses a reel that's shorter or
   longer, from a file or a pipe, without waiting for an endless one.
-- That `burn` refuses a burned folder's reel by any path or link, and burns a clean one whatever is
-  beside it. So each take in a random run of commands comes off to the clean picture.
+- That `burn` refuses a burned folder's reel however its path is written, and takes no other file called
+  `covered` for its own. Each take in a random run of commands comes off to the clean picture.
 - That `--salvage` writes only the original's frames and those that it names, and gives up on no sound
   one, with random damage and with each byte of a small folder changed in turn.
 - That damaged files are refused, that nothing is overwritten, and that a kill, a power cut, a failing
