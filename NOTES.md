@@ -8,9 +8,10 @@ None.
    often the tempo changes. Flashes and the counter land on that frame too. A cue that's locked to
    picture lands on its timecode's frame, whatever the music does.
 2. Two streamers that are on screen together never share a row of the picture.
-3. No cue is dropped. If one can't be drawn, the run fails and says which.
+3. No cue is dropped. If one can't be drawn, the whole run fails and says which. That's one that falls
+   after the reel's last frame, or a streamer among more overlapping ones than the picture has rows for.
 4. Removing the overlays gives back every byte of the original reel, or else fails. It never gives a
-   wrong frame, unless `--salvage` was asked for and has named that frame.
+   wrong frame, even to a pipe before it fails, unless `--salvage` was asked for and has named that frame.
 5. Redrawing a burned reel gives just what burning the original would.
 6. No run destroys footage or saved pixels, and a burned reel's file never appears without its saved
    pixels.
@@ -23,63 +24,69 @@ None.
     around it.
 
 ## Other rules
-- Film is YUV4MPEG2 with 8-bit samples, and any other is refused.
-- A beat that's halfway between two frames lands on the later one.
-- A cue that can't be drawn refuses the whole run. That's one that falls after the reel's last frame, or
-  a streamer among more overlapping ones than the picture has rows for.
-- A link that leads out of a folder is refused. That includes a burned folder's file that links to
-  another disk, and an output path through a link that leads out of /tmp.
-- If a reel.y4m has a file called `covered` beside it that can't be read, `burn` fails with exit 2,
-  since it can't tell whether the reel is burned. A `covered` is this program's if its first line is.
+
+### Reading a sheet
 - A sheet is UTF-8. Its lines, and so its comments, end at any of Unicode's line breaks, such as LF,
   CR LF, a lone CR or a word processor's line separator.
-- A streamer's length is rounded to whole frames. One that would set off before the reel begins is
-  already partway across on frame 0.
-- A bar is 1/120 of the picture's width, and at least two pixels. On a picture one or two pixels wide
-  it's one pixel, so on the first it's at the edge for its whole flight.
-- Bars and flashes have a black rim, so that a white one shows against snow or sky. It's 1/640 of the
-  picture's width, rounded down, and at least a pixel. A bar has it on both sides. A flash has it all
-  around, with soft edges, and where pixels aren't square it's measured in rows, to be even as projected.
-- A streamer that's alone has the picture's full height. A chain of overlapping ones splits it into as
-  few equal lanes as will do, and each keeps its lane. A lane needs two rows, apart from the last.
-- A flash is solid on its frame, and fades over the next two. It's round as projected, by the reel's
-  pixel aspect.
-- The counter shows BAR:BEAT at the bottom left, and is yellow on a downbeat. It's cut off on a picture
-  too small to hold it. Streamers are drawn over it and over flashes.
-- `end` stops only the counter, and later cues are still drawn.
-- A tempo's note is a fraction of a whole note. One that's 2 or more and has no slash, as in `4=120`,
-  is refused, since it could mean a quarter note. `1=30`, `0.25=120` and `2/1=30` are taken as written.
-- When the meter changes, a quarter note keeps its length. A tempo changes at once, so an accelerando
-  is written as a tempo on each beat.
+- A tempo's note is a fraction of a whole note. One that's 2 or more and has no slash is refused, since
+  4 could mean a quarter note. `1=30` and `0.25=120` are taken as written.
 - Two tempos, meters, fermatas or hits at one place are refused, by the later line. Two cues at one
   place are both kept.
 - A fermata's beat is whole by its value, so `4:3.0` and `4:6/2` are both `4:3`.
-- A hit may be inside a held beat, and each side of it has its share of the fermata's length. If all the
-  music since the previous hit, or the start, is held, the hit is accepted only at the very time that
-  the fermatas give its place.
-- The plan's row for a tempo or a hit on a held beat gives the tempo that's heard next. So a tempo that's
-  replaced before it's heard shows its replacement.
-- Streamers that set off together take lanes in order of exact arrival time, and then of line.
 - A rate that's halfway between two whole numbers has the greater as its timecode's count. If the count
   doesn't suit timecode, or drop-frame, the `reel` line is refused, even if it's the only timecode.
 - Of several wrong timecodes the `reel` line's is named first, and then the one on the earliest line.
   Mistakes in writing a sheet are named before those, and a hit that can't be met after them.
-- The plan prints hours past 99 with more digits, though a sheet can't name them. It gives a locked
-  cue's BAR:BEAT after `end` too. Its rows for tempos, fermatas and hits may be any number of frames
-  away.
-- Overlays don't follow the reel's color range or interlacing. Colors are in BT.709's video range, so on
-  full-range film white is a light gray. An interlaced reel is drawn on by whole frames, so a bar moves
-  only on every other field.
 - The limits are 65,535 pixels a side, a billion bars, 9,999 in a meter's numbers, 5,000 digits in a
   number other than `--frames`, and 2^32 frames to a cue.
-- While burning, covered pixels beyond 16 MB wait in a temporary file, in $TMPDIR or /tmp.
-- Ctrl-C, SIGTERM or a hangup removes the unfinished folder. `kill -9` or a power cut leaves it hidden
-  beside the output, as `.partial-tree-of-NAME`, until you delete it or write to that name again.
-- `remove -o -` may have written some frames before it fails, but only correct ones, or with
-  `--salvage` those that it has named.
+
+### Timing
+- A beat that's halfway between two frames lands on the later one.
+- When the meter changes, a quarter note keeps its length. A tempo changes at once, so an accelerando
+  is written as a tempo on each beat.
+- A hit may be inside a held beat, and each side of it has its share of the fermata's length.
+- A hit that fermatas alone rule out is refused with a message about the tempo, though no tempo would
+  help.
+- `end` stops only the counter. Later cues are still drawn, and the plan still gives a locked one's
+  BAR:BEAT.
+- The plan's rows for tempos, fermatas and hits may be any number of frames away. It prints hours past
+  99 with more digits, though a sheet can't name them.
+
+### Drawing
+- A streamer's length is rounded to whole frames. One that would set off before the reel begins is
+  already partway across on frame 0.
+- A streamer's stripe is 1/120 of the picture's width, and at least two pixels. On a picture one or two
+  pixels wide it's one pixel, so on the first it's at the edge for its whole flight.
+- Stripes and flashes have a black rim, so that a white one shows against snow or sky. It's 1/640 of the
+  picture's width, rounded down, and at least a pixel. A stripe has it on both sides. A flash has it all
+  around, with soft edges, and where pixels aren't square it's measured in rows, to be even as projected.
+- A streamer that's alone has the picture's full height. A chain of overlapping ones splits it into as
+  few equal lanes as will do, and each keeps its lane. Those that set off together take lanes in order
+  of exact arrival time, and then of line. A lane needs two rows, apart from the last.
+- A flash is solid on its frame, and fades over the next two. It's round as projected, by the reel's
+  pixel aspect.
+- The counter shows BAR:BEAT at the bottom left, and is yellow on a downbeat. It's cut off on a picture
+  too small to hold it.
+- Overlays don't follow the reel's color range or interlacing. Colors are in BT.709's video range, so on
+  full-range film white is a light gray. An interlaced reel is drawn on by whole frames, so a stripe
+  moves only on every other field.
+
+### Reels and folders
+- With `--frames N`, a cue on frame N or later is refused once the reel's header is read. A reel that's
+  short, even inside a frame, is refused with both counts. A longer one is refused as soon as frame N
+  begins, and anything else after the last frame counts as damage.
+- `redraw`, or a burn without `--frames`, finds a cue past the end only after the whole reel. With or
+  without it, the message names the cue with the earliest frame, and a streamer before a flash on the
+  same one.
+- Two kinds of symbolic link are refused, with exit 2. `remove` and `redraw` refuse a burned folder
+  whose reel.y4m or `covered` is a link that leads out of that folder. An output path is refused if it
+  goes through a link in /tmp or $TMPDIR that leads out of there.
+- If a reel.y4m has a file called `covered` beside it that can't be read, `burn` fails with exit 2,
+  since it can't tell whether the reel is burned. A `covered` is this program's if its first line is.
 - `--salvage` doesn't name a frame that was changed only where an overlay hid the picture, since it's
-  restored all the same. A burned reel that has gained or lost frames is refused, as it is without it.
-- With `--frames N`, a reel that's cut inside a frame is refused with both counts too. A longer one is
-  refused as soon as frame N begins, and anything else after the last frame counts as damage.
-- With `--frames N`, a cue on frame N or later is refused once the reel's header is read. The message
-  names the cue with the earliest frame, and a streamer before a flash on the same one.
+  restored all the same.
+- While burning, covered pixels beyond 16 MB wait in a temporary file, in $TMPDIR or /tmp. So a bad
+  $TMPDIR shows only once the covered pixels need it.
+- Ctrl-C, SIGTERM or a hangup removes the unfinished folder. `kill -9` or a power cut leaves it hidden
+  beside the output, as `.partial-tree-of-NAME`, and Ctrl-\ or a second Ctrl-C can too. It stays until
+  you delete it or write to that name again.

@@ -7,7 +7,7 @@ saved, so you can redraw a revised cue, or take the overlays off, without the or
 ## Try it
 
 Build it with `stet build -o streamers`. Film is YUV4MPEG2 (.y4m) with 8-bit samples, in 4:2:0, 4:2:2,
-4:4:4 or mono. This makes ten gray seconds of it, and burns them:
+4:4:4 or mono, and any other is refused. This makes ten gray seconds of it, and burns them:
 
     python3 -c 'print("YUV4MPEG2 W640 H360 F24000:1001\n" + ("FRAME\n" + "\x7f" * 345600) * 240, end="")' > raw.y4m
     ./streamers plan examples/chase.cues --rate 24000/1001    # lists each cue's frame and lane
@@ -61,8 +61,9 @@ the burned reel, overlays and all, so the film keeps its length. Standard error 
 `frame 10`, counting from 0. The exit code is then 3, and the output is kept. With no damage it's a plain
 `remove`.
 
-A cut file, a changed header, or damage that hides where a frame or its saved pixels begin may still
-fail, with exit code 1 and no folder. A pipe may have had the earlier frames by then.
+A reel that has gained or lost frames is still refused, with exit code 1 and no folder. A cut file, a
+changed header, or damage that hides where a frame or its saved pixels begin may be too. A pipe may have
+had the earlier frames by then.
 
 ## Cue sheets
 
