@@ -1,5 +1,5 @@
 #!/bin/sh
-# Tells burned reels from clean ones on a real disk, with links, pipes and other people's files.
+# Tries burned and clean reels on a real disk, with links, pipes and other people's files.
 set -eu
 
 archive=$(dirname "$0")/archive
@@ -29,6 +29,7 @@ latin=$(printf 'caf\351') && cp -r take "$latin"
 ln -s "$latin/reel.y4m" latin.y4m && is_refused latin.y4m
 mkdir split && cp take/covered split && cp take/reel.y4m away.y4m
 ln -s ../away.y4m split/reel.y4m && is_refused split/reel.y4m
+mkdir apart && cp take/reel.y4m apart && ln -s ../take/covered apart/covered && is_refused apart/reel.y4m
 
 # A clean one burns, whatever is beside it.
 cp raw.y4m take/raw.y4m && burns_as_usual take/raw.y4m
@@ -42,7 +43,38 @@ for make in 'touch' 'cp cues' 'mkdir' 'mkfifo' 'ln -s nowhere'; do
   rm -r clean/covered
 done
 
-# `remove` follows no link out of a burned folder.
-status=0
-"$PROGRAM" remove split -o out 2> /dev/null || status=$?
-test "$status" = 2
+# No command follows a link out of a burned folder, from either of its files. The copy's name begins
+# as the folder's does, which doesn't put it inside.
+is_denied() {
+  status=0
+  message=$("$PROGRAM" "$@" 2>&1) || status=$?
+  test "$status" = 2 && test "$message" = "streamers: leaky/$file: access is denied" && ! test -e out ||
+    { echo "$* wasn't denied leaky/$file: exit $status $message" && exit 1; }
+}
+
+cp -r take leaky_copy
+for file in reel.y4m covered; do
+  for target in "../leaky_copy/$file" "$PWD/leaky_copy/$file"; do
+    cp -r take leaky && ln -sf "$target" "leaky/$file"
+    is_denied remove leaky -o out
+    is_denied remove leaky -o -
+    is_denied remove leaky -o out --salvage
+    is_denied remove leaky -o - --salvage
+    is_denied redraw cues leaky -o out
+    rm -r leaky
+  done
+done
+
+# A link to the folder is followed, and so is one that stays inside it.
+cp -r take tidy && mkdir tidy/store
+for file in reel.y4m covered; do
+  mv "tidy/$file" tidy/store && ln -s "store/$file" "tidy/$file"
+done
+
+for folder in latest tidy; do
+  "$PROGRAM" remove $folder -o - | cmp - raw.y4m
+  "$PROGRAM" remove $folder -o - --salvage | cmp - raw.y4m
+  "$PROGRAM" redraw cues $folder -o out
+  cmp out/reel.y4m take/reel.y4m
+  rm -r out
+done
