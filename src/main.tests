@@ -27,7 +27,8 @@ fn noise(frames: Int) -> List<u8> {
   bytes
 }
 
-const raw = noise(13)
+const raw_frames = 13
+const raw = noise(raw_frames)
 
 fn contents(path: Str) -> List<u8> { read_file_bytes(path) else panic("there's no {path}") }
 
@@ -150,20 +151,20 @@ fn changed(frame: Int) -> Text {
 test "a burned reel that was edited is refused" with scenarios {
   match each(0..5) {
     0 => expect_refusal_after("reel.y4m", changed(0), (edit bytes) => {
-      bytes[header.size + 6] ^= 1
+      bytes[start_of(0) + "FRAME\n".size] ^= 1
     })
     1 => expect_refusal_after("reel.y4m", changed(1), (edit bytes) => {
-      bytes[header.size + 6 + frame_size + 7] = 't'
+      bytes[start_of(1) + "FRAME I".size] = 't'
     })
     2 => expect_refusal_after(
       "reel.y4m",
-      changed(13),
+      changed(raw_frames),
       (edit bytes) => bytes.extend(noise(1)[header.size..]),
     )
     3 => expect_refusal_after(
       "reel.y4m",
       "the burned reel has lost its frames from 12 on",
-      (edit bytes) => bytes.truncate(bytes.size - frame_size - 6),
+      (edit bytes) => bytes.truncate(start_of(12)),
     )
     else => expect_refusal_after(
       "reel.y4m",
@@ -184,7 +185,7 @@ test "damaged covered pixels are refused" with scenarios {
     1 => expect_refusal_after("covered", cut_short, (edit bytes) => bytes.truncate(bytes.size - 8))
     // A huge size.
     2 => expect_refusal_after("covered", cut_short, (edit bytes) => { bytes[27] = 0x7f })
-    else => expect_refusal_after("covered", changed(12), (edit bytes) => {
+    else => expect_refusal_after("covered", changed(raw_frames - 1), (edit bytes) => {
       bytes[bytes.size - 12] ^= 0xff
     })
   }
@@ -229,27 +230,27 @@ fn file_names() -> List<Text> {
   names
 }
 
+fn expect_no_new_files(scene: fn()) {
+  before = file_names()
+  scene()
+  expect file_names() == before
+}
+
+// Expects exit code 1 and this message, and that nothing is left behind.
+fn expect_refusal(arguments: Str, message: Str, input: [u8] = []) {
+  expect_no_new_files(() => {
+    expect run_command(arguments, input: input) == refusal(1, message)
+  })
+}
+
 test "Ctrl-C leaves no hidden copy of the film" with scenarios {
-  with_tool(() => {
-    before = file_names()
+  with_tool(() => expect_no_new_files(() => {
     burn = start_command("burn cues - -o out")
     burn.type_bytes(noise(5))
     expect burn.wait_for_exit(1s) is none
     burn.signal(:int)
     expect burn.wait_for_exit(1s) == 130
-    expect file_names() == before
-  })
-}
-
-test "`tempo 4=120` is refused, and doesn't run 16 times too fast" with scenarios {
-  command = each("plan bare --rate 24", "burn bare raw -o out", "redraw bare first -o out")
-  with_burned_reel(() => {
-    write_file("bare", "9 streamer\n1 tempo 4=120\n")
-    before = file_names()
-    expect run_command(command)
-      == refusal(1, "line 2: write the note with a slash, as in `1/4=120` for quarter notes")
-    expect file_names() == before
-  })
+  }))
 }
 
 test "a tempo may be in whole notes, breves, or a note that's a decimal" with scenarios {
@@ -278,10 +279,11 @@ const one_flash = "1 tempo 120\n1 flash\n"
 test "a pipe that stops between frames isn't taken for the whole film" with scenarios {
   with_tool(() => {
     write_file("early", one_flash)
-    before = file_names()
-    expect run_command("burn early - -o take --frames 240", input: gray(100))
-      == refusal(1, "the reel has 100 frames, but --frames says 240")
-    expect file_names() == before
+    expect_refusal(
+      "burn early - -o take --frames 240",
+      "the reel has 100 frames, but --frames says 240",
+      input: gray(100),
+    )
   })
 }
 
@@ -326,15 +328,14 @@ test "a reel that's cut before its last cue is reported as short" with scenarios
 }
 
 test "a reel that's too long is refused while its pipe is still open" with scenarios {
-  with_tool(() => {
-    before = file_names()
+  with_tool(() => expect_no_new_files(() => {
     burn = start_command("burn cues - -o take --frames 13")
     burn.type_bytes(raw)
     expect burn.wait_for_exit(1s) is none  // Only the pipe's end shows that there's no more.
     burn.type_text("FRAME\n")
     expect burn.wait_for_exit(1s) == 1
-    expect burn.stderr().contains("more than 13") and file_names() == before
-  })
+    expect burn.stderr().contains("more than 13")
+  }))
 }
 
 test "the earliest cue past a stated length is refused before any frame is read" with scenarios {
@@ -349,9 +350,7 @@ test "the earliest cue past a stated length is refused before any frame is read"
   with_tool(() => {
     write_file("late", "1 tempo 120\n2 flash\n1:2 streamer\n1 flash\n")
     write_file("torn", gray(0) + "FRAME\n~~")
-    before = file_names()
-    expect run_command("burn late torn -o take --frames {stated}") == refusal(1, message)
-    expect file_names() == before
+    expect_refusal("burn late torn -o take --frames {stated}", message)
   })
 }
 
@@ -384,9 +383,9 @@ test "a burn of a stated length gives the usual folder if the reel has it, and e
     for frames in [stated - 1, stated + 1, other] {
       if frames == stated { continue }
       write_file("film", noise(frames))
-      before = file_names()
-      expect burn_film("take", "--frames {stated}", is_piped).exit_code == 1
-      expect file_names() == before
+      expect_no_new_files(() => {
+        expect burn_film("take", "--frames {stated}", is_piped).exit_code == 1
+      })
     }
 
     write_file("film", noise(stated))
@@ -416,27 +415,63 @@ test "a bar has its rim on a picture 16 pixels wide" with scenarios {
   })
 }
 
-test "each command refuses a wrong timecode or hit by its line, and leaves nothing" with scenarios {
-  command = each("plan bad --rate 24000/1001", "burn bad raw -o out", "redraw bad first -o out")
-  (text, message) = each(
-    (
-      "2 hit 48f\n3 hit 145f",
-      "line 3: this hit is too late to meet, even at half the written tempo",
-    ),
-    ("2 hit 23f", "line 2: this hit is too early to meet, even at twice the written tempo"),
-    ("reel 01:00:00;00", "line 2: drop-frame timecode needs a frame rate that rounds to 30 or 60"),
-    ("reel 01:00:00:01\n01:00:00:00 flash", "line 3: this timecode is before the reel's"),
-    (
-      "01:00:00:00 flash\nstart 01:00:00:00",
-      "line 2: a timecode needs a line that gives frame 0's, such as `reel 01:00:00:00`",
-    ),
+const note_for_count = "line 3: that looks like a note or a meter: give the tempo in beats a minute, as in `tempo 120` or `tempo 3/8=80`"
+
+// Each sheet, and the message that refuses it.
+const wrong_sheets: List<(Text, Text)> = [
+  // Taken as written, this would run 16 times too fast.
+  (
+    "9 streamer\n1 tempo 4=120\n",
+    "line 2: write the note with a slash, as in `1/4=120` for quarter notes",
+  ),
+  ("1 tempo 120\n2 meter 6/8\n2 tempo 3/8=1/4\n", note_for_count),
+  ("1 tempo 120\n2 meter 6/8\n2 tempo 6/8\n", note_for_count),
+  (
+    "1 tempo 120\n2 hit 48f\n3 hit 145f",
+    "line 3: this hit is too late to meet, even at half the written tempo",
+  ),
+  (
+    "1 tempo 120\n2 hit 23f",
+    "line 2: this hit is too early to meet, even at twice the written tempo",
+  ),
+  (
+    "1 tempo 120\nreel 01:00:00;00",
+    "line 2: drop-frame timecode needs a frame rate that rounds to 30 or 60",
+  ),
+  (
+    "1 tempo 120\nreel 01:00:00:01\n01:00:00:00 flash",
+    "line 3: this timecode is before the reel's",
+  ),
+  (
+    "1 tempo 120\n01:00:00:00 flash\nstart 01:00:00:00",
+    "line 2: a timecode needs a line that gives frame 0's, such as `reel 01:00:00:00`",
+  ),
+  (
+    "1 tempo 120\n1:2 fermata 1s\n2:2.5 fermata 1s\n",
+    "line 3: a fermata can only be on a whole beat, such as 4 or 4:3",
+  ),
+  (
+    "1 tempo 120\n2:1 fermata 1s\n3 flash\n2 fermata 2s\n",
+    "line 4: an earlier line has already set this",
+  ),
+  (
+    "1 tempo 120\n2 fermata 1f\n3 fermata 0s\n",
+    "line 3: expected a length above 0, such as `fermata 3s` or `fermata 72f`",
+  ),
+]
+
+test "each command refuses a wrong sheet by its line, and leaves nothing" with scenarios {
+  (text, message) = wrong_sheets[each(0..wrong_sheets.size)]
+  command = each(
+    "plan bad --rate 24",
+    "plan bad --rate 24000/1001",
+    "burn bad raw -o out",
+    "redraw bad first -o out",
   )
 
   with_burned_reel(() => {
-    write_file("bad", "1 tempo 120\n{text}")
-    before = file_names()
-    expect run_command(command) == refusal(1, message)
-    expect file_names() == before
+    write_file("bad", text)
+    expect_refusal(command, message)
   })
 }
 
@@ -451,77 +486,56 @@ test "a locked cue past the reel's end is refused, but a hit isn't" with scenari
   })
 }
 
-test "a sheet with timecode and a hit draws as one that was worked out by hand" with scenarios {
+// Expects a burn and a redraw of the sheet to give the same film as a burn of `by_hand`.
+fn expect_drawn_as(text: Str, by_hand: Str) {
   with_burned_reel(() => {
-    write_file(
-      "by_hand",
-      "start 2f\n1 tempo 960000/1001\n2 tempo 720\n2 streamer 6f red\n2:2 streamer 6f\n2:3 flash",
-    )
-    write_file(
-      "spots",
-      """
-        reel 00:59:59:20
-        start 00:59:59:22
-        1 tempo 720
-        2 hit 01:00:00:04
-        2 streamer 6f red
-        01:00:00:06 streamer 6f
-        2:3 flash
-        """,
-    )
+    write_file("sheet", text)
+    write_file("by_hand", by_hand)
     expect_success("burn by_hand raw -o expected")
-    expect_success("burn spots raw -o burned")
-    expect_success("redraw spots first -o redrawn")
+    expect_success("burn sheet raw -o burned")
+    expect_success("redraw sheet first -o redrawn")
     expect contents("burned/reel.y4m") == contents("expected/reel.y4m")
     expect contents("redrawn/reel.y4m") == contents("expected/reel.y4m")
   })
 }
 
-test "each command refuses a wrong fermata by its line, and leaves nothing" with scenarios {
-  command = each("plan bad --rate 24", "burn bad raw -o out", "redraw bad first -o out")
-  (text, message) = each(
-    (
-      "1:2 fermata 1s\n2:2.5 fermata 1s\n",
-      "line 3: a fermata can only be on a whole beat, such as 4 or 4:3",
-    ),
-    ("2:1 fermata 1s\n3 flash\n2 fermata 2s\n", "line 4: an earlier line has already set this"),
-    (
-      "2 fermata 1f\n3 fermata 0s\n",
-      "line 3: expected a length above 0, such as `fermata 3s` or `fermata 72f`",
-    ),
-  )
-
-  with_burned_reel(() => {
-    write_file("bad", "1 tempo 120\n{text}")
-    before = file_names()
-    expect run_command(command) == refusal(1, message)
-    expect file_names() == before
-  })
+test "a sheet with timecode and a hit draws as one that was worked out by hand" with scenarios {
+  spotted = """
+    reel 00:59:59:20
+    start 00:59:59:22
+    1 tempo 720
+    2 hit 01:00:00:04
+    2 streamer 6f red
+    01:00:00:06 streamer 6f
+    2:3 flash
+    """
+  by_hand = """
+    start 2f
+    1 tempo 960000/1001
+    2 tempo 720
+    2 streamer 6f red
+    2:2 streamer 6f
+    2:3 flash
+    """
+  expect_drawn_as(spotted, by_hand)
 }
 
 test "a cue that a fermata puts past the reel's end is refused, but a fermata isn't"
     with scenarios {
   with_tool(() => {
     write_file("held", "1 tempo 1440\n9 fermata 1s\n1 fermata 3f\n1:1.5 flash\n1:2 flash\n")
-    before = file_names()
-    expect run_command("burn held - -o take", input: gray(3))
-      == refusal(1, "line 5: this cue lands on frame 3, but the reel ends before frame 3")
-    expect file_names() == before
+    expect_refusal(
+      "burn held - -o take",
+      "line 5: this cue lands on frame 3, but the reel ends before frame 3",
+      input: gray(3),
+    )
     expect run_command("burn held - -o take", input: gray(4)) == CommandResult {}
   })
 }
 
 test "a fermata draws as a slow tempo that was worked out by hand" with scenarios {
   rest = "1 tempo 720\n1:2.5 flash\n1:4 streamer 6f red\n"
-  with_burned_reel(() => {
-    write_file("by_hand", rest + "1:2 tempo 240000/1001\n1:3 tempo 720")
-    write_file("held", rest + "1:2 fermata 6f")
-    expect_success("burn by_hand raw -o expected")
-    expect_success("burn held raw -o burned")
-    expect_success("redraw held first -o redrawn")
-    expect contents("burned/reel.y4m") == contents("expected/reel.y4m")
-    expect contents("redrawn/reel.y4m") == contents("expected/reel.y4m")
-  })
+  expect_drawn_as(rest + "1:2 fermata 6f", rest + "1:2 tempo 240000/1001\n1:3 tempo 720")
 }
 
 const readme: [u8] = embed "../README.md"
@@ -557,9 +571,7 @@ const burned_already = "this reel has been burned already: use `redraw` on its f
 
 test "a burned reel isn't burned again" with scenarios {
   with_burned_reel(() => {
-    before = file_names()
-    expect run_command("burn revised first/reel.y4m -o second") == refusal(1, burned_already)
-    expect file_names() == before
+    expect_refusal("burn revised first/reel.y4m -o second", burned_already)
   })
 }
 
@@ -633,31 +645,22 @@ test "one changed byte doesn't lock away the rest of the reel" with scenarios {
   })
 }
 
-// Returns where each frame of `raw`, or of a burn of it, begins, and then where the last ends.
-fn frame_starts() -> List<Int> {
-  var starts: List<Int> = [header.size]
-  for frame in 0..13 {
-    starts.push(
-      starts[frame] + (if frame == 1 { "FRAME Ip\n" } else { "FRAME\n" }).size + frame_size
-    )
-  }
-
-  starts
-}
+// Returns where a frame of `raw`, or of a burn of it, begins. That's where a shorter reel would
+// end.
+fn start_of(frame: Int) -> Int { noise(frame).size }
 
 // Returns where each frame's record is in `covered`, and its size.
 fn records_in(covered: [u8]) -> List<(Int, Int)> {
-  var records = List<(Int, Int)>(), at = "streamers covered 1\n".size + 8 + header.size
-  for _ in 0..13 {
-    size = Int(covered.le64(at) else panic("each frame has a record"))
-    records.push((at + 8, size))
-    at += 8 + size
+  var entries = List<(Int, Int)>(), at = covered.find_or_end('\n') + 1
+  while covered.le64(at) is some(size) and size > 0 {
+    entries.push((at + 8, Int(size)))
+    at += 8 + Int(size)
   }
 
-  records
+  copy entries[1..]  // The first is the reel's header.
 }
 
-type Burned = Int where 0 <= it < 13
+type Burned = Int where 0 <= it < raw_frames
 type Flip = u8 where it > 0
 data Damage { frame: Burned, is_in_picture: Bool, at: u16, bits: Flip }
 
@@ -666,7 +669,8 @@ test "salvage gives each frame as it was, or names it and leaves it as it stands
 ) with scenarios {
   with_burned_reel(() => {
     var film = contents("first/reel.y4m"), covered = contents("first/covered")
-    (starts, records) = (frame_starts(), records_in(covered))
+    (starts, records) =
+      (List.filled_by(raw_frames + 1, frame => start_of(frame)), records_in(covered))
     for damage in damages {
       if damage.is_in_picture {
         film[starts[damage.frame + 1] - 1 - damage.at % frame_size] ^= damage.bits
@@ -680,7 +684,7 @@ test "salvage gives each frame as it was, or names it and leaves it as it stands
     write_file("first/covered", covered)
     salvage = run_command("remove first -o out --salvage")
     var expected = copy header.bytes, named = List<Int>()
-    for frame in 0..13 {
+    for frame in 0..raw_frames {
       is_named = salvage.stderr.contains(unrestored([frame]))
       if is_named { named.push(frame) }
       expected.extend((if is_named { film } else { raw })[starts[frame]..starts[frame + 1]])
@@ -751,18 +755,6 @@ test "--rate is taken as written, unless it's a decimal that people call a slowe
 
 fn planned_frame(rate: Str) -> Int? {
   (try run_command("plan far --rate {rate}").stdout.words().get(4)).to_int()
-}
-
-test "a note or a meter isn't taken for a tempo" with scenarios {
-  command = each("plan bad --rate 24", "burn bad raw -o out", "redraw bad first -o out")
-  tempo = each("3/8=1/4", "6/8")
-  message = "line 3: that looks like a note or a meter: give the tempo in beats a minute, as in `tempo 120` or `tempo 3/8=80`"
-  with_burned_reel(() => {
-    write_file("bad", "1 tempo 120\n2 meter 6/8\n2 tempo {tempo}\n")
-    before = file_names()
-    expect run_command(command) == refusal(1, message)
-    expect file_names() == before
-  })
 }
 
 test "a tempo may still be a fraction from 10 up, or a small decimal" with scenarios {
