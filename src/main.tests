@@ -30,40 +30,16 @@ fn noise(frames: Int) -> List<u8> {
 const raw_frames = 13
 const raw = noise(raw_frames)
 
-fn contents(path: Str) -> List<u8> { read_file_bytes(path) else panic("there's no {path}") }
+pub fn contents(path: Str) -> List<u8> { read_file_bytes(path) else panic("there's no {path}") }
 
-fn expect_success(arguments: Str) { expect run_command(arguments) == CommandResult {} }
+pub fn expect_success(arguments: Str) { expect run_command(arguments) == CommandResult {} }
 
-fn with_tool(scene: fn()) {
+pub fn with_tool(scene: fn()) {
   scenarios.run(main, autostart: false, files: [("cues", cues), ("raw", raw)], scene)
 }
 
-fn refusal(exit_code: Int, message: Str) -> CommandResult {
+pub fn refusal(exit_code: Int, message: Str) -> CommandResult {
   CommandResult { exit_code, stderr: "streamers: {message}\n" }
-}
-
-test "plan lists each cue's frame" with scenarios {
-  expected = """
-    place        frame  cue
-    2               10  red streamer from frame 4, in lane 1 of 2
-    2               10  flash
-    2:2             12  white streamer from frame 6, in lane 2 of 2
-
-    """
-  with_tool(() => {
-    expect run_command("plan cues --rate 24000/1001") == CommandResult { stdout: expected }
-  })
-}
-
-test "plan says what's wrong with its input" with scenarios {
-  with_tool(() => {
-    write_file("bad", "1 tempo 60\n2:5 flash")
-    expect run_command("plan bad --rate 24")
-      == refusal(1, "line 2: that bar doesn't have so many beats")
-    expect run_command("plan lost --rate 24") == refusal(2, "lost: no such file or folder")
-    expect run_command("plan cues --rate 0")
-      == refusal(2, "--rate takes a number above 0, such as 25 or 24000/1001")
-  })
 }
 
 test "removing the overlays restores every byte" with scenarios {
@@ -206,7 +182,7 @@ table Writing | arguments: Str {
   remove      | "remove first -o out"
 }
 
-fn with_burned_reel(scene: fn()) {
+pub fn with_burned_reel(scene: fn()) {
   with_tool(() => {
     write_file("revised", "1 tempo 60\n1 flash")
     expect_success("burn cues raw -o first")
@@ -237,7 +213,7 @@ fn expect_no_new_files(scene: fn()) {
 }
 
 // Expects exit code 1 and this message, and that nothing is left behind.
-fn expect_refusal(arguments: Str, message: Str, input: [u8] = []) {
+pub fn expect_refusal(arguments: Str, message: Str, input: [u8] = []) {
   expect_no_new_files(() => {
     expect run_command(arguments, input: input) == refusal(1, message)
   })
@@ -253,24 +229,8 @@ test "Ctrl-C leaves no hidden copy of the film" with scenarios {
   }))
 }
 
-test "a tempo may be in whole notes, breves, or a note that's a decimal" with scenarios {
-  expected = """
-    place        frame  cue
-    2               48  flash
-    3               72  flash
-    4              120  flash
-    5              144  flash
-
-    """
-  with_tool(() => {
-    tempos = "1 tempo 1=30\n2 tempo 2/1=30\n3 tempo 0.25=120\n4 tempo 3/2=40\n"
-    write_file("long", "{tempos}2 flash\n3 flash\n4 flash\n5 flash\n")
-    expect run_command("plan long --rate 24") == CommandResult { stdout: expected }
-  })
-}
-
 // Returns a tiny gray reel.
-fn gray(frames: Int) -> Text {
+pub fn gray(frames: Int) -> Text {
   "YUV4MPEG2 W4 H2 F24:1 Cmono\n" + "FRAME\n~~~~~~~~".repeat(frames)
 }
 
@@ -413,129 +373,6 @@ test "a bar has its rim on a picture 16 pixels wide" with scenarios {
     at = start.size + frame.size
     expect contents("take/reel.y4m")[at..at + frame.size] == concat(["FRAME\n", row, row])
   })
-}
-
-const note_for_count = "line 3: that looks like a note or a meter: give the tempo in beats a minute, as in `tempo 120` or `tempo 3/8=80`"
-
-// Each sheet, and the message that refuses it.
-const wrong_sheets: List<(Text, Text)> = [
-  // Taken as written, this would run 16 times too fast.
-  (
-    "9 streamer\n1 tempo 4=120\n",
-    "line 2: write the note with a slash, as in `1/4=120` for quarter notes",
-  ),
-  ("1 tempo 120\n2 meter 6/8\n2 tempo 3/8=1/4\n", note_for_count),
-  ("1 tempo 120\n2 meter 6/8\n2 tempo 6/8\n", note_for_count),
-  (
-    "1 tempo 120\n2 hit 48f\n3 hit 145f",
-    "line 3: this hit is too late to meet, even at half the written tempo",
-  ),
-  (
-    "1 tempo 120\n2 hit 23f",
-    "line 2: this hit is too early to meet, even at twice the written tempo",
-  ),
-  (
-    "1 tempo 120\nreel 01:00:00;00",
-    "line 2: drop-frame timecode needs a frame rate that rounds to 30 or 60",
-  ),
-  (
-    "1 tempo 120\nreel 01:00:00:01\n01:00:00:00 flash",
-    "line 3: this timecode is before the reel's",
-  ),
-  (
-    "1 tempo 120\n01:00:00:00 flash\nstart 01:00:00:00",
-    "line 2: a timecode needs a line that gives frame 0's, such as `reel 01:00:00:00`",
-  ),
-  (
-    "1 tempo 120\n1:2 fermata 1s\n2:2.5 fermata 1s\n",
-    "line 3: a fermata can only be on a whole beat, such as 4 or 4:3",
-  ),
-  (
-    "1 tempo 120\n2:1 fermata 1s\n3 flash\n2 fermata 2s\n",
-    "line 4: an earlier line has already set this",
-  ),
-  (
-    "1 tempo 120\n2 fermata 1f\n3 fermata 0s\n",
-    "line 3: expected a length above 0, such as `fermata 3s` or `fermata 72f`",
-  ),
-]
-
-test "each command refuses a wrong sheet by its line, and leaves nothing" with scenarios {
-  (text, message) = wrong_sheets[each(0..wrong_sheets.size)]
-  command = each(
-    "plan bad --rate 24",
-    "plan bad --rate 24000/1001",
-    "burn bad raw -o out",
-    "redraw bad first -o out",
-  )
-
-  with_burned_reel(() => {
-    write_file("bad", text)
-    expect_refusal(command, message)
-  })
-}
-
-test "a locked cue past the reel's end is refused, but a hit isn't" with scenarios {
-  text =
-    "reel 00:59:59:22\n1 tempo 120\n2 hit 01:00:02:00\n01:00:00:00 flash\n01:00:00:01 streamer\n"
-  with_tool(() => {
-    write_file("spots", text)
-    expect run_command("burn spots - -o take --frames 3", input: gray(3))
-      == refusal(1, "line 5: this cue lands on frame 3, but the reel ends before frame 3")
-    expect run_command("burn spots - -o take --frames 4", input: gray(4)) == CommandResult {}
-  })
-}
-
-// Expects a burn and a redraw of the sheet to give the same film as a burn of `by_hand`.
-fn expect_drawn_as(text: Str, by_hand: Str) {
-  with_burned_reel(() => {
-    write_file("sheet", text)
-    write_file("by_hand", by_hand)
-    expect_success("burn by_hand raw -o expected")
-    expect_success("burn sheet raw -o burned")
-    expect_success("redraw sheet first -o redrawn")
-    expect contents("burned/reel.y4m") == contents("expected/reel.y4m")
-    expect contents("redrawn/reel.y4m") == contents("expected/reel.y4m")
-  })
-}
-
-test "a sheet with timecode and a hit draws as one that was worked out by hand" with scenarios {
-  spotted = """
-    reel 00:59:59:20
-    start 00:59:59:22
-    1 tempo 720
-    2 hit 01:00:00:04
-    2 streamer 6f red
-    01:00:00:06 streamer 6f
-    2:3 flash
-    """
-  by_hand = """
-    start 2f
-    1 tempo 960000/1001
-    2 tempo 720
-    2 streamer 6f red
-    2:2 streamer 6f
-    2:3 flash
-    """
-  expect_drawn_as(spotted, by_hand)
-}
-
-test "a cue that a fermata puts past the reel's end is refused, but a fermata isn't"
-    with scenarios {
-  with_tool(() => {
-    write_file("held", "1 tempo 1440\n9 fermata 1s\n1 fermata 3f\n1:1.5 flash\n1:2 flash\n")
-    expect_refusal(
-      "burn held - -o take",
-      "line 5: this cue lands on frame 3, but the reel ends before frame 3",
-      input: gray(3),
-    )
-    expect run_command("burn held - -o take", input: gray(4)) == CommandResult {}
-  })
-}
-
-test "a fermata draws as a slow tempo that was worked out by hand" with scenarios {
-  rest = "1 tempo 720\n1:2.5 flash\n1:4 streamer 6f red\n"
-  expect_drawn_as(rest + "1:2 fermata 6f", rest + "1:2 tempo 240000/1001\n1:3 tempo 720")
 }
 
 const readme: [u8] = embed "../README.md"
@@ -701,74 +538,5 @@ test "salvage gives each frame as it was, or names it and leaves it as it stands
     expect named.all(frame => damages.any(damage => damage.frame == frame))
     expect run_command("remove first -o plain")
       == if named.first() is some(frame) { refusal(1, changed(frame)) } else { CommandResult {} }
-  })
-}
-
-test "a rate's nickname puts cues where the film does" with scenarios {
-  (rate, text, rows) = each(
-    (
-      "23.98",
-      "17 flash\n125 flash\n659 flash\n",
-      "17             697  flash\n125           5406  flash\n659          28684  flash\n",
-    ),
-    ("29.970", "222 flash\n", "222          12043  flash\n"),
-    ("2997/100", "222 flash\n", "222          12042  flash\n"),
-  )
-
-  with_tool(() => {
-    write_file("long", "1 tempo 132\n{text}")
-    expect run_command("plan long --rate {rate}")
-      == CommandResult { stdout: "place        frame  cue\n{rows}" }
-  })
-}
-
-fn nearest(top: Int, bottom: Int) -> Int { (2 * top + bottom) / (2 * bottom) }
-
-// People call a rate of N x 1000/1001 by its value to two or three places. A cue a million seconds
-// in tells apart any two rates here.
-test "--rate is taken as written, unless it's a decimal that people call a slowed rate by"
-    with scenarios {
-  nominal = each(24, 30, 48, 60, 120)
-  called = [nearest(nominal * 1_000_000, 1001), 10 * nearest(nominal * 100_000, 1001)]
-  with_tool(() => {
-    write_file("far", "1 tempo 240\n1000001 flash\n")
-    for thousandths in called[0] - 10..=called[0] + 10 {
-      as_written = thousandths * 1000
-      meant = if called.has(thousandths) {
-        nearest(nominal * 1_000_000_000, 1001)
-      } else {
-        as_written
-      }
-
-      decimal = "{thousandths / 1000}.{(thousandths % 1000).zero_pad(3)}"
-      for rate in [decimal, "0{decimal}00", decimal.trim_suffix("0")] {
-        expect planned_frame(rate) == meant
-      }
-
-      expect planned_frame("{decimal}00000000000000000001") == as_written
-      expect planned_frame("{thousandths}/1000") == as_written
-      burn = run_command("burn far - -o out", input: "YUV4MPEG2 W4 H2 F{thousandths}:1000\n")
-      expect burn.stderr.contains("lands on frame {as_written},")
-    }
-  })
-}
-
-fn planned_frame(rate: Str) -> Int? {
-  (try run_command("plan far --rate {rate}").stdout.words().get(4)).to_int()
-}
-
-test "a tempo may still be a fraction from 10 up, or a small decimal" with scenarios {
-  expected = """
-    place        frame  cue
-    222          12042  flash
-    222:3        13421  flash
-
-    """
-  with_tool(() => {
-    write_file(
-      "slow",
-      "1 tempo 264/2\n222 flash\n222 tempo 1/4=20/2\n222:2 tempo 1.5\n222:3 flash\n",
-    )
-    expect run_command("plan slow --rate 2997/100") == CommandResult { stdout: expected }
   })
 }
