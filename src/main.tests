@@ -13,11 +13,11 @@ const cues = """
   2 flash
   """
 
-const header = "YUV4MPEG2 W17 H11 F24000:1001 C420jpeg XNOTE=kept\n"
+pub const header = "YUV4MPEG2 W17 H11 F24000:1001 C420jpeg XNOTE=kept\n"
 const frame_size = 17 * 11 + 2 * 9 * 6
 
 // Returns a reel of noise. One of its frames has a tag.
-fn noise(frames: Int) -> List<u8> {
+pub fn noise(frames: Int) -> List<u8> {
   var bytes = copy header.bytes, rng = random.new(3)
   for number in 0..frames {
     bytes.extend(if number == 1 { "FRAME Ip\n" } else { "FRAME\n" })
@@ -28,7 +28,7 @@ fn noise(frames: Int) -> List<u8> {
 }
 
 const raw_frames = 13
-const raw = noise(raw_frames)
+pub const raw = noise(raw_frames)
 
 pub fn contents(path: Str) -> List<u8> { read_file_bytes(path) else panic("there's no {path}") }
 
@@ -64,28 +64,6 @@ test "a folder that an earlier version burned still comes off" with scenarios {
     expect_success("burn revised {name}.y4m -o fresh")
     expect contents("redrawn/reel.y4m") == contents("fresh/reel.y4m")
     expect contents("redrawn/covered") == contents("fresh/covered")
-  })
-}
-
-test "a burn that can't be finished leaves nothing" with scenarios {
-  with_tool(() => {
-    expect run_command("burn cues - -o first", input: noise(12))
-      == refusal(1, "line 4: this cue lands on frame 12, but the reel ends before frame 12")
-    expect run_command("burn cues - -o first", input: raw[..raw.size - 1])
-      == refusal(1, "the reel is cut short or damaged at frame 12")
-    expect run_command("burn cues cues -o first")
-      == refusal(1, "the reel isn't in the YUV4MPEG2 format")
-    expect read_file_bytes("first/reel.y4m") is none and read_file_bytes("first/covered") is none
-  })
-}
-
-test "nothing is overwritten" with scenarios {
-  with_tool(() => {
-    expect_success("burn cues raw -o first")
-    expect run_command("burn cues raw -o first") == refusal(2, "first: it already exists")
-    expect run_command("burn cues raw -o raw") == refusal(2, "raw: it already exists")
-    expect run_command("remove first -o first/covered")
-      == refusal(2, "first/covered: it already exists")
   })
 }
 
@@ -175,28 +153,12 @@ test "a reel with no frames" with scenarios {
   })
 }
 
-// The commands that write, once there's a burned reel called `first`.
-table Writing | arguments: Str {
-  burn        | "burn cues raw -o out"
-  redraw      | "redraw revised first -o out"
-  remove      | "remove first -o out"
-}
-
 pub fn with_burned_reel(scene: fn()) {
   with_tool(() => {
     write_file("revised", "1 tempo 60\n1 flash")
     expect_success("burn cues raw -o first")
     scene()
   })
-}
-
-test "whatever fails, the output is whole or absent" with scenarios {
-  with_burned_reel(() => check_all_or_nothing(each(Writing.all).arguments))
-}
-
-test "of two commands with the same output, only one writes it" with scenarios {
-  (first, second) = (each(Writing.all), each(Writing.all))
-  with_burned_reel(() => check_concurrent(first.arguments, second.arguments, busy: ["busy"]))
 }
 
 // Every file on the machine, hidden or not.
@@ -206,7 +168,7 @@ fn file_names() -> List<Text> {
   names
 }
 
-fn expect_no_new_files(scene: fn()) {
+pub fn expect_no_new_files(scene: fn()) {
   before = file_names()
   scene()
   expect file_names() == before
@@ -219,147 +181,12 @@ pub fn expect_refusal(arguments: Str, message: Str, input: [u8] = []) {
   })
 }
 
-test "Ctrl-C leaves no hidden copy of the film" with scenarios {
-  with_tool(() => expect_no_new_files(() => {
-    burn = start_command("burn cues - -o out")
-    burn.type_bytes(noise(5))
-    expect burn.wait_for_exit(1s) is none
-    burn.signal(:int)
-    expect burn.wait_for_exit(1s) == 130
-  }))
-}
-
 // Returns a tiny gray reel.
 pub fn gray(frames: Int) -> Text {
   "YUV4MPEG2 W4 H2 F24:1 Cmono\n" + "FRAME\n~~~~~~~~".repeat(frames)
 }
 
-const one_flash = "1 tempo 120\n1 flash\n"
-
-test "a pipe that stops between frames isn't taken for the whole film" with scenarios {
-  with_tool(() => {
-    write_file("early", one_flash)
-    expect_refusal(
-      "burn early - -o take --frames 240",
-      "the reel has 100 frames, but --frames says 240",
-      input: gray(100),
-    )
-  })
-}
-
-test "a reel that's too long is refused, and the right length comes off again" with scenarios {
-  with_tool(() => {
-    write_file("early", one_flash)
-    expect run_command("burn early - -o take --frames 3", input: gray(4))
-      == refusal(1, "--frames says 3, but the reel has more than 3")
-    expect run_command("burn early - -o take --frames 4", input: gray(4)) == CommandResult {}
-    expect run_command("remove take -o -") == CommandResult { stdout: gray(4) }
-  })
-}
-
-test "a short reel's message has both counts, wherever it's cut" with scenarios {
-  (film, stated, message) = each(
-    (gray(1000), "1001", "the reel has 1000 frames, but --frames says 1001"),
-    (gray(0), "1", "the reel has 0 frames, but --frames says 1"),
-    (
-      gray(1),
-      "18446744073709551617",
-      "the reel has 1 frame, but --frames says 18446744073709551617",
-    ),
-    (
-      gray(2) + "FRAME\n~~",
-      "9",
-      "the reel is cut short or damaged at frame 2, and --frames says 9",
-    ),
-    (gray(2) + "FRA", "9", "the reel is cut short or damaged at frame 2, and --frames says 9"),
-  )
-
-  with_tool(() => {
-    write_file("early", one_flash)
-    expect run_command("burn early - -o take --frames {stated}", input: film) == refusal(1, message)
-  })
-}
-
-test "a reel that's cut before its last cue is reported as short" with scenarios {
-  with_tool(() => {
-    expect run_command("burn cues - -o take --frames 13", input: noise(5))
-      == refusal(1, "the reel has 5 frames, but --frames says 13")
-  })
-}
-
-test "a reel that's too long is refused while its pipe is still open" with scenarios {
-  with_tool(() => expect_no_new_files(() => {
-    burn = start_command("burn cues - -o take --frames 13")
-    burn.type_bytes(raw)
-    expect burn.wait_for_exit(1s) is none  // Only the pipe's end shows that there's no more.
-    burn.type_text("FRAME\n")
-    expect burn.wait_for_exit(1s) == 1
-    expect burn.stderr().contains("more than 13")
-  }))
-}
-
-test "the earliest cue past a stated length is refused before any frame is read" with scenarios {
-  (stated, message) = each(
-    (1, "line 3: this cue lands on frame 12, but the reel ends before frame 1"),
-    (12, "line 3: this cue lands on frame 12, but the reel ends before frame 12"),
-    (13, "line 2: this cue lands on frame 48, but the reel ends before frame 13"),
-    (48, "line 2: this cue lands on frame 48, but the reel ends before frame 48"),
-    (49, "the reel is cut short or damaged at frame 0, and --frames says 49"),
-  )
-
-  with_tool(() => {
-    write_file("late", "1 tempo 120\n2 flash\n1:2 streamer\n1 flash\n")
-    write_file("torn", gray(0) + "FRAME\n~~")
-    expect_refusal("burn late torn -o take --frames {stated}", message)
-  })
-}
-
-test "a cue past a stated length is refused without waiting for a pipe's frames" with scenarios {
-  with_tool(() => {
-    burn = start_command("burn cues - -o take --frames 12")
-    burn.type_text(header)
-    expect burn.wait_for_exit(1s) == 1 and burn.stderr().contains("line 4")
-  })
-}
-
-test "--frames takes only a whole number in digits, at least 1" with scenarios {
-  length = each("0", "00", "-4", "+4", "4.0", "8/2", "4f", "1e3", "0x4", "1_0", "four", "")
-  with_tool(() => {
-    expect run_command("burn cues raw -o take --frames={length}")
-      == refusal(2, "--frames takes a whole number in digits, at least 1 (see --help)")
-  })
-}
-
-type Few = Int where 0 <= it <= 12
-type Stated = Int where 1 <= it <= 12
-
-test "a burn of a stated length gives the usual folder if the reel has it, and else none" (
-  stated: Stated,
-  other: Few,
-  is_piped: Bool,
-) with scenarios {
-  with_tool(() => {
-    write_file("early", one_flash)
-    for frames in [stated - 1, stated + 1, other] {
-      if frames == stated { continue }
-      write_file("film", noise(frames))
-      expect_no_new_files(() => {
-        expect burn_film("take", "--frames {stated}", is_piped).exit_code == 1
-      })
-    }
-
-    write_file("film", noise(stated))
-    expect burn_film("take", "--frames {stated}", is_piped) == CommandResult {}
-    expect burn_film("plain", "", is_piped) == CommandResult {}
-    expect contents("take/reel.y4m") == contents("plain/reel.y4m")
-    expect contents("take/covered") == contents("plain/covered")
-  })
-}
-
-fn burn_film(folder: Str, options: Str, is_piped: Bool) -> CommandResult {
-  if not is_piped { return run_command("burn early film -o {folder} {options}") }
-  run_command("burn early - -o {folder} {options}", input: contents("film"))
-}
+pub const one_flash = "1 tempo 120\n1 flash\n"
 
 test "a bar has its rim on a picture 16 pixels wide" with scenarios {
   start = "YUV4MPEG2 W16 H2 F24:1 Cmono\n"
