@@ -110,3 +110,38 @@ test "--rate is taken as written, unless it's a decimal that people call a slowe
     }
   })
 }
+
+test "a chain of streamers shares three lanes, in a sheet whose lines end at CR" with scenarios {
+  expected = """
+    place        frame  cue
+    1:2             13  red streamer from frame -37, in lane 1 of 3
+    1:4             38  blue streamer from frame 13, in lane 3 of 3
+    2               50  green streamer from frame 0, in lane 2 of 3
+    2:2             63  white streamer from frame 51, in lane 1 of 1
+    4              150  yellow streamer from frame 125, in lane 1 of 1
+
+    """
+  with_tool(() => {
+    first = "1 tempo 120  # main title\r1:2 streamer red\r2 streamer green\r"
+    write_file("chain", first + "1:4 streamer 1s blue\r2:2 streamer 12f\r4 streamer 1s yellow\r")
+    expect run_command("plan chain --rate 25") == CommandResult { stdout: expected }
+  })
+}
+
+test "cues between a fermata and a hit follow both" with scenarios {
+  expected = """
+    place        frame  cue
+    1                0  tempo 96.000
+    1:2             15  fermata until frame 87
+    1:3             87  flash
+    1:4            102  white streamer from frame 78, in lane 1 of 1
+    2              117  hit, then tempo 120.000
+    2:2            129  flash
+
+    """
+  with_tool(() => {
+    music = "1 tempo 120\n1:2 fermata 3s\n2 hit 117f\n"
+    write_file("held", music + "1:3 flash\n1:4 streamer 1s\n2:2 flash\n")
+    expect run_command("plan held --rate 24") == CommandResult { stdout: expected }
+  })
+}

@@ -64,6 +64,14 @@ test "each command refuses a wrong sheet by its line, and leaves nothing" with s
   })
 }
 
+test "streamers that need more lanes than the picture has are refused" with scenarios {
+  with_tool(() => {
+    write_file("crowded", "1 tempo 720\n1:2 streamer 2f red\n1 streamer 0f\n")
+    message = "line 2: the streamers here need 2 lanes, but the picture has room for 1"
+    expect_refusal("burn crowded - -o take", message, input: gray(3))
+  })
+}
+
 test "a locked cue past the reel's end is refused, but a hit isn't" with scenarios {
   text =
     "reel 00:59:59:22\n1 tempo 120\n2 hit 01:00:02:00\n01:00:00:00 flash\n01:00:00:01 streamer\n"

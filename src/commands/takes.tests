@@ -1,7 +1,7 @@
 // Burning a reel, redrawing it and taking the overlays off again.
 import server/scenarios { CommandResult, read_file_bytes, remove_file, run_command, write_file }
 import ../main {
-  contents, expect_refusal, expect_success, header, raw, with_burned_reel, with_tool,
+  contents, expect_refusal, expect_success, header, raw, refusal, with_burned_reel, with_tool,
 }
 
 test "removing the overlays restores every byte" with scenarios {
@@ -48,6 +48,36 @@ test "a redraw needs no original, and matches a fresh burn" with scenarios {
     expect contents("second/covered") == contents("fresh/covered")
     expect_success("remove second -o restored")
     expect contents("restored/reel.y4m") == raw
+  })
+}
+
+// Returns a reel with a frame of each of these letters. The counter covers all of so tiny a
+// picture.
+fn lettered(letters: Str) -> Text {
+  frames = letters.char_list().map(letter => "FRAME\n" + "{letter}".repeat(8))
+  "YUV4MPEG2 W4 H2 F24:1 Cmono\n" + frames.join("")
+}
+
+test "a picture that's all covered comes back from `covered` alone, unless it has lost a frame"
+    with scenarios {
+  with_tool(() => {
+    write_file("a.cues", "1 tempo 720\n1:2 streamer 2f red\n")
+    write_file("clean/reel.y4m", lettered("abc"))
+    write_file("clean/covered", "Scenes that are covered so far\n")
+    expect_success("burn a.cues clean/reel.y4m -o take")
+
+    write_file("b.cues", "1 tempo 1440\n1:2 flash\n")
+    write_file("clean/reel.y4m", "The original is gone.\n")
+    expect_success("redraw b.cues take -o take2")
+    expect run_command("redraw b.cues take2 -o take") == refusal(2, "take: it already exists")
+
+    write_file("take2/reel.y4m", lettered("XYZ"))
+    expect run_command("remove take2 -o -") == CommandResult { stdout: lettered("abc") }
+
+    write_file("take2/reel.y4m", lettered("XY"))
+    lost = refusal(1, "the burned reel has lost its frames from 2 on")
+    expect run_command("remove take2 -o - --salvage")
+      == CommandResult { ..lost, stdout: lettered("ab") }
   })
 }
 
