@@ -40,12 +40,6 @@ def burn(lines, frames, limit):
     return timed(limit, "burn", "cues", "raw", "-o", "take")[0]
 
 
-hour = [f"{beat // 4 + 1}:{beat % 4 + 1} tempo {120 + 10 * sin(beat / 20):.12f}" for beat in range(7200)]
-hour += [f"{bar} streamer" for bar in range(2, 1800, 4)] + ["1801 hit 3600s"]
-assert plan(hour, limit=30)[1].splitlines()[-1].split()[:2] == ["1801", "86400"]
-burn(hour, 87_000, limit=30)
-
-
 def place(beat):
     return f"{beat // 4 + 1}:{beat % 4 + 1}"
 
@@ -96,6 +90,13 @@ def check(tempo_word, per_beat, has_fermatas, hit_count):
     burn(fitted, frames, limit=ceil(10 * burn(twin, frames, limit=60)) + 1)
 
 
+# An hour of rubato, with one hit at its end.
+hour = [f"{place(beat)} tempo {120 + 10 * sin(beat / 20):.12f}" for beat in range(7200)]
+hour += [f"{bar} streamer" for bar in range(2, 1800, 4)] + ["1801 hit 3600s"]
+assert plan(hour, limit=30)[1].splitlines()[-1].split()[:2] == ["1801", "86400"]
+burn(hour, 87_000, limit=30)
+
+# Other long sheets, with and without fermatas.
 WAYS_TO_WRITE_A_TEMPO = [
     lambda: f"{rng.uniform(100, 140):.12f}",
     lambda: f"{rng.uniform(100, 140):.6f}",

@@ -1,0 +1,5 @@
+#!/bin/sh
+# The built program can say how it's used.
+set -eu
+
+"$PROGRAM" --help | grep -q usage
