@@ -1,96 +1,42 @@
-// A burned reel is a folder of two files, which appears whole or not at all:
-//
-//   reel.y4m  the film with its overlays, for any player
-//   covered   the pixels that the overlays cover
-//
-// `covered` is a signature line and then entries, each after its size in 8 bytes, little-endian.
-// They're the reel's header line, a record for each frame (see covering.stet), and an empty one.
+// Reads and saves burned folders, each of which appears whole or not at all.
 import error
 import file_changes { Spool }
 import file_trees
 import io
 import system
+import ./burned_folder { covered_name, reel_name }
+import ./covered_file { Records }
 import ./covering
 import ./overlay { Overlay }
-import ./reading
 import ./reel { Frame, Length, Reel }
 import ./sheet { Sheet }
-
-const signature = "streamers covered 1\n"
 
 // A tree's files are written one after the other, so the covered pixels wait in a spool, which
 // moves to a temporary file at this size.
 const spool_memory = 16 << 20
 
-pub type Error =
-  | unknown_format
-  | other_reel
-  | cut_short
-  | mismatch(frame: Int)
-  | lost_frames(from: Int)
-  | burned_already
+pub type Error = mismatch(frame: Int) | lost_frames(from: Int)
 
 pub Error is Shown {
   fn text(self) -> Text {
     match self {
-      :unknown_format => "the file `covered` isn't in a format that this program wrote"
-      :other_reel => "the covered pixels were saved from a reel with another header"
-      :cut_short => "the file of covered pixels is cut short or damaged"
       :mismatch(frame) => "frame {frame} can't be restored: it or its covered pixels have changed"
       :lost_frames(from) => "the burned reel has lost its frames from {from} on"
-      :burned_already => "this reel has been burned already: use `redraw` on its folder"
     }
   }
 }
 
-// Fails if this file is a burned folder's reel, or a link to one.
-pub fn check_unburned(name: system.Setting) {
-  file: Path = "{name}"
-  if is_reel_of("{name.parent_folder()}", file)
-      or (folder_of_linked_reel(file) is some(folder) and is_reel_of(folder, file)) {
-    fail Error.burned_already
-  }
-}
-
-// Whether the file is the folder's reel.y4m, and this program wrote the `covered` beside it.
-fn is_reel_of(folder: Path, file: Path) -> Bool {
-  if not io.is_same_file(file, "{folder}/reel.y4m") { return false }
-  if io.stat("{folder}/covered")?.kind != :file { return false }
-  var covered = io.reader("{folder}/covered")
-  reading.is_next(edit covered, signature)
-}
-
-// Returns none unless the file is a link that leads to a reel.y4m.
-fn folder_of_linked_reel(file: Path) -> Path? {
-  if io.stat_no_follow(file)?.kind != :link { return none }
-
-  // A link to a pipe, as /dev/stdin may be, leads to no path.
-  target = io.real_path(file) catch io.Error { reason: :missing, .. } { return none }
-  root: Path = "/"
-  root.inside((try target.strip_suffix("/reel.y4m")).trim_prefix("/")) else root
-}
-
 // Frames with no overlays: a raw reel's, or a burned one's as they're restored.
-pub type Footage { reel: Reel, covered: io.Reader? }
+pub type Footage { reel: Reel, covered: Records? }
 
 pub fn Footage.of_raw(take input: io.Reader, take length: Length? = none) -> Footage {
   Footage { reel: Reel(input, length), covered: none }
 }
 
 pub fn Footage.of_burned(folder: Path) -> Footage {
-  reel = Reel(reader_inside(folder, "{folder}/reel.y4m"))
-  var covered = reader_inside(folder, "{folder}/covered")
-  if not reading.is_next(edit covered, signature) { fail Error.unknown_format }
-  covered.skip(signature.size)
-  if read_entry(edit covered) != reel.header { fail Error.other_reel }
+  reel = Reel(burned_folder.open(folder, reel_name))
+  covered = Records(burned_folder.open(folder, covered_name), reel.header)
   Footage { reel, covered }
-}
-
-// Refuses a link that leads out of the folder.
-fn reader_inside(folder: Path, file: Path) -> io.Reader {
-  input = io.reader(file)
-  if not io.is_within(file, folder) { fail io.error(file, :denied) }
-  input
 }
 
 fn Footage.next(edit self, edit frame: Frame) -> Bool {
@@ -107,10 +53,10 @@ fn Footage.next_burned(edit self, edit frame: Frame) -> List<u8>? {
   number = @reel.frames_read
   has_frame = @reel.next(edit frame)
   edit covered = @covered else panic("the reel is a burned one")
-  record = read_entry(edit covered)
-  if has_frame and record.is_empty() { fail Error.mismatch(number) }
-  if not has_frame and not record.is_empty() { fail Error.lost_frames(number) }
-  if has_frame { record } else { none }
+  record = covered.next()
+  if has_frame and record is none { fail Error.mismatch(number) }
+  if not has_frame and record is not none { fail Error.lost_frames(number) }
+  record
 }
 
 // Passes `add` the bytes of the reel as it was before any burning.
@@ -148,8 +94,8 @@ pub fn save(edit footage: Footage, music: Sheet, folder: Path) {
 
   file_changes.spool_with(io.temp_folder(), spool_memory, (edit covered) => {
     file_trees.save_tree_with(folder, tree_options(), (edit tree) => {
-      tree.add_file("reel.y4m", add => burn(edit footage, edit marks, edit covered, add))
-      tree.add_file("covered", add => {
+      tree.add_file(reel_name, add => burn(edit footage, edit marks, edit covered, add))
+      tree.add_file(covered_name, add => {
         var at: Size = 0
         while covered.next(edit at) is some(piece) { add(piece) }
       })
@@ -161,7 +107,7 @@ pub fn save(edit footage: Footage, music: Sheet, folder: Path) {
 // never replaces what another run has put there meanwhile.
 pub fn save_restored<E>(folder: Path, write: fn(fn([u8]) fails error.Error) fails E) {
   file_trees.save_tree_with(folder, tree_options(), (edit tree) => {
-    tree.add_file("reel.y4m", add => write(add))
+    tree.add_file(reel_name, add => write(add))
   })
 }
 
@@ -175,30 +121,17 @@ fn burn<E>(edit footage: Footage, edit marks: Overlay, edit covered: Spool, add:
   }
 
   add(footage.reel.header)
-  covered.add(signature)
-  add_entry(edit covered, footage.reel.header)
+  covered_file.add_start(edit covered, footage.reel.header)
 
   var frame = Frame {}
   while footage.next(edit frame) {
     // allow(slow-guard): checking a mark's area costs far less than drawing it.
-    add_entry(edit covered, covering.cover(edit frame, footage.reel.format.shape, marks.next()))
+    record = covering.cover(edit frame, footage.reel.format.shape, marks.next())
+    covered_file.add_entry(edit covered, record)
     add(frame.line)
     add(frame.samples)
   }
 
   marks.finish()
-  add_entry(edit covered, [])
-}
-
-fn add_entry(edit covered: Spool, entry: [u8]) {
-  covered.add(u64(entry.size).le_bytes())
-  covered.add(entry)
-}
-
-fn read_entry(edit covered: io.Reader) -> List<u8> {
-  var bytes = List<u8>()
-  if not reading.exactly(edit covered, 8, edit bytes) { fail Error.cut_short }
-  size = Int.of(bytes.load_le64(0)) else fail Error.cut_short
-  if not reading.exactly(edit covered, size, edit bytes) { fail Error.cut_short }
-  bytes
+  covered_file.add_end(edit covered)
 }

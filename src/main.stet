@@ -4,6 +4,8 @@ import io
 import sockets
 import system
 import ./burned { Footage }
+import ./burned_folder
+import ./covered_file
 import ./covering
 import ./fitting
 import ./fraction { Fraction }
@@ -117,7 +119,7 @@ fn run(command: Command) -> u8 {
     :plan(cues, options) => print_plan(cues.path(), options)
     :burn(cues, raw, options) => {
       music = read_sheet(cues.path())
-      if raw.file() is some(file) { burned.check_unburned(file.setting()) }
+      if raw.file() is some(file) { burned_folder.check_unburned(file.setting()) }
       var footage = Footage.of_raw(io.reader_or_stdin(raw.path()), options.frames)
       until_stopped(() => burned.save(edit footage, music, options.out.path()))
     }
@@ -155,6 +157,8 @@ fn main() -> u8 {
       overlay.Undrawable(reason) => report(1, reason.text())
       reel.Error(reason) => report(1, reason.text())
       burned.Error(reason) => report(1, reason.text())
+      burned_folder.BurnedAlready(reason) => report(1, reason.text())
+      covered_file.Error(reason) => report(1, reason.text())
       schedule.OutOfReach(reason) => report(1, reason.text())
     }
   }
