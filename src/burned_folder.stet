@@ -8,10 +8,12 @@ import ./covered_file
 pub const reel_name: Literal = "reel.y4m"    // The film with its overlays, for any player.
 pub const covered_name: Literal = "covered"  // The pixels that the overlays cover.
 
-// Opens one of the two files, unless it's a link that leads out of the folder. The limits in
-// package.stet let any file be read, so nothing else refuses that.
-pub fn open(folder: Path, name: Literal) -> io.Reader {
-  file: Path = "{folder}/{name}"
+pub fn open_reel(folder: Path) -> io.Reader { open_inside(folder, "{folder}/{reel_name}") }
+pub fn open_covered(folder: Path) -> io.Reader { open_inside(folder, "{folder}/{covered_name}") }
+
+// Refuses a link that leads out of the folder. The limits in package.stet let any file be read, so
+// nothing else would.
+fn open_inside(folder: Path, file: Path) -> io.Reader {
   input = io.reader(file)
   if not io.is_within(file, folder) { fail io.error(file, :denied) }
   input

@@ -3,16 +3,17 @@ import error
 import io
 import sockets
 import system
-import ./burned { Footage }
 import ./burned_folder
 import ./covered_file
 import ./covering
 import ./fitting
+import ./footage { BurnedReel, Footage }
 import ./fraction { Fraction }
 import ./overlay
 import ./plan
 import ./playhead { Rate }
-import ./reel
+import ./reel { Reel }
+import ./saving
 import ./schedule
 import ./sheet
 import ./timecode
@@ -88,27 +89,37 @@ fn until_stopped<E>(save: fn() fails E) {
   if received is some(signal) { Signals.exit_with_signal(signal) }
 }
 
+fn burn(cues: Path, raw: cli.FileOrDash, options: Burn) {
+  music = read_sheet(cues)
+  if raw.file() is some(file) { burned_folder.check_unburned(file.setting()) }
+  var footage = Footage.raw(Reel(io.reader_or_stdin(raw.path()), options.frames))
+  until_stopped(() => saving.save_burned(edit footage, music, options.out.path()))
+}
+
+fn redraw(cues: Path, folder: Path, to: ToFolder) {
+  music = read_sheet(cues)
+  var footage = Footage.burned(BurnedReel.open(folder))
+  until_stopped(() => saving.save_burned(edit footage, music, to.out.path()))
+}
+
 // Returns the exit code.
 fn remove(folder: Path, options: Remove) -> u8 {
   claim if not options.salvage { covering.salvage never called }
 
-  var footage = Footage.of_burned(folder), exit_code: u8 = 0
-  write_reel(options.out.path(), add => {
-    if not options.salvage { return footage.write(add) }
-    footage.salvage(frame => {
-      exit_code = report(3, "frame {frame} can't be restored, and is left as it stands")
-    }, add)
-  })
+  var burned = BurnedReel.open(folder)
+  if options.out.file() is some(out) {
+    until_stopped(
+      () => saving.save_restored(edit burned, options.salvage, name_unrestored, out.path())
+    )
+  } else {
+    io.with_stdout(add => burned.restore(options.salvage, name_unrestored, add))
+  }
 
-  exit_code
+  if burned.has_unrestored_frame { 3 } else { 0 }
 }
 
-fn write_reel<E>(out: Path?, write: fn(fn([u8]) fails io.Error | error.Error) fails E) {
-  if out is some(new_folder) {
-    until_stopped(() => burned.save_restored(new_folder, write))
-  } else {
-    io.with_stdout(write)
-  }
+fn name_unrestored(frame: Int) {
+  Log.line("streamers: frame {frame} can't be restored, and is left as it stands")
 }
 
 // Returns the exit code, unless it fails.
@@ -117,17 +128,8 @@ fn run(command: Command) -> u8 {
 
   match command {
     :plan(cues, options) => print_plan(cues.path(), options)
-    :burn(cues, raw, options) => {
-      music = read_sheet(cues.path())
-      if raw.file() is some(file) { burned_folder.check_unburned(file.setting()) }
-      var footage = Footage.of_raw(io.reader_or_stdin(raw.path()), options.frames)
-      until_stopped(() => burned.save(edit footage, music, options.out.path()))
-    }
-    :redraw(cues, folder, to) => {
-      music = read_sheet(cues.path())
-      var footage = Footage.of_burned(folder.path())
-      until_stopped(() => burned.save(edit footage, music, to.out.path()))
-    }
+    :burn(cues, raw, options) => burn(cues.path(), raw, options)
+    :redraw(cues, folder, to) => redraw(cues.path(), folder.path(), to)
     :remove(folder, options) => return remove(folder.path(), options)
   }
 
@@ -156,7 +158,7 @@ fn main() -> u8 {
       fitting.Unmet(reason) => report(1, reason.text())
       overlay.Undrawable(reason) => report(1, reason.text())
       reel.Error(reason) => report(1, reason.text())
-      burned.Error(reason) => report(1, reason.text())
+      footage.Error(reason) => report(1, reason.text())
       burned_folder.BurnedAlready(reason) => report(1, reason.text())
       covered_file.Error(reason) => report(1, reason.text())
       schedule.OutOfReach(reason) => report(1, reason.text())

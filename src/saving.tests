@@ -1,6 +1,7 @@
 // These tests look at a burned reel as a player would, with their own idea of where samples are.
 import system { FakeDisk, FakeEnv, FakeStdin }
 import unix { FakeProcess }
+import ./reel { Reel }
 
 with Fs, Disk, FileInfo, FileControl = FakeDisk.new()
 with Env = FakeEnv.new(), Stdin = FakeStdin.new([]), Process = FakeProcess.new()
@@ -28,8 +29,8 @@ fn screen_at(frame: Int, cues: Str, layout: Layout, aspect: Str = "1:1") -> Scre
   for _ in 0..frames { raw.extend(concat(["FRAME\n", gray])) }
   io.save("raw", raw)
 
-  var footage = Footage.of_raw(io.reader("raw"))
-  save(edit footage, sheet.parse("1 tempo 720\n{cues}"), "burned")
+  var footage = Footage.raw(Reel(io.reader("raw")))
+  save_burned(edit footage, sheet.parse("1 tempo 720\n{cues}"), "burned")
   end = raw.size - (frames - 1 - frame) * ("FRAME\n".size + gray.size)
   Screen { layout, samples: io.read("burned/reel.y4m")[end - gray.size..end] }
 }
@@ -125,8 +126,8 @@ fn Snow.burned_with(self, cue: Str) -> List<List<u8>> {
   frame = concat(["FRAME\n", List.filled(@width * @height, white)])
   io.save("raw", concat([header, frame, frame, frame]))
 
-  var footage = Footage.of_raw(io.reader("raw"))
-  save(edit footage, sheet.parse("1 tempo 720\n1 end\n{cue}"), "burned")
+  var footage = Footage.raw(Reel(io.reader("raw")))
+  save_burned(edit footage, sheet.parse("1 tempo 720\n1 end\n{cue}"), "burned")
   film = io.read("burned/reel.y4m")
   film[header.size..].chunks(frame.size).map(burned => copy burned["FRAME\n".size..])
 }
