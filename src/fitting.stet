@@ -1,7 +1,9 @@
 // Fits the tempos to the hits. Held beats keep their lengths, so the others make up the difference.
+import ./film_time
 import ./fraction { Fraction }
-import ./playhead { Rate, Section }
-import ./ratio { Ratio }
+import ./playhead { Section }
+import ./rates { Rate }
+import ./ratio
 import ./sheet { Sheet }
 import ./tempo_map { TempoMap }
 import ./timecode { Ruler }
@@ -33,12 +35,12 @@ pub Unmet is Shown {
 pub fn fit(music: Sheet, sections: [Section], ruler: Ruler?, rate: Rate) -> List<Fit> {
   spec map = tempo_map.of(music, rate.value())
 
-  proved require playhead.follows(sections, map) and playhead.is_ruler_of(ruler, music.reel, rate)
+  proved require playhead.follows(sections, map) and film_time.is_ruler_of(ruler, music.reel, rate)
 
   claim succeeds == every i in 0..music.hits.size { map.can_meet(i) }
   claim if succeeds { are_fits_of(result, map) }
 
-  var fits = List<Fit>(), index = 0, from = playhead.time_in(music.start, ruler, rate)
+  var fits = List<Fit>(), index = 0, from = film_time.time_in(music.start, ruler, rate)
   for at, hit in music.hits {
     invariant fits.size == at
       and every i in 0..at { is_fit_of(fits[i], map, i) and map.can_meet(i) }
@@ -46,7 +48,7 @@ pub fn fit(music: Sheet, sections: [Section], ruler: Ruler?, rate: Rate) -> List
     invariant 0 <= index < sections.size and sections[index].beat.value() == map.before_hit(at).beat
 
     (in_tempo, held) = play_until(hit.beat, sections, edit index, proof_only(map))
-    time = playhead.time_in(hit.time, ruler, rate)
+    time = film_time.time_in(hit.time, ruler, rate)
     factor = factor_for(in_tempo, from.plus(held), time, hit.line)
     fits.push(Fit { beat: hit.beat, time, factor })
     from = time

@@ -8,14 +8,13 @@ import ./covered_file
 import ./covering
 import ./fitting
 import ./footage { BurnedReel, Footage }
-import ./fraction { Fraction }
 import ./overlay
 import ./plan
-import ./playhead { Rate }
+import ./rates
 import ./reel { Reel }
 import ./saving
 import ./schedule
-import ./sheet
+import ./sheet { Sheet }
 import ./timecode
 
 // Burns a conductor's streamers, flashes and bar counts into YUV4MPEG2 film.
@@ -55,30 +54,10 @@ BadRate is Shown {
   fn text(self) -> Text { "--rate takes a number above 0, such as 25 or 24000/1001" }
 }
 
-// What people call the rates that are slowed by 1000/1001.
-const nicknames: List<(Fraction, Rate)> = [
-  (Fraction(23_976, 1000), Fraction(24_000, 1001)),
-  (Fraction(2398, 100), Fraction(24_000, 1001)),
-  (Fraction(2997, 100), Fraction(30_000, 1001)),
-  (Fraction(4795, 100), Fraction(48_000, 1001)),
-  (Fraction(47_952, 1000), Fraction(48_000, 1001)),
-  (Fraction(5994, 100), Fraction(60_000, 1001)),
-  (Fraction(11_988, 100), Fraction(120_000, 1001)),
-]
-
-fn parse_rate(text: Str) -> Rate? {
-  written = try Fraction.parse(text)
-  for (nickname, rate) in nicknames {
-    if not text.has('/') and written.compare(nickname) == 0 { return rate }
-  }
-
-  Rate.of(written)
-}
-
-fn read_sheet(cues: Path) -> sheet.Sheet { sheet.parse(io.read_text(cues)) }
+fn read_sheet(cues: Path) -> Sheet { sheet.parse(io.read_text(cues)) }
 
 fn print_plan(cues: Path, options: Plan) {
-  rate = parse_rate(options.rate) else fail BadRate {}
+  rate = rates.parse(options.rate) else fail BadRate {}
   io.write_stdout(plan.report(read_sheet(cues), rate))
 }
 

@@ -1,8 +1,10 @@
 // Lists where everything in a sheet falls, in the picture and in the music.
 import big { Nat }
+import ./film_time
 import ./fraction { Fraction }
 import ./meters { Meters }
-import ./playhead { Playhead, Rate }
+import ./playhead { Playhead }
+import ./rates { Rate }
 import ./schedule { Landing, Schedule }
 import ./sheet { Fermata, Sheet }
 
@@ -27,7 +29,7 @@ pub fn report(music: Sheet, rate: Rate) -> Text {
   rows.sort_by(row => row.line)
   rows.sort_with((a, b) => a.frame.compare(b.frame) < 0)
 
-  ruler = playhead.ruler_of(music, rate)
+  ruler = film_time.ruler_of(music, rate)
   var text = in_columns("place", "frame", ruler.map(_ => copy "timecode"), "cue")
   for row in rows {
     place = row.place else place_of(head.beat_at(Fraction.of_whole(row.frame)), music.meters)

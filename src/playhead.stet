@@ -2,14 +2,13 @@
 //
 // Time is measured in frames, with frame n shown at time n. It's never rounded until a frame is
 // asked for, so no error can build up.
+import ./film_time
 import ./fitting { Fit }
 import ./fraction { Fraction }
+import ./rates { Rate }
 import ./ratio { Ratio }
-import ./sheet { Sheet, Span, Time }
+import ./sheet { Sheet }
 import ./tempo_map { TempoMap }
-import ./timecode { Ruler, Stamp }
-
-pub type Rate = Fraction where not it.is_zero()  // Frames a second.
 
 // A stretch of music with one tempo, one meter and no hit inside it, which lasts until the next.
 // Either all of it is under one fermata, or none of it is held.
@@ -48,60 +47,13 @@ pub type Playhead {
     ends.value() == @map.time_of(next.beat.value())
   }
 
-pub fn frames_in(span: Span, rate: Rate) -> Fraction {
-  claim result.value() == tempo_map.frames_in(span, rate.value())
-
-  match span {
-    :seconds(seconds) => seconds.times(rate)
-    :frames(frames) => frames
-  }
-}
-
-// Returns the labels of the reel's frames, if the sheet has a `reel` line. It fails if any of the
-// sheet's timecodes is wrong.
-pub fn ruler_of(music: Sheet, rate: Rate) -> Ruler? {
-  claim succeeds == tempo_map.has_valid_timecodes(music, rate.value())
-  claim if succeeds { is_ruler_of(result, music.reel, rate) }
-
-  Ruler.of_reel(try music.reel, music.timecodes, rate)
-}
-
-pub spec fn is_ruler_of(ruler: Ruler?, reel: Stamp?, rate: Rate) -> Bool {
-  if ruler is some(labels) {
-    reel is some(first)
-      and labels.first == first.label
-      and labels.per_second == rate.value().nearest()
-  } else {
-    reel is none
-  }
-}
-
-// `time` and `ruler` are from one sheet.
-pub fn time_in(time: Time, ruler: Ruler?, rate: Rate) -> Fraction {
-  claim every reel: Stamp? {
-    if is_ruler_of(ruler, reel, rate) {
-      result.value() == tempo_map.time_in(time, reel, rate.value())
-    }
-  }
-
-  match time {
-    :after(span) => frames_in(span, rate)
-    :at(label) => {
-      labels = ruler else panic("a sheet with a timecode has a `reel` line")
-      Fraction.of_whole(labels.frame_of(label) catch _ {
-        panic("the ruler has the sheet's timecodes")
-      })
-    }
-  }
-}
-
 pub fn Playhead.new(music: Sheet, rate: Rate) -> Playhead {
   spec map = tempo_map.of(music, rate.value())
   claim succeeds == tempo_map.is_playable(music, rate.value())
   claim if succeeds { identical(result.map, map) }
 
-  ruler = ruler_of(music, rate)
-  (sections, start) = (sections_of(music, rate), time_in(music.start, ruler, rate))
+  ruler = film_time.ruler_of(music, rate)
+  (sections, start) = (sections_of(music, rate), film_time.time_in(music.start, ruler, rate))
   fits = fitting.fit(music, sections, ruler, rate)
   proof tempo_map.sheets_keep_moving(music, rate.value())
   proof tempo_map.hits_sound_on_time(music, rate.value())
@@ -284,7 +236,7 @@ fn sections_of(music: Sheet, rate: Rate) -> List<Section> {
     proof tempo_map.last_hold_applies(map, beat.value(), fermata)
     is_held = fermata >= 0 and beat.compare(releases[fermata]) < 0
     written_pace = if is_held {
-      frames_in(music.fermatas[fermata].length, rate)
+      film_time.frames_in(music.fermatas[fermata].length, rate)
     } else {
       frames_per_minute.over(written_tempo.times(Fraction(runs[run].meter.unit)))
     }

@@ -5,7 +5,7 @@ import io
 import system
 import ./fraction { Fraction }
 import ./picture { Sampling, Shape, Side }
-import ./playhead { Rate }
+import ./rates { Rate }
 import ./reading
 
 // `pixel_aspect` is a pixel's width over its height, as it's projected.

@@ -1,7 +1,9 @@
 // Puts each cue of a sheet on its frame, and each streamer in its lane.
+import ./film_time
 import ./fraction { Fraction }
 import ./lanes { Flight, Lane }
-import ./playhead { Playhead, Rate }
+import ./playhead { Playhead }
+import ./rates { Rate }
 import ./ratio { Ratio }
 import ./sheet { Color, Sheet, Signal }
 import ./tempo_map
@@ -153,9 +155,9 @@ fn arrivals_of(music: Sheet, rate: Rate) -> List<Arrival> {
     arrivals.push(Arrival(cue.line, cue.place, head.time_of(cue.beat), cue.signal, rate))
   }
 
-  ruler = playhead.ruler_of(music, rate)
+  ruler = film_time.ruler_of(music, rate)
   for cue in music.locked {
-    time = playhead.time_in(:at(cue.label), ruler, rate)
+    time = film_time.time_in(:at(cue.label), ruler, rate)
     arrivals.push(Arrival(cue.line, none, time, cue.signal, rate))
   }
 
@@ -176,7 +178,7 @@ fn Arrival.new(line: Int, place: Text?, time: Fraction, signal: Signal, rate: Ra
   }
 
   :streamer(span, color) = signal else return flash
-  length = as_frame(playhead.frames_in(span, rate).nearest(), line)
+  length = as_frame(film_time.frames_in(span, rate).nearest(), line)
   Arrival { ..flash, flight: Flight { first: frame - length, last: frame }, color }
 }
 
