@@ -1,9 +1,9 @@
 // Fits the tempos to the hits. Held beats keep their lengths, so the others make up the difference.
 import ./film_time
 import ./fraction { Fraction }
-import ./playhead { Section }
 import ./rates { Rate }
 import ./ratio
+import ./sectioning { Section }
 import ./sheet { Sheet }
 import ./tempo_map { TempoMap }
 import ./timecode { Ruler }
@@ -35,7 +35,8 @@ pub Unmet is Shown {
 pub fn fit(music: Sheet, sections: [Section], ruler: Ruler?, rate: Rate) -> List<Fit> {
   spec map = tempo_map.of(music, rate.value())
 
-  proved require playhead.follows(sections, map) and film_time.is_ruler_of(ruler, music.reel, rate)
+  proved require sectioning.follows(sections, map)
+    and film_time.is_ruler_of(ruler, music.reel, rate)
 
   claim succeeds == every i in 0..music.hits.size { map.can_meet(i) }
   claim if succeeds { are_fits_of(result, map) }
@@ -57,6 +58,24 @@ pub fn fit(music: Sheet, sections: [Section], ruler: Ruler?, rate: Rate) -> List
   fits
 }
 
+// Returns a section's pace as it's played.
+pub fn pace_of(section: Section, fits: [Fit]) -> Fraction {
+  if not section.is_held and fits.get(section.next_hit) is some(next) {
+    section.written_pace.over(next.factor)
+  } else {
+    section.written_pace
+  }
+}
+
+// Returns the whole notes a minute that a section is played at, if it isn't held.
+pub fn tempo_of(section: Section, fits: [Fit]) -> Fraction {
+  if fits.get(section.next_hit) is some(next) {
+    section.written_tempo.times(next.factor)
+  } else {
+    section.written_tempo
+  }
+}
+
 // Moves on to the section at this beat, and returns how long the beats on the way take as they're
 // written: those in tempo, and those that are held.
 fn play_until(
@@ -65,7 +84,7 @@ fn play_until(
   edit index: Int,
   map: ProofOnly<TempoMap>,
 ) -> (Fraction, Fraction) {
-  proved require playhead.follows(sections, map) and map.changes().has(beat.value())
+  proved require sectioning.follows(sections, map) and map.changes().has(beat.value())
   proved require 0 <= index < sections.size and sections[index].beat.value().is_below(beat.value())
   claim 0 <= index < sections.size and sections[index].beat.value() == beat.value()
   claim result.0.value()

@@ -7,18 +7,9 @@ import ./fitting { Fit }
 import ./fraction { Fraction }
 import ./rates { Rate }
 import ./ratio { Ratio }
+import ./sectioning { Section, follows }
 import ./sheet { Sheet }
 import ./tempo_map { TempoMap }
-
-// A stretch of music with one tempo, one meter and no hit inside it, which lasts until the next.
-// Either all of it is under one fermata, or none of it is held.
-pub data Section {
-  beat: Fraction,
-  written_tempo: Fraction,  // Whole notes a minute, before fitting.
-  written_pace: Fraction,   // Frames a beat, likewise.
-  is_held: Bool,            // If so, its pace is the fermata's length, and is never fitted.
-  next_hit: Size,           // An index, which is past the end after the last hit.
-}
 
 // After many tempo changes, an exact time runs to kilobytes, and so does a fitted tempo. So a
 // playhead keeps them only for its present section, and is quickest when it's asked in order.
@@ -53,12 +44,13 @@ pub fn Playhead.new(music: Sheet, rate: Rate) -> Playhead {
   claim if succeeds { identical(result.map, map) }
 
   ruler = film_time.ruler_of(music, rate)
-  (sections, start) = (sections_of(music, rate), film_time.time_in(music.start, ruler, rate))
+  (sections, start) =
+    (sectioning.sections_of(music, rate), film_time.time_in(music.start, ruler, rate))
   fits = fitting.fit(music, sections, ruler, rate)
   proof tempo_map.sheets_keep_moving(music, rate.value())
   proof tempo_map.hits_sound_on_time(music, rate.value())
   proof tempo_map.held_beats_last_as_written(map)
-  frames_per_beat = sections[0].pace(fits)
+  frames_per_beat = fitting.pace_of(sections[0], fits)
   ends = end_of(sections, fits, 0, start, frames_per_beat, proof_only(map))
   in_tempo = List.filled_by(sections.size, i => Size(i)).filter(i => not sections[i].is_held)
   Playhead {
@@ -88,11 +80,7 @@ pub fn Playhead.time_of(edit self, beat: Fraction) -> Fraction {
 pub fn Playhead.tempo_at(edit self, beat: Fraction) -> Fraction {
   @seek(beat)
   section = @sections[@in_tempo[@in_tempo.partition_point(index => index < @index)]]
-  if @fits.get(section.next_hit) is some(fit) {
-    section.written_tempo.times(fit.factor)
-  } else {
-    section.written_tempo
-  }
+  fitting.tempo_of(section, @fits)
 }
 
 // Returns how far the music has got by this frame: the beats below the result are those that land
@@ -148,7 +136,7 @@ fn Playhead.enter(edit self, index: Size, take begins: Fraction) {
     and begins.value() == @map.time_of(@sections[index].beat.value())
   claim @index == index and identical(@map, old @map) and identical(@sections, old @sections)
 
-  @frames_per_beat = @sections[index].pace(@fits)
+  @frames_per_beat = fitting.pace_of(@sections[index], @fits)
   @ends = end_of(@sections, @fits, index, begins, @frames_per_beat, @map)
   @index = index
   @begins = begins
@@ -182,121 +170,6 @@ fn end_of(
 
   proof is_steady_in_section(sections, map, index, next.beat.value())
   begins.plus(sections[index].beats_until(next.beat).times(frames_per_beat))
-}
-
-pub fn Section.beats_until(self, beat: Fraction) -> Fraction {
-  beat.minus(@beat) else panic("the beat is in this section")
-}
-
-// Returns its frames per beat as it's played.
-fn Section.pace(self, fits: [Fit]) -> Fraction {
-  if not @is_held and fits.get(@next_hit) is some(fit) {
-    @written_pace.over(fit.factor)
-  } else {
-    @written_pace
-  }
-}
-
-// A change of meter starts a section too, since the tempo carries on in the same notes while the
-// beat may become another.
-fn sections_of(music: Sheet, rate: Rate) -> List<Section> {
-  spec map = tempo_map.of(music, rate.value())
-  claim follows(result, map)
-
-  (tempos, runs) = (music.tempos, music.meters.runs)
-  tempo_beats = tempos.map(tempo => tempo.beat)
-  run_beats = runs.map(run => Fraction(run.first_beat))
-  hit_beats = music.hits.map(hit => hit.beat)
-  held_beats = music.fermatas.map(fermata => Fraction(fermata.beat))
-  releases = music.fermatas.map(fermata => Fraction(fermata.beat + 1))
-  changes = tempo_beats + run_beats + hit_beats + held_beats + releases
-  prove changes.map(beat => beat.value()) == map.changes()
-  prove fraction.are_in_order(tempo_beats) and fraction.are_in_order(run_beats)
-  prove changes[0].value() == ratio.whole(0)
-  beats = in_order(changes)
-  prove beats.size > 0 and beats[0].value() == ratio.whole(0)
-
-  frames_per_minute = rate.times(Fraction(60))
-  var sections = List<Section>()
-  for at, beat in beats {
-    invariant sections.size == at
-    invariant every i in 0..at {
-      sections[i].beat.value() == beats[i].value()
-        and sections[i].written_pace.value() == map.written_pace(beats[i].value())
-        and sections[i].is_held == map.is_held(beats[i].value())
-        and sections[i].next_hit == map.next_hit(beats[i].value())
-    }
-
-    (tempo, run) = (last_up_to(tempo_beats, beat), last_up_to(run_beats, beat))
-    next_hit = last_up_to(hit_beats, beat) + 1
-    proof tempo_map.next_hit_is(map, beat.value(), next_hit)
-    proof tempo_map.last_settings_apply(map, beat.value(), tempo, run)
-    written_tempo = tempos[tempo].whole_notes_per_minute
-    fermata = last_up_to(held_beats, beat)
-    proof tempo_map.last_hold_applies(map, beat.value(), fermata)
-    is_held = fermata >= 0 and beat.compare(releases[fermata]) < 0
-    written_pace = if is_held {
-      film_time.frames_in(music.fermatas[fermata].length, rate)
-    } else {
-      frames_per_minute.over(written_tempo.times(Fraction(runs[run].meter.unit)))
-    }
-
-    sections.push(Section { beat, written_tempo, written_pace, is_held, next_hit })
-  }
-
-  // The sections begin at just the map's changes.
-  prove sections.map(section => section.beat.value()) == beats.map(beat => beat.value())
-  prove every section in sections { map.changes().has(section.beat.value()) }
-  prove every change in map.changes() {
-    any section in sections { section.beat.value() == change }
-  }
-
-  sections
-}
-
-fn in_order(beats: [Fraction]) -> List<Fraction> {
-  claim is_permutation(result, beats) and fraction.are_in_order(result)
-  claim is_permutation(result.map(beat => beat.value()), beats.map(beat => beat.value()))
-
-  var sorted = copy beats
-  sorted.sort_with((a, b) => a.compare(b) < 0)
-  fraction.confirm_order(sorted)
-  sorted
-}
-
-// Returns the index of the last of `beats` that isn't after `limit`, or -1. A proof can't follow
-// `compare` through `partition_point`, for the reason given at `fraction.confirm_order`.
-fn last_up_to(beats: [Fraction], limit: Fraction) -> Int {
-  proved require fraction.are_in_order(beats)
-  claim -1 <= result < beats.size
-  claim every i in 0..beats.size { limit.value().is_below(beats[i].value()) == (i > result) }
-
-  var low = 0, high = beats.size
-  while low < high {
-    invariant every i in 0..low { not limit.value().is_below(beats[i].value()) }
-    invariant every i in high..beats.size { limit.value().is_below(beats[i].value()) }
-
-    middle = (low + high) / 2
-    if limit.compare(beats[middle]) < 0 { high = middle } else { low = middle + 1 }
-  }
-
-  low - 1
-}
-
-// Whether there's a section for each of the map's changes, in order and at the map's pace.
-pub spec fn follows(sections: [Section], map: TempoMap) -> Bool {
-  sections.size > 0
-    and sections[0].beat.value() == ratio.whole(0)
-    and sections.sorted((a, b) => a.beat.value().is_below(b.beat.value()))
-    and (every change in map.changes() {
-      any section in sections { section.beat.value() == change }
-    })
-    and every section in sections {
-      map.changes().has(section.beat.value())
-        and section.written_pace.value() == map.written_pace(section.beat.value())
-        and section.is_held == map.is_held(section.beat.value())
-        and section.next_hit == map.next_hit(section.beat.value())
-    }
 }
 
 spec fn meets_hits(map: TempoMap) -> Bool {
