@@ -1,7 +1,7 @@
 // Converts beats to frames and back, exactly.
 //
 // Time is measured in frames, with frame n shown at time n. It's never rounded until a frame is
-// asked for, so no error can build up.
+// asked for, so no error can build up. A pace is a beat's length in frames.
 import ./film_time
 import ./fitting { Fit }
 import ./fraction { Fraction }
@@ -19,7 +19,7 @@ pub type Playhead {
   fits: List<Fit>,
   start: Fraction,
   index: Size,
-  frames_per_beat: Fraction,
+  pace: Fraction,
   begins: Fraction,
   ends: Fraction?,
   pub readonly map: ProofOnly<TempoMap>,
@@ -32,7 +32,7 @@ pub type Playhead {
   claim @map.keeps_holds()
   // The times that it keeps are never stale.
   claim @index < @sections.size and @begins.value() == @map.time_of(@sections[@index].beat.value())
-  claim @frames_per_beat.value() == @map.frames_per_beat(@sections[@index].beat.value())
+  claim @pace.value() == @map.pace(@sections[@index].beat.value())
   claim (@ends is none) == (@index + 1 == @sections.size)
   claim if @ends is some(ends) and @sections.get(@index + 1) is some(next) {
     ends.value() == @map.time_of(next.beat.value())
@@ -50,8 +50,8 @@ pub fn Playhead.new(music: Sheet, rate: Rate) -> Playhead {
   proof tempo_map.sheets_keep_moving(music, rate.value())
   proof tempo_map.hits_sound_on_time(music, rate.value())
   proof tempo_map.held_beats_last_as_written(map)
-  frames_per_beat = fitting.pace_of(sections[0], fits)
-  ends = end_of(sections, fits, 0, start, frames_per_beat, proof_only(map))
+  pace = fitting.pace_of(sections[0], fits)
+  ends = end_of(sections, fits, 0, start, pace, proof_only(map))
   in_tempo = List.filled_by(sections.size, i => Size(i)).filter(i => not sections[i].is_held)
   Playhead {
     sections,
@@ -59,7 +59,7 @@ pub fn Playhead.new(music: Sheet, rate: Rate) -> Playhead {
     fits,
     start,
     index: 0,
-    frames_per_beat,
+    pace,
     begins: start,
     ends,
     map: proof_only(map),
@@ -72,7 +72,7 @@ pub fn Playhead.time_of(edit self, beat: Fraction) -> Fraction {
 
   @seek(beat)
   proof is_steady_in_section(@sections, @map, @index, beat.value())
-  @begins.plus(@sections[@index].beats_until(beat).times(@frames_per_beat))
+  @begins.plus(@sections[@index].beats_until(beat).times(@pace))
 }
 
 // Returns the whole notes a minute that are played from this beat on, or if it's held, from the
@@ -117,7 +117,7 @@ pub fn Playhead.beat_at(edit self, time: Fraction) -> Fraction? {
 
   elapsed = try time.minus(@begins)
   proof finds_beat_in_section(@sections, @map, @index, time.value())
-  @sections[@index].beat.plus(elapsed.over(@frames_per_beat))
+  @sections[@index].beat.plus(elapsed.over(@pace))
 }
 
 // Moves to the section that this beat is in.
@@ -136,8 +136,8 @@ fn Playhead.enter(edit self, index: Size, take begins: Fraction) {
     and begins.value() == @map.time_of(@sections[index].beat.value())
   claim @index == index and identical(@map, old @map) and identical(@sections, old @sections)
 
-  @frames_per_beat = fitting.pace_of(@sections[index], @fits)
-  @ends = end_of(@sections, @fits, index, begins, @frames_per_beat, @map)
+  @pace = fitting.pace_of(@sections[index], @fits)
+  @ends = end_of(@sections, @fits, index, begins, @pace, @map)
   @index = index
   @begins = begins
 }
@@ -148,14 +148,14 @@ fn end_of(
   fits: [Fit],
   index: Size,
   begins: Fraction,
-  frames_per_beat: Fraction,
+  pace: Fraction,
   map: ProofOnly<TempoMap>,
 ) -> Fraction? {
   proved require follows(sections, map)
     and index < sections.size
     and begins.value() == map.time_of(sections[index].beat.value())
   proved require fitting.are_fits_of(fits, map) and meets_hits(map)
-  proved require frames_per_beat.value() == map.frames_per_beat(sections[index].beat.value())
+  proved require pace.value() == map.pace(sections[index].beat.value())
   claim (result is none) == (index + 1 == sections.size)
   claim if result is some(ends) {
     ends.value() == map.time_of(sections[index + 1].beat.value())
@@ -169,7 +169,7 @@ fn end_of(
   }
 
   proof is_steady_in_section(sections, map, index, next.beat.value())
-  begins.plus(sections[index].beats_until(next.beat).times(frames_per_beat))
+  begins.plus(sections[index].beats_until(next.beat).times(pace))
 }
 
 spec fn meets_hits(map: TempoMap) -> Bool {
@@ -184,8 +184,7 @@ proof fn is_steady_in_section(sections: [Section], map: TempoMap, index: Int, be
   require not beat.is_below(first)
   require index + 1 == sections.size or not sections[index + 1].beat.value().is_below(beat)
 
-  claim map.time_of(beat)
-    == map.time_of(first).plus(beat.minus(first).times(map.frames_per_beat(first)))
+  claim map.time_of(beat) == map.time_of(first).plus(beat.minus(first).times(map.pace(first)))
 
   tempo_map.is_steady(map, first, beat)
 }
@@ -194,7 +193,7 @@ proof fn finds_beat_in_section(sections: [Section], map: TempoMap, index: Int, t
   require follows(sections, map), map.keeps_moving(), 0 <= index < sections.size
 
   spec first = sections[index].beat.value()
-  spec pace = map.frames_per_beat(first)
+  spec pace = map.pace(first)
   spec begins = map.time_of(first)
   spec reached = first.plus(time.minus(begins).over(pace))
 

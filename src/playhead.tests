@@ -60,16 +60,22 @@ test "hundreds of tempos add up to an exact tie" {
   expect playhead.beats_reached(997).compare(Fraction(4 * 399)) == 0
 }
 
-table Pace | quarters: Int {
-  largo    | 48
-  andante  | 77
-  moderato | 104
-  allegro  | 120
+table Marking | quarters: Int {
+  largo       | 48
+  andante     | 77
+  moderato    | 104
+  allegro     | 120
 }
 
 type Beats = Int where 1 <= it <= 5
 type Start = Int where 0 <= it <= 50
-data WrittenBar { beats: Beats, is_in_eighths: Bool, new_pace: Pace?, pace_on_last_beat: Bool }
+
+data WrittenBar {
+  beats: Beats,
+  is_in_eighths: Bool,
+  new_marking: Marking?,
+  marking_on_last_beat: Bool,
+}
 
 // The model lives through the music a beat at a time, in ticks that divide every beat evenly.
 test "both directions match a plain model" (bars: List<WrittenBar>, start: Start, is_pal: Bool) {
@@ -81,10 +87,10 @@ test "both directions match a plain model" (bars: List<WrittenBar>, start: Start
   for index, bar in bars.first_items(8) {
     text.add("{index + 1} meter {bar.beats}/{if bar.is_in_eighths { 8 } else { 4 }}\n")
     for beat in 1..=bar.beats {
-      is_due = beat == if bar.pace_on_last_beat { bar.beats } else { 1 }
-      if is_due and not expected.is_empty() and bar.new_pace is some(pace) {
-        text.add("{index + 1}:{beat} tempo {pace.quarters}\n")
-        quarters = pace.quarters
+      is_due = beat == if bar.marking_on_last_beat { bar.beats } else { 1 }
+      if is_due and not expected.is_empty() and bar.new_marking is some(marking) {
+        text.add("{index + 1}:{beat} tempo {marking.quarters}\n")
+        quarters = marking.quarters
       }
 
       is_nearer_next = 2 * (ticks % ticks_per_frame) >= ticks_per_frame

@@ -1,7 +1,8 @@
 // What a tempo map means, for claims. None of this is compiled.
 //
 // It's written from the sheet alone, and shares nothing with playhead.stet, which is proved to
-// agree with it. Time is in frames, with frame n shown at time n.
+// agree with it. Time is in frames, with frame n shown at time n. A pace is a beat's length in
+// frames.
 import ./meters { Run }
 import ./ratio { Ratio, whole }
 import ./sheet { Sheet, Span, Tempo, Time }
@@ -47,7 +48,7 @@ pub spec fn TempoMap.time_of(self, beat: Ratio) -> Ratio {
 
   change = greatest_below(@changes(), beat) else return @start
   proof fewer_are_below(@changes(), change, beat)
-  @time_of(change).plus(beat.minus(change).times(@frames_per_beat(change)))
+  @time_of(change).plus(beat.minus(change).times(@pace(change)))
 }
 
 // The beats at which the tempo or the meter is set, a hit splits a tempo, or a held beat begins or
@@ -63,7 +64,7 @@ pub spec fn TempoMap.changes(self) -> [Ratio] {
 
 // The length of a beat as it's played, with its tempo multiplied by the next hit's factor. A held
 // beat has no tempo to multiply.
-pub spec fn TempoMap.frames_per_beat(self, beat: Ratio) -> Ratio {
+pub spec fn TempoMap.pace(self, beat: Ratio) -> Ratio {
   opaque
   next = @next_hit(beat)
   if @is_held(beat) or next == @hits.size { return @written_pace(beat) }
@@ -140,10 +141,10 @@ pub spec fn TempoMap.usual_pace(self, beat: Ratio) -> Ratio {
   opaque
   tempo = @tempos.last_where(it => not beat.is_below(it.beat.value())) else return whole(0)
   run = @runs.last_where(it => not beat.is_below(whole(it.first_beat))) else return whole(0)
-  beat_length(tempo, run, @rate)
+  pace_under(tempo, run, @rate)
 }
 
-pub spec fn beat_length(tempo: Tempo, run: Run, rate: Ratio) -> Ratio {
+pub spec fn pace_under(tempo: Tempo, run: Run, rate: Ratio) -> Ratio {
   rate.times(whole(60)).over(tempo.whole_notes_per_minute.value().times(whole(run.meter.unit)))
 }
 
@@ -199,25 +200,24 @@ pub proof fn last_settings_apply(map: TempoMap, beat: Ratio, tempo: Int, run: In
   require 0 <= tempo < map.tempos.size, 0 <= run < map.runs.size
   require every i in 0..map.tempos.size { beat.is_below(map.tempos[i].beat.value()) == (i > tempo) }
   require every i in 0..map.runs.size { beat.is_below(whole(map.runs[i].first_beat)) == (i > run) }
-  claim map.usual_pace(beat) == beat_length(map.tempos[tempo], map.runs[run], map.rate)
+  claim map.usual_pace(beat) == pace_under(map.tempos[tempo], map.runs[run], map.rate)
 }
 
 // Time passes steadily from one change until the next.
 pub proof fn is_steady(map: TempoMap, change: Ratio, beat: Ratio) {
   require map.changes().has(change), not beat.is_below(change)
   require every other in map.changes() { not (change.is_below(other) and other.is_below(beat)) }
-  claim map.time_of(beat)
-    == map.time_of(change).plus(beat.minus(change).times(map.frames_per_beat(change)))
+  claim map.time_of(beat) == map.time_of(change).plus(beat.minus(change).times(map.pace(change)))
 
   if beat == change {
-    ratio.no_distance_takes_no_time(map.time_of(change), change, map.frames_per_beat(change))
+    ratio.no_distance_takes_no_time(map.time_of(change), change, map.pace(change))
   }
 }
 
 // Whether the music has a tempo from its first beat, and no beat takes no time.
 pub spec fn TempoMap.keeps_moving(self) -> Bool {
   opaque
-  @changes().has(whole(0)) and every beat in @changes() { @frames_per_beat(beat) != whole(0) }
+  @changes().has(whole(0)) and every beat in @changes() { @pace(beat) != whole(0) }
 }
 
 pub proof fn sheets_keep_moving(music: Sheet, rate: Ratio) {
@@ -225,7 +225,7 @@ pub proof fn sheets_keep_moving(music: Sheet, rate: Ratio) {
   claim of(music, rate).keeps_moving()
 
   map = of(music, rate)
-  prove every beat in map.changes() { map.frames_per_beat(beat) != whole(0) } by {
+  prove every beat in map.changes() { map.pace(beat) != whole(0) } by {
     beats_take_time(music, rate, beat)
     next = map.next_hit(beat)
     if next < map.hits.size {
@@ -260,7 +260,7 @@ pub proof fn time_moves_forward(map: TempoMap, earlier: Ratio, later: Ratio) {
   if greatest_below(map.changes(), later) is some(change) {
     near = if earlier.is_below(change) { change } else { earlier }
     is_steady(map, change, near)
-    ratio.further_is_later(map.time_of(change), change, map.frames_per_beat(change), near, later)
+    ratio.further_is_later(map.time_of(change), change, map.pace(change), near, later)
     if earlier.is_below(change) {
       // The induction steps back one change at a time.
       fewer_are_below(map.changes(), change, later)
