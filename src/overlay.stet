@@ -1,15 +1,15 @@
-// Decides what the conductor sees on each frame, and how large it is.
-import ./font
+// Decides what the conductor sees on each frame.
 import ./fraction { Fraction }
-import ./lanes { Flight }
-import ./marks { Bar, Disc, Label, Mark, Opacity, parts }
+import ./lanes
+import ./marks { Mark, Opacity, parts }
 import ./meters { Count, Meters }
-import ./picture { Shape, Side }
+import ./picture { Shape }
 import ./playhead { Playhead }
 import ./ratio { whole }
 import ./reel { Format }
 import ./schedule { Landing, Schedule, Streamer }
 import ./sheet { Sheet }
+import ./sizing
 import ./tempo_map { TempoMap }
 
 // A flash is solid on its beat's frame, and then fades.
@@ -66,26 +66,9 @@ spec fn shows_just(found: [Mark], streamers: [Streamer], frame: Int, shape: Shap
     if i < first_bar {
       mark.figure is not :bar(_)
     } else {
-      shows(mark, streamers[i - first_bar], frame, shape)
+      sizing.shows(mark, streamers[i - first_bar], frame, shape)
     }
   }
-}
-
-// Whether the mark is this streamer on this frame: in its color, on just its lane's rows, whole,
-// as far across as a steady speed takes it, and at the right edge only on its cue's frame. A
-// picture that's one pixel wide has nowhere else to put it.
-spec fn shows(mark: Mark, streamer: Streamer, frame: Int, shape: Shape) -> Bool {
-  opaque
-  :bar(bar) = mark.figure else return false
-  (flight, edge) = (streamer.flight, shape.width * parts)
-  (distance, frames) = (edge - (bar.right - bar.left), flight.last - flight.first)
-  mark.color == streamer.color
-    and streamer.lane.count <= lanes.most_lanes(u16(shape.height))
-    and (Int(mark.area.top), Int(mark.area.bottom)) == streamer.lane.rows(u16(shape.height))
-    and mark.area.left * parts <= bar.left
-    and bar.left + parts <= bar.right <= mark.area.right * parts
-    and (frames == 0 or 0 <= distance * (frame - flight.first) - bar.left * frames < frames)
-    and (bar.right == edge) == (frame == streamer.landing.frame or shape.width == 1)
 }
 
 spec fn is_solid_disc(mark: Mark) -> Bool { mark.figure is :disc(disc) and disc.opacity == parts }
@@ -165,8 +148,8 @@ pub fn Overlay.next(edit self) -> List<Mark> {
     == @cues.flashes.any(flash => flash.frame == old @frame)
 
   var found = List<Mark>()
-  if @count() is some(count) { found.push(counter_mark(count, @format.shape)) }
-  if @flash_opacity() is some(opacity) { found.push(flash_mark(opacity, @format)) }
+  if @count() is some(count) { found.push(sizing.counter_mark(count, @format.shape)) }
+  if @flash_opacity() is some(opacity) { found.push(sizing.flash_mark(opacity, @format)) }
 
   @launch()
   for i, streamer in @flying {
@@ -174,7 +157,7 @@ pub fn Overlay.next(edit self) -> List<Mark> {
     invariant found.any(mark => is_solid_disc(mark))
       == @cues.flashes.any(flash => flash.frame == @frame)
 
-    found.push(streamer_mark(streamer, @frame, @format.shape))
+    found.push(sizing.streamer_mark(streamer, @frame, @format.shape))
   }
 
   proof lanes_keep_bars_apart(found, @cues.streamers, @frame, @format.shape)
@@ -284,64 +267,6 @@ fn Overlay.flash_opacity(self) -> Opacity? {
   flash_opacities.get(@frame - latest.frame)
 }
 
-// Returns how far a streamer has come on this frame, out of `distance`. It moves at a steady speed,
-// and is worked out afresh for each frame, so it can't drift.
-fn progress(flight: Flight, frame: Int, distance: Int) -> Int {
-  require flight.first <= frame <= flight.last, 0 <= distance
-  claim 0 <= result <= distance
-  claim if distance > 0 { (result == distance) == (frame == flight.last) }
-  claim if frame < flight.last {
-    0
-      <= distance * (frame - flight.first) - result * (flight.last - flight.first)
-      < flight.last - flight.first
-  }
-
-  if frame == flight.last {
-    distance
-  } else {
-    distance * (frame - flight.first) / (flight.last - flight.first)
-  }
-}
-
-fn streamer_mark(streamer: Streamer, frame: Int, shape: Shape) -> Mark {
-  proved require streamer.flight.last == streamer.landing.frame
-  claim shows(result, streamer, frame, shape)
-
-  thickness = min(max(shape.width / 120, 2), max(shape.width - 1, 1)) * parts
-  left = progress(streamer.flight, frame, shape.width * parts - thickness)
-  bar = Bar { left: i32(left), right: i32(left + thickness), rim: i32(rim(shape) * parts) }
-  (top, bottom) = streamer.lane.rows(u16(shape.height))
-  bar.mark(shape, top, bottom, streamer.color) else panic("a bar is always in the picture")
-}
-
-fn flash_mark(opacity: Opacity, format: Format) -> Mark {
-  (width, height) = (F32(format.shape.width), F32(format.shape.height))
-  disc = Disc {
-    x: width / 2.0,
-    y: height / 2.0,
-    radius: max(min(width * format.pixel_aspect, height) / 6.0, 1.0),
-    rim: F32(rim(format.shape)),
-    pixel_aspect: format.pixel_aspect,
-    opacity,
-  }
-
-  disc.mark(format.shape, :white) else panic("the center is in the picture")
-}
-
-// The counter is at the bottom left, and is yellow on a downbeat.
-fn counter_mark(count: Count, shape: Shape) -> Mark {
-  glyphs = font.digits(count.bar) + [font.colon] + font.digits(count.beat)
-  columns = marks.label_columns(glyphs.size)
-  cell: Side = max(min(shape.height / 108, shape.width / (2 * columns)), 1)
-  margin = min(shape.width, shape.height) / 24
-  top = max(shape.height - margin - marks.label_rows * cell, 0)
-  label = Label { left: u16(margin), top: u16(top), cell, glyphs }
-  label.mark(shape, if count.beat == 1 { :yellow } else { :white })
-    else panic("its corner is in the picture")
-}
-
-fn rim(shape: Shape) -> Int { max(shape.width / 640, 1) }
-
 proof fn lanes_keep_bars_apart(found: [Mark], streamers: [Streamer], frame: Int, shape: Shape) {
   spec flying = in_flight(streamers, frame)
 
@@ -374,8 +299,8 @@ proof fn two_bars_are_apart(
   frame: Int,
   shape: Shape,
 ) {
-  require shows(a, of_a, frame, shape),
-    shows(b, of_b, frame, shape),
+  require sizing.shows(a, of_a, frame, shape),
+    sizing.shows(b, of_b, frame, shape),
     lanes.are_apart(of_a.lane, of_b.lane)
   claim are_on_other_rows(a, b)
 }

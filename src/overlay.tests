@@ -1,4 +1,5 @@
-import ./picture { Sampling }
+import ./font
+import ./picture { Sampling, Side }
 
 // At 24 frames a second, a beat is four frames.
 const tempo = "1 tempo 360\n"
