@@ -1,16 +1,12 @@
-// Decides what the conductor sees on each frame.
-import ./fraction { Fraction }
+// Decides what the conductor sees on each frame, by keeping track of the streamers in flight.
+import ./counting { Counter }
 import ./lanes
 import ./marks { Mark, Opacity, parts }
-import ./meters { Count, Meters }
 import ./picture { Shape }
-import ./playhead { Playhead }
-import ./ratio { whole }
 import ./reel { Format }
 import ./schedule { Landing, Schedule, Streamer }
 import ./sheet { Sheet }
 import ./sizing
-import ./tempo_map { TempoMap }
 
 // A flash is solid on its beat's frame, and then fades.
 const flash_opacities: List<Opacity> = [parts, parts / 2, parts / 5]
@@ -30,19 +26,11 @@ pub Undrawable is Shown {
 pub type Overlay {
   format: Format,
   cues: Schedule,
-  meters: Meters,
-  end: Fraction?,
-  playhead: Playhead,
+  counter: Counter,
   frame: Size = 0,  // The next to be drawn.
   launched: Size = 0,
   flying: List<Streamer> = [],
-  counted: Count? = none,
-  recount_on: Int = 0,  // A frame. Exact times can be long, so they're worked out only once a beat.
 }
-  // The count that it keeps is never stale.
-  claim every frame in @frame..@recount_on {
-    is_count_on(frame, @counted, @playhead.map, @meters, @end)
-  }
   // `flying` is the streamers that have been launched and haven't landed, and none lands
   // unlaunched.
   claim @launched <= @cues.streamers.size
@@ -51,58 +39,6 @@ pub type Overlay {
     if i < @launched { streamer.flight.first <= @frame } else { streamer.flight.last >= @frame }
   }
 
-spec fn not_landed(streamers: [Streamer], frame: Int) -> [Streamer] {
-  streamers.filter(streamer => streamer.flight.last >= frame)
-}
-
-spec fn in_flight(streamers: [Streamer], frame: Int) -> [Streamer] {
-  streamers.filter(streamer => streamer.flight.first <= frame <= streamer.flight.last)
-}
-
-// Whether the marks end with a bar for each of these streamers, and have no other bar.
-spec fn shows_just(found: [Mark], streamers: [Streamer], frame: Int, shape: Shape) -> Bool {
-  first_bar = found.size - streamers.size
-  first_bar >= 0 and every i, mark in found {
-    if i < first_bar {
-      mark.figure is not :bar(_)
-    } else {
-      sizing.shows(mark, streamers[i - first_bar], frame, shape)
-    }
-  }
-}
-
-spec fn is_solid_disc(mark: Mark) -> Bool { mark.figure is :disc(disc) and disc.opacity == parts }
-
-// Whether this is the last beat whose frame has come, while the music is playing, and else none.
-spec fn is_count_on(
-  frame: Int,
-  count: Count?,
-  map: TempoMap,
-  bars: Meters,
-  end: Fraction?,
-) -> Bool {
-  is_playing = map.frame_of(whole(0)) <= frame
-    and not (end is some(stop) and map.frame_of(stop.value()) <= frame)
-  shown = count else return not is_playing or map.frame_of(whole(meters.last_bar)) <= frame
-  is_playing and any beat: Int { is_on_beat(frame, beat, map) and bars.names(shown, beat) }
-}
-
-spec fn is_on_beat(frame: Int, beat: Int, map: TempoMap) -> Bool {
-  beat >= 0 and map.frame_of(whole(beat)) <= frame < map.frame_of(whole(beat + 1))
-}
-
-spec fn bars_share_no_row(found: [Mark]) -> Bool {
-  every j, later in found {
-    every earlier in found[..j] {
-      if earlier.figure is :bar(_) and later.figure is :bar(_) { are_on_other_rows(earlier, later) }
-    }
-  }
-}
-
-spec fn are_on_other_rows(a: Mark, b: Mark) -> Bool {
-  a.area.bottom <= b.area.top or b.area.bottom <= a.area.top
-}
-
 pub fn Overlay.new(music: Sheet, format: Format) -> Overlay {
   claim if succeeds {
     result.cues.has_cues_of(music, format.rate)
@@ -110,11 +46,7 @@ pub fn Overlay.new(music: Sheet, format: Format) -> Overlay {
       and identical(result.format, format)
   }
 
-  claim if succeeds {
-    identical(result.playhead.map, tempo_map.of(music, format.rate.value()))
-      and identical(result.meters, music.meters)
-      and identical(result.end, music.end)
-  }
+  claim if succeeds { result.counter.is_for(music, format.rate) }
 
   cues = Schedule(music, format.rate)
   room = lanes.most_lanes(u16(format.shape.height))
@@ -122,22 +54,16 @@ pub fn Overlay.new(music: Sheet, format: Format) -> Overlay {
     fail Undrawable.crowded(streamer.landing, streamer.lane.count, room)
   }
 
-  Overlay {
-    format,
-    cues,
-    meters: music.meters,
-    end: music.end,
-    playhead: Playhead(music, format.rate),
-  }
+  Overlay { format, cues, counter: Counter(music, format.rate) }
 }
 
 // Returns the next frame's marks. Streamers come last, so that nothing hides one.
 pub fn Overlay.next(edit self) -> List<Mark> {
   claim @frame == old @frame + 1 and identical(@cues, old @cues) and identical(@format, old @format)
 
-  claim identical(@playhead.map, old @playhead.map)
-    and identical(@meters, old @meters)
-    and identical(@end, old @end)
+  // The counter stays with its music, and is asked about no other frame.
+  claim @counter.counts_as(old @counter)
+  claim before Counter.count_on(_, frame) { frame == old @frame }
 
   // Every streamer that's in flight is drawn, in its lane.
   claim shows_just(result, in_flight(@cues.streamers, old @frame), old @frame, @format.shape)
@@ -148,7 +74,10 @@ pub fn Overlay.next(edit self) -> List<Mark> {
     == @cues.flashes.any(flash => flash.frame == old @frame)
 
   var found = List<Mark>()
-  if @count() is some(count) { found.push(sizing.counter_mark(count, @format.shape)) }
+  if @counter.count_on(@frame) is some(count) {
+    found.push(sizing.counter_mark(count, @format.shape))
+  }
+
   if @flash_opacity() is some(opacity) { found.push(sizing.flash_mark(opacity, @format)) }
 
   @launch()
@@ -216,55 +145,48 @@ pub fn Overlay.check_cues_within(self, frames: Int) {
   }
 }
 
-// Returns the latest beat to have landed, while the music lasts.
-fn Overlay.count(edit self) -> Count? {
-  claim identical(self, Overlay {
-    ..old self,
-    playhead: @playhead,
-    counted: @counted,
-    recount_on: @recount_on,
-  })
-
-  claim identical(@playhead.map, old @playhead.map)
-  claim is_count_on(@frame, result, @playhead.map, @meters, @end)
-
-  if @frame >= @recount_on {
-    (@counted, @recount_on) = count_from(@frame, edit @playhead, @meters, @end)
-  }
-
-  @counted
-}
-
-// Returns this frame's count, and the frame of the next beat or the end, which may change it.
-fn count_from(frame: Size, edit head: Playhead, bars: Meters, end: Fraction?) -> (Count?, Int) {
-  claim identical(head.map, old head.map)
-  claim is_count_on(frame, result.0, head.map, bars, end)
-  claim every later in frame..result.1 { is_count_on(later, result.0, head.map, bars, end) }
-
-  never_again = Int.max_value()
-  reached = head.beats_reached(frame)
-  if end is some(stop) and stop.compare(reached) < 0 { return (none, never_again) }
-  proof fraction.compare_with_whole(reached, meters.last_bar)
-  landed = reached.ceiling() else return (none, never_again)
-  proof fraction.compare_with_whole(reached, max(landed - 1, 0))
-  proof fraction.compare_with_whole(reached, landed)
-  count = if landed == 0 { none } else { bars.count(landed - 1) }
-
-  var next = Fraction(landed)
-  if end is some(stop) and stop.compare(next) < 0 { next = stop }
-  until = head.time_of(next).nearest() else never_again
-  proof tempo_map.frames_keep_order(head.map, next.value(), whole(landed))
-  proof tempo_map.frames_keep_order(head.map, next.value(), (end else next).value())
-  prove every later in frame..until { landed == 0 or is_on_beat(later, landed - 1, head.map) }
-  (count, until)
-}
-
 fn Overlay.flash_opacity(self) -> Opacity? {
   claim (result == parts) == @cues.flashes.any(flash => flash.frame == @frame)
 
   landed = @cues.flashes.partition_point(flash => flash.frame <= @frame)
   latest = try @cues.flashes.get(landed - 1)
   flash_opacities.get(@frame - latest.frame)
+}
+
+// ## Terms and lemmas for the claims
+
+spec fn not_landed(streamers: [Streamer], frame: Int) -> [Streamer] {
+  streamers.filter(streamer => streamer.flight.last >= frame)
+}
+
+spec fn in_flight(streamers: [Streamer], frame: Int) -> [Streamer] {
+  streamers.filter(streamer => streamer.flight.first <= frame <= streamer.flight.last)
+}
+
+// Whether the marks end with a bar for each of these streamers, and have no other bar.
+spec fn shows_just(found: [Mark], streamers: [Streamer], frame: Int, shape: Shape) -> Bool {
+  first_bar = found.size - streamers.size
+  first_bar >= 0 and every i, mark in found {
+    if i < first_bar {
+      mark.figure is not :bar(_)
+    } else {
+      sizing.shows(mark, streamers[i - first_bar], frame, shape)
+    }
+  }
+}
+
+spec fn is_solid_disc(mark: Mark) -> Bool { mark.figure is :disc(disc) and disc.opacity == parts }
+
+spec fn bars_share_no_row(found: [Mark]) -> Bool {
+  every j, later in found {
+    every earlier in found[..j] {
+      if earlier.figure is :bar(_) and later.figure is :bar(_) { are_on_other_rows(earlier, later) }
+    }
+  }
+}
+
+spec fn are_on_other_rows(a: Mark, b: Mark) -> Bool {
+  a.area.bottom <= b.area.top or b.area.bottom <= a.area.top
 }
 
 proof fn lanes_keep_bars_apart(found: [Mark], streamers: [Streamer], frame: Int, shape: Shape) {

@@ -1,4 +1,5 @@
 import ./font
+import ./fraction { Fraction }
 import ./picture { Sampling, Side }
 
 // At 24 frames a second, a beat is four frames.
