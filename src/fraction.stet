@@ -76,13 +76,19 @@ pub spec fn are_in_order(numbers: [Fraction]) -> Bool {
   numbers.sorted((a, b) => a.value().is_below(b.value()))
 }
 
-// Panics unless the numbers are in order. Call it after a sort, whose order can't be proved, since
-// the library doesn't claim that a multiplication returns.
-pub fn confirm_order(numbers: [Fraction]) {
-  claim are_in_order(numbers)
+// Puts items in the order of their numbers. Those with equal ones stay in the order they were in.
+//
+// A sort's order can't be proved here, since the library doesn't claim that a multiplication
+// returns. So it's checked afterward.
+pub fn sort_by<T>(edit items: [T], number_of: pure fn(T) -> read Fraction) {
+  claim is_permutation(items, old items)
+  claim items.sorted((a, b) => number_of(a).value().is_below(number_of(b).value()))
 
-  for at, number in numbers {
-    if at > 0 and number.compare(numbers[at - 1]) < 0 { panic("a sorted list is in order") }
+  items.sort_with((a, b) => number_of(a).compare(number_of(b)) < 0)
+  for at, item in items {
+    if at > 0 and number_of(item).compare(number_of(items[at - 1])) < 0 {
+      panic("a sorted list is in order")
+    }
   }
 }
 

@@ -36,7 +36,9 @@ pub fn sections_of(music: Sheet, rate: Rate) -> List<Section> {
   prove changes.map(beat => beat.value()) == map.changes()
   prove fraction.are_in_order(tempo_beats) and fraction.are_in_order(run_beats)
   prove changes[0].value() == ratio.whole(0)
-  beats = in_order(changes)
+  var beats = copy changes
+  fraction.sort_by(edit beats, beat => beat)
+  proof permutation_map(beats, changes, beat => beat.value())
   prove beats.size > 0 and beats[0].value() == ratio.whole(0)
 
   frames_per_minute = rate.times(Fraction(60))
@@ -77,18 +79,8 @@ pub fn sections_of(music: Sheet, rate: Rate) -> List<Section> {
   sections
 }
 
-fn in_order(beats: [Fraction]) -> List<Fraction> {
-  claim is_permutation(result, beats) and fraction.are_in_order(result)
-  claim is_permutation(result.map(beat => beat.value()), beats.map(beat => beat.value()))
-
-  var sorted = copy beats
-  sorted.sort_with((a, b) => a.compare(b) < 0)
-  fraction.confirm_order(sorted)
-  sorted
-}
-
 // Returns the index of the last of `beats` that isn't after `limit`, or -1. A proof can't follow
-// `compare` through `partition_point`, for the reason given at `fraction.confirm_order`.
+// `compare` through `partition_point`, for the reason given at `fraction.sort_by`.
 fn last_up_to(beats: [Fraction], limit: Fraction) -> Int {
   proved require fraction.are_in_order(beats)
   claim -1 <= result < beats.size

@@ -234,34 +234,15 @@ fn Draft.finish(take self) -> Sheet {
 
   Draft { meters, reel, timecodes, start, locked, end, .. } = self
   var tempos = take @tempos, fermatas = take @fermatas, hits = take @hits, cues = take @cues
-  tempos.sort_with((a, b) => a.beat.compare(b.beat) < 0)
+  fraction.sort_by(edit tempos, tempo => tempo.beat)
+  fraction.sort_by(edit hits, hit => hit.beat)
+  fraction.sort_by(edit cues, cue => cue.beat)
   fermatas.sort_by(fermata => fermata.beat)
-  hits.sort_with((a, b) => a.beat.compare(b.beat) < 0)
-  cues.sort_with((a, b) => a.beat.compare(b.beat) < 0)
-  fraction.confirm_order(tempos.map(tempo => tempo.beat))
-  fraction.confirm_order(hits.map(hit => hit.beat))
-  fraction.confirm_order(cues.map(cue => cue.beat))
 
   if tempos.is_empty() or not tempos[0].beat.is_zero() { fail Error.no_opening_tempo }
-  for i in 1..tempos.size {
-    if tempos[i].beat.compare(tempos[i - 1].beat) == 0 {
-      fail Error.at_line(tempos[i].line, :repeated)
-    }
-  }
-
-  for i in 1..hits.size {
-    invariant every later in 0..min(i, hits.size) {
-      every earlier in 0..later {
-        hits[earlier].beat.value().is_below(hits[later].beat.value())
-      }
-    }
-
-    if hits[i].beat.compare(hits[i - 1].beat) == 0 { fail Error.at_line(hits[i].line, :repeated) }
-  }
-
-  for i in 1..fermatas.size {
-    if fermatas[i].beat == fermatas[i - 1].beat { fail Error.at_line(fermatas[i].line, :repeated) }
-  }
+  check_no_repeats(tempos.map(tempo => (tempo.line, tempo.beat)))
+  check_no_repeats(hits.map(hit => (hit.line, hit.beat)))
+  check_no_repeats(fermatas.map(fermata => (fermata.line, Fraction(fermata.beat))))
 
   Sheet {
     reel,
@@ -274,6 +255,24 @@ fn Draft.finish(take self) -> Sheet {
     cues,
     locked,
     end,
+  }
+}
+
+// Takes lines and their beats, in order of beat, and fails at the later of two with the same one.
+fn check_no_repeats(lines: [(Int, Fraction)]) {
+  proved require lines.sorted((a, b) => a.1.value().is_below(b.1.value()))
+  claim if succeeds {
+    every j in 0..lines.size {
+      every i in 0..j { lines[i].1.value().is_below(lines[j].1.value()) }
+    }
+  }
+
+  for at, (line, beat) in lines {
+    invariant every j in 0..at {
+      every i in 0..j { lines[i].1.value().is_below(lines[j].1.value()) }
+    }
+
+    if at > 0 and beat.compare(lines[at - 1].1) == 0 { fail Error.at_line(line, :repeated) }
   }
 }
 

@@ -161,6 +161,8 @@ expect parse("reel 01:00:00:00\n1 tempo 60\n01:00:09:00 end") fails :at_line(3, 
 expect parse("reel 01:00:00:00\n01:00:09:00 flash") fails :no_opening_tempo
 expect parse("1 tempo 60\n2 hit 4s\n3 hit 8s\n2:1 hit 4s") fails :at_line(4, :repeated)
 expect parse("1 tempo 60\n2:1 fermata 1s\n1 fermata 1s\n2 fermata 1s") fails :at_line(4, :repeated)
+expect parse("1 tempo 60\n2 hit 4s\n2 hit 4s\n1 tempo 60") fails :at_line(4, :repeated)
+expect parse("1 tempo 60\n1 fermata 1s\n1 fermata 1s\n2 hit 4s\n2 hit 4s") fails :at_line(5, _)
 expect parse("") fails :no_opening_tempo
 expect parse("1:2 tempo 60") fails :no_opening_tempo
 
