@@ -300,21 +300,26 @@ fn parse_meter(words: [Str]) -> Meter? {
 // Reads quarter notes a minute, or NOTE=COUNT, and returns whole notes a minute.
 fn parse_tempo(words: [Str]) -> Fraction {
   [word] = words else fail Mistake.bad_tempo
-  (note, count) = if word.cut('=') is (left, some(right)) { (left, right) } else { ("1/4", word) }
-  if is_like_note(count) { fail Mistake.note_for_count }
-  tempo = parse_note(note).times(Fraction.parse(count) else fail Mistake.bad_tempo)
+  (left, right) = if word.cut('=') is (a, some(b)) { (a, b) } else { ("1/4", word) }
+
+  // A word that could be misread is named ahead of one that isn't a number.
+  (some(count), some(note)) = (parse_count(right), parse_note(left)) else fail Mistake.bad_tempo
+  tempo = note.times(count)
   if tempo.is_zero() { fail Mistake.bad_tempo }
   tempo
 }
 
-// Whether it's more likely a note or a meter, as in `3/8=1/4` or `6/8`, than a count a minute.
-fn is_like_note(word: Str) -> Bool {
-  word.has('/') and Fraction.parse(word) is some(number) and number.compare(Fraction(10)) < 0
+// Returns a count a minute. A small one with a slash is more likely a note or a meter, as in
+// `3/8=1/4` or `6/8`.
+fn parse_count(word: Str) -> Fraction? {
+  count = try Fraction.parse(word)
+  if word.has('/') and count.compare(Fraction(10)) < 0 { fail Mistake.note_for_count }
+  count
 }
 
 // Returns a note's length in whole notes. A plain 4 could be four of those, or a quarter note.
-fn parse_note(word: Str) -> Fraction {
-  note = Fraction.parse(word) else fail Mistake.bad_tempo
+fn parse_note(word: Str) -> Fraction? {
+  note = try Fraction.parse(word)
   if not word.has('/') and note.compare(Fraction(2)) >= 0 { fail Mistake.ambiguous_note }
   note
 }

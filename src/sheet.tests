@@ -101,6 +101,8 @@ const mistakes: List<(Text, Mistake)> = [
   ("2 tempo 2.0=60", :ambiguous_note),
   ("2 tempo 8=200", :ambiguous_note),
   ("2 tempo 99999999999999999999=60", :ambiguous_note),
+  ("2 tempo 4=fast", :ambiguous_note),
+  ("2 tempo dotted=3/8", :note_for_count),
   ("2 tempo 0/4", :note_for_count),
   ("2 tempo 4=3/8", :note_for_count),
   ("2 tempo 2/1=19/2", :note_for_count),
