@@ -92,94 +92,98 @@ pub OutOfReach is Shown {
 }
 
 // `side` is -1, 0 or 1 if the cue's exact time is before its frame's, the same or after it.
-data Arrival { landing: Landing, side: Int, flight: Flight, color: Color? }
-  where flight.last == landing.frame and (color is not none or flight.first == flight.last)
+data Arrival { landing: Landing, side: Int }
 
-spec fn Arrival.promise(self) -> Promise { @landing.promise(@flight.last - @flight.first, @color) }
+// A streamer that has no lane yet.
+data Launch { arrival: Arrival, flight: Flight, color: Color }
+  where flight.last == arrival.landing.frame
+
+// A sheet's cues on their frames, by kind.
+data Arrivals { flashes: List<Arrival> = [], launches: List<Launch> = [] }
+
+spec fn Launch.promise(self) -> Promise {
+  @arrival.landing.promise(@flight.last - @flight.first, @color)
+}
+
+// Whether it has just these cues, with each kind in this order.
+spec fn Arrivals.keeps(self, asked: [Promise]) -> Bool {
+  opaque
+  @flashes.map(flash => flash.landing.promise(0, none)) == asked.filter(it => it.color is none)
+    and @launches.map(launch => launch.promise()) == asked.filter(it => it.color is not none)
+}
 
 pub fn Schedule.new(music: Sheet, rate: Rate) -> Schedule {
-  claim if succeeds {
-    result.streamers.size + result.flashes.size == music.cues.size + music.locked.size
-  }
-
   claim if succeeds { result.has_cues_of(music, rate) }
   claim succeeds
     == (tempo_map.is_playable(music, rate.value())
       and every promise in promises(music, rate.value()) { promise.is_in_reach() })
 
-  var arrivals = arrivals_of(music, rate)
-  spec as_written = arrivals
-  arrivals.sort_by(arrival => arrival.order())
-  proof permutation_map(arrivals, as_written, arrival => arrival.promise())
-  spec asked = promises(music, rate.value())
-  spec kept = arrivals.map(arrival => arrival.promise())
-  prove is_permutation(kept, asked)
-  prove is_permutation(kept.filter(it => it.color is none), asked.filter(it => it.color is none))
-  prove is_permutation(
-    kept.filter(it => it.color is not none),
-    asked.filter(it => it.color is not none),
-  )
-  proof splits_by_kind(arrivals)
-  flashes = arrivals.filter(arrival => arrival.color is none).map(flash => flash.landing)
-  Schedule { streamers: with_lanes(arrivals.filter(arrival => arrival.color is not none)), flashes }
+  var cues = Arrivals(music, rate)
+  spec as_written = cues
+  cues.flashes.sort_by(flash => flash.order())
+  cues.launches.sort_by(launch => (launch.flight.first, launch.arrival.order()))
+  proof permutation_map(cues.flashes, as_written.flashes, flash => flash.landing.promise(0, none))
+  proof permutation_map(cues.launches, as_written.launches, launch => launch.promise())
+  Schedule {
+    streamers: with_lanes(cues.launches),
+    flashes: cues.flashes.map(flash => flash.landing),
+  }
 }
 
-proof fn splits_by_kind(arrivals: [Arrival]) {
-  spec kept = arrivals.map(arrival => arrival.promise())
-  spec flashes = arrivals.filter(arrival => arrival.color is none)
-  spec streamers = arrivals.filter(arrival => arrival.color is not none)
-  claim flashes.size + streamers.size == arrivals.size
-  claim flashes.map(flash => flash.landing).map(flash => flash.promise(0, none))
-    == kept.filter(it => it.color is none)
-  claim streamers.map(it => it.promise()) == kept.filter(it => it.color is not none)
-
-  if arrivals.size > 0 { splits_by_kind(arrivals[..arrivals.size - 1]) }
+// Orders cues by their exact arrival, and then by line. Exact times are too large to keep. But only
+// cues on beats can be to one side of their frame, and the sheet has those in order, which a sort
+// keeps.
+fn Arrival.order(self) -> (Int, Int, Int) {
+  (@landing.frame, @side, if @side == 0 { @landing.line } else { 0 })
 }
 
-// Orders cues by when they set off, then by their exact arrival, and then by line. Exact times are
-// too large to keep. But only cues on beats can be to one side of their frame, and the sheet has
-// those in order, which a sort keeps.
-fn Arrival.order(self) -> (Int, Int, Int, Int) {
-  (@flight.first, @flight.last, @side, if @side == 0 { @landing.line } else { 0 })
-}
-
-fn arrivals_of(music: Sheet, rate: Rate) -> List<Arrival> {
+fn Arrivals.new(music: Sheet, rate: Rate) -> Arrivals {
   spec asked = promises(music, rate.value())
   claim succeeds
     == (tempo_map.is_playable(music, rate.value())
       and every promise in asked { promise.is_in_reach() })
-  claim if succeeds { result.map(arrival => arrival.promise()) == asked }
+  claim if succeeds { result.keeps(asked) }
 
-  var head = Playhead(music, rate), arrivals = List<Arrival>()
-  for cue in music.cues {
-    arrivals.push(Arrival(cue.line, cue.place, head.time_of(cue.beat), cue.signal, rate))
+  var head = Playhead(music, rate), cues = Arrivals {}
+  for at, cue in music.cues {
+    invariant cues.keeps(asked[..at])
+    invariant every i in 0..at { asked[i].is_in_reach() }
+
+    cues.add(cue.line, cue.place, head.time_of(cue.beat), cue.signal, rate)
   }
 
   ruler = film_time.ruler_of(music, rate)
-  for cue in music.locked {
+  for at, cue in music.locked {
+    invariant cues.keeps(asked[..music.cues.size + at])
+    invariant every i in 0..music.cues.size + at { asked[i].is_in_reach() }
+
     time = film_time.time_in(:at(cue.label), ruler, rate)
-    arrivals.push(Arrival(cue.line, none, time, cue.signal, rate))
+    spec done = music.cues.size + at
+    prove asked[done] == promise_of(cue.line, none, time.value(), cue.signal, rate.value())
+    prove asked[..done + 1] == asked[..done] + [asked[done]]
+    cues.add(cue.line, none, time, cue.signal, rate)
   }
 
-  arrivals
+  cues
 }
 
-fn Arrival.new(line: Int, place: Text?, time: Fraction, signal: Signal, rate: Rate) -> Arrival {
+fn Arrivals.add(edit self, line: Int, place: Text?, time: Fraction, signal: Signal, rate: Rate) {
   spec asked = promise_of(line, place, time.value(), signal, rate.value())
   claim succeeds == asked.is_in_reach()
-  claim if succeeds { result.promise() == asked }
-
-  frame = as_frame(time.nearest(), line)
-  flash = Arrival {
-    landing: Landing { line, place, frame },
-    side: time.compare(Fraction(frame)),
-    flight: Flight { first: frame, last: frame },
-    color: none,
+  claim every earlier: List<Promise> {
+    if succeeds and (old self).keeps(earlier) { @keeps(earlier + [asked]) }
   }
 
-  :streamer(span, color) = signal else return flash
-  length = as_frame(film_time.frames_in(span, rate).nearest(), line)
-  Arrival { ..flash, flight: Flight { first: frame - length, last: frame }, color }
+  frame = as_frame(time.nearest(), line)
+  arrival = Arrival { landing: Landing { line, place, frame }, side: time.compare(Fraction(frame)) }
+  match signal {
+    :flash => @flashes.push(arrival)
+    :streamer(span, color) => {
+      length = as_frame(film_time.frames_in(span, rate).nearest(), line)
+      flight = Flight { first: frame - length, last: frame }
+      @launches.push(Launch { arrival, flight, color })
+    }
+  }
 }
 
 fn as_frame(number: Int?, line: Int) -> Frame {
@@ -187,20 +191,20 @@ fn as_frame(number: Int?, line: Int) -> Frame {
   fail OutOfReach { line }
 }
 
-fn with_lanes(launches: [Arrival]) -> List<Streamer> {
+fn with_lanes(launches: [Launch]) -> List<Streamer> {
   proved require launches.sorted((a, b) => a.flight.first < b.flight.first)
   claim result.size == launches.size
   claim have_own_lanes(result)
   claim result.map(it => it.promise()) == launches.map(launch => launch.promise())
   claim every i, launch in launches {
-    result[i].landing == launch.landing
+    result[i].landing == launch.arrival.landing
       and result[i].flight == launch.flight
       and result[i].color == launch.color
   }
 
   assigned = lanes.assign(launches.map(launch => launch.flight))
   List.filled_by(launches.size, i => {
-    Arrival { landing, flight, color: some(color), .. } = launches[i] else panic("it's a streamer")
-    Streamer { landing, flight, color, lane: assigned[i] }
+    Launch { arrival, flight, color } = launches[i]
+    Streamer { landing: arrival.landing, flight, color, lane: assigned[i] }
   })
 }
