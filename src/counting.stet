@@ -50,14 +50,14 @@ fn count_from(frame: Size, edit head: Playhead, bars: Meters, end: Fraction?) ->
   reached = head.beats_reached(frame)
   if end is some(stop) and stop.compare(reached) < 0 { return (none, never_again) }
   proof fraction.compare_with_whole(reached, meters.last_bar)
-  landed = reached.ceiling() else return (none, never_again)
+  landed = reached.ceiling_int() else return (none, never_again)
   proof fraction.compare_with_whole(reached, max(landed - 1, 0))
   proof fraction.compare_with_whole(reached, landed)
-  count = if landed == 0 { none } else { bars.count(landed - 1) }
+  count = if landed == 0 { none } else { bars.count_of_int(landed - 1) }
 
   var next = Fraction(landed)
   if end is some(stop) and stop.compare(next) < 0 { next = stop }
-  until = head.time_of(next).nearest() else never_again
+  until = head.time_of(next).nearest_int() else never_again
   proof tempo_map.frames_keep_order(head.map, next.value(), whole(landed))
   proof tempo_map.frames_keep_order(head.map, next.value(), (end else next).value())
   prove every later in frame..until { landed == 0 or is_on_beat(later, landed - 1, head.map) }

@@ -156,9 +156,13 @@ pub fn Fraction.over(self, other: Fraction) -> Fraction {
   Fraction { top: @top.mul(mine), bottom: other.top.mul(theirs) }
 }
 
-// Returns the nearest whole number, or the greater of two that are as near. It's none if that
-// doesn't fit in an Int.
-pub fn Fraction.nearest(self) -> Int? {
+// Returns the nearest whole number, or the greater of two that are as near.
+pub fn Fraction.nearest_nat(self) -> Nat {
+  divide(@top.add(@top).add(@bottom), @bottom.add(@bottom)).quotient
+}
+
+// As `nearest_nat`, but it's none if the result doesn't fit in an Int.
+pub fn Fraction.nearest_int(self) -> Int? {
   claim if result is some(whole) {
     -@denominator() < 2 * (whole * @denominator() - @numerator()) <= @denominator()
   }
@@ -171,21 +175,18 @@ pub fn Fraction.nearest(self) -> Int? {
   }
 
   proof ratio.rounding_rule(@numerator(), @denominator())
-  whole_part(@top.add(@top).add(@bottom), @bottom.add(@bottom))
+  Int.of(try @nearest_nat().to_u64())
 }
 
-// As `nearest`, for a number of any size.
-pub fn Fraction.round(self) -> Nat { @plus(Fraction(1, 2)).floor() }
-
 // Rounds down.
-pub fn Fraction.floor(self) -> Nat {
+pub fn Fraction.floor_nat(self) -> Nat {
   claim 0 <= @numerator() - result.value() * @denominator() < @denominator()
 
   divide(@top, @bottom).quotient
 }
 
 // Rounds up. It's none if the result doesn't fit in an Int.
-pub fn Fraction.ceiling(self) -> Int? {
+pub fn Fraction.ceiling_int(self) -> Int? {
   claim if result is some(whole) { 0 <= whole * @denominator() - @numerator() < @denominator() }
   claim (result is none) == (@numerator() > Int.max_value() * @denominator())
 

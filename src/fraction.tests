@@ -15,12 +15,12 @@ test "anything else isn't a number" {
 }
 
 test "a half rounds up" {
-  expect Fraction(1, 2).nearest() == 1
-  expect Fraction(5, 2).nearest() == 3
-  expect Fraction(2499, 1000).nearest() == 2
-  expect Fraction(2).ceiling() == 2
-  expect Fraction(2001, 1000).ceiling() == 3
-  expect Fraction(Int.max_value()).plus(Fraction(1, 2)).nearest() is none
+  expect Fraction(1, 2).nearest_int() == 1
+  expect Fraction(5, 2).nearest_int() == 3
+  expect Fraction(2499, 1000).nearest_int() == 2
+  expect Fraction(2).ceiling_int() == 2
+  expect Fraction(2001, 1000).ceiling_int() == 3
+  expect Fraction(Int.max_value()).plus(Fraction(1, 2)).nearest_int() is none
 }
 
 test "a long sum loses nothing" {

@@ -67,7 +67,7 @@ pub fn Meters.run_of(self, bar: Bar) -> Run {
 pub fn Run.beats_before(self, bar: Bar) -> Int { @first_beat + (bar - @first_bar) * @meter.beats }
 
 // Returns the bar and beat that a conductor would call this beat, or none past the last bar.
-pub fn Meters.count(self, beat: Int) -> Count? {
+pub fn Meters.count_of_int(self, beat: Int) -> Count? {
   require beat >= 0
   claim if result is some(count) { @names(count, beat) } else { beat >= last_bar }
 
@@ -78,10 +78,10 @@ pub fn Meters.count(self, beat: Int) -> Count? {
   Count { bar: run.first_bar + bars, beat: beats + 1 }
 }
 
-// Returns a beat's bar, and how many beats into it that is. Unlike `count`, it has no last bar.
-pub fn Meters.locate(self, beat: Nat) -> (Nat, Int) {
+// As `count_of_int`, for a beat of any size, so it has no last bar. Returns the bar and the beat.
+pub fn Meters.count_of_nat(self, beat: Nat) -> (Nat, Int) {
   run = @runs[@runs.partition_point(it => Nat.from_u64(u64(it.first_beat)).compare(beat) <= 0) - 1]
   in_run = beat.checked_sub(Nat.from_u64(u64(run.first_beat))) else panic("the run has begun")
   (bars, beats) = fraction.split(in_run, run.meter.beats)
-  (bars.add(Nat.from_u64(u64(run.first_bar))), beats)
+  (bars.add(Nat.from_u64(u64(run.first_bar))), beats + 1)
 }

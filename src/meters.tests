@@ -12,8 +12,8 @@ test "it counts as a conductor would, a beat at a time" (written: List<(EarlyBar
     expect meters.run_of(bar).meter == meter
     expect meters.run_of(bar).beats_before(bar) == beats_so_far
     for beat in 1..=meter.beats {
-      expect meters.count(beats_so_far) == Count { bar, beat }
-      expect meters.locate(Nat.from_u64(u64(beats_so_far))) == (Nat.from_u64(u64(bar)), beat - 1)
+      expect meters.count_of_int(beats_so_far) == Count { bar, beat }
+      expect meters.count_of_nat(Nat.from_u64(u64(beats_so_far))) == (Nat.from_u64(u64(bar)), beat)
       beats_so_far += 1
     }
   }
@@ -21,7 +21,7 @@ test "it counts as a conductor would, a beat at a time" (written: List<(EarlyBar
 
 test "counting stops after the last bar" {
   meters = Meters(Map())
-  expect meters.count(4 * last_bar - 1) == Count { bar: last_bar, beat: 4 }
-  expect meters.count(4 * last_bar) is none
-  expect meters.count(Int.max_value()) is none
+  expect meters.count_of_int(4 * last_bar - 1) == Count { bar: last_bar, beat: 4 }
+  expect meters.count_of_int(4 * last_bar) is none
+  expect meters.count_of_int(Int.max_value()) is none
 }

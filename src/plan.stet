@@ -61,8 +61,8 @@ fn cue_row(cue: Landing, what: Str) -> Row {
 }
 
 fn fermata_row(edit head: Playhead, fermata: Fermata) -> Row {
-  frame = head.time_of(Fraction(fermata.beat)).round()
-  until = head.time_of(Fraction(fermata.beat + 1)).round()
+  frame = head.time_of(Fraction(fermata.beat)).nearest_nat()
+  until = head.time_of(Fraction(fermata.beat + 1)).nearest_nat()
   what = "fermata until frame {until.decimal()}"
   Row { frame, line: fermata.line, place: fermata.place, what }
 }
@@ -70,15 +70,15 @@ fn fermata_row(edit head: Playhead, fermata: Fermata) -> Row {
 // Gives the tempo that's played from this beat on, in quarter notes a minute.
 fn tempo_row(edit head: Playhead, line: Int, place: Str, beat: Fraction, title: Str) -> Row {
   quarters = head.tempo_at(beat).times(Fraction(4))
-  (whole, thousandths) = fraction.split(quarters.times(Fraction(1000)).round(), 1000)
+  (whole, thousandths) = fraction.split(quarters.times(Fraction(1000)).nearest_nat(), 1000)
   what = "{title} {whole.decimal()}.{thousandths.zero_pad(3)}"
-  Row { frame: head.time_of(beat).round(), line, place: copy place, what }
+  Row { frame: head.time_of(beat).nearest_nat(), line, place: copy place, what }
 }
 
 // Returns BAR:BEAT, with the beat rounded down to two decimals, or "-" before the music starts.
 fn place_of(beat: Fraction?, meters: Meters) -> Text {
   beats = beat else return "-"
-  (whole, hundredths) = fraction.split(beats.times(Fraction(100)).floor(), 100)
-  (bar, beats_in) = meters.locate(whole)
-  "{bar.decimal()}:{beats_in + 1}.{hundredths.zero_pad(2)}"
+  (whole, hundredths) = fraction.split(beats.times(Fraction(100)).floor_nat(), 100)
+  (bar, in_bar) = meters.count_of_nat(whole)
+  "{bar.decimal()}:{in_bar}.{hundredths.zero_pad(2)}"
 }

@@ -2,7 +2,7 @@ const film = Fraction(24_000, 1001)
 
 fn playhead_for(text: Str, rate: Rate) -> Playhead { Playhead(sheet.parse(text), rate) }
 
-fn Playhead.frame_of(edit self, beat: Fraction) -> Int? { @time_of(beat).nearest() }
+fn Playhead.frame_of(edit self, beat: Fraction) -> Int? { @time_of(beat).nearest_int() }
 
 test "120 beats a minute at 23.976 frames a second" {
   var playhead = playhead_for("1 tempo 120", film)

@@ -9,11 +9,11 @@ import ./sheet { Color, Sheet, Signal }
 import ./tempo_map
 
 // Years of film, and small enough to multiply by a position in the picture.
-pub type Frame = Int where 0 <= it < 1 << 32
+pub type FrameNumber = Int where 0 <= it < 1 << 32
 
 // The line and place that a cue was written at, and the frame nearest its beat. A cue that's locked
 // to picture has no place.
-pub data Landing { line: Int, place: Text?, frame: Frame }
+pub data Landing { line: Int, place: Text?, frame: FrameNumber }
 
 // A streamer that would set off before the reel begins has a negative `flight.first`.
 pub data Streamer { landing: Landing, flight: Flight, color: Color, lane: Lane }
@@ -174,20 +174,20 @@ fn Arrivals.add(edit self, line: Int, place: Text?, time: Fraction, signal: Sign
     if succeeds and (old self).keeps(earlier) { @keeps(earlier + [asked]) }
   }
 
-  frame = as_frame(time.nearest(), line)
+  frame = as_frame(time.nearest_int(), line)
   arrival = Arrival { landing: Landing { line, place, frame }, side: time.compare(Fraction(frame)) }
   match signal {
     :flash => @flashes.push(arrival)
     :streamer(span, color) => {
-      length = as_frame(film_time.frames_in(span, rate).nearest(), line)
+      length = as_frame(film_time.frames_in(span, rate).nearest_int(), line)
       flight = Flight { first: frame - length, last: frame }
       @launches.push(Launch { arrival, flight, color })
     }
   }
 }
 
-fn as_frame(number: Int?, line: Int) -> Frame {
-  if number is some(found) and Frame.of(found) is some(frame) { return frame }
+fn as_frame(number: Int?, line: Int) -> FrameNumber {
+  if number is some(found) and FrameNumber.of(found) is some(frame) { return frame }
   fail OutOfReach { line }
 }
 

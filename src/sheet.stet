@@ -206,7 +206,7 @@ fn Draft.beat_at(self, place: Str) -> Fraction {
 }
 
 fn as_whole_beat(beat: Fraction) -> Size? {
-  whole = beat.ceiling() else panic("bars and meters have limits")
+  whole = beat.ceiling_int() else panic("bars and meters have limits")
   if beat.compare(Fraction(whole)) == 0 { Size(whole) } else { none }
 }
 

@@ -62,7 +62,7 @@ fn Ruler.new(first: Timecode, rate: Fraction) -> Ruler {
     result.first == first and result.per_second == rate.value().nearest()
   }
 
-  count = rate.nearest() else fail Mistake.unfit_rate
+  count = rate.nearest_int() else fail Mistake.unfit_rate
   per_second = PerSecond.of(count) else fail Mistake.unfit_rate
   if first.is_drop and per_second is not 30 | 60 { fail Mistake.unfit_for_drop }
   check_exists(first, per_second)
