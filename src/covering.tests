@@ -1,6 +1,6 @@
 import random
 import ./font
-import ./marks { Bar, Disc, Label, Opacity }
+import ./marks { Disc, Label, Opacity, Stripe }
 import ./picture { Sampling }
 import ./sheet { Color }
 
@@ -8,15 +8,15 @@ type Small = Int where 1 <= it <= 24
 type Near = Int where -2000 <= it <= 7000  // In parts of a pixel, on the picture or just off it.
 
 type Drawn =
-  | bar(left: Near, width: Small, top: Small, height: Small)
+  | stripe(left: Near, width: Small, top: Small, height: Small)
   | disc(x: Near, y: Near, radius: Small, opacity: Opacity)
   | label(left: Small, top: Small, cell: Small, number: u8)
 
 fn Drawn.mark(self, shape: Shape, color: Color) -> Mark? {
   match self {
-    :bar(left, width, top, height) => {
-      bar = Bar { left: i32(left), right: i32(left + 100 * width), rim: 256 }
-      bar.mark(shape, top - 1, top + height, color)
+    :stripe(left, width, top, height) => {
+      stripe = Stripe { left: i32(left), right: i32(left + 100 * width), rim: 256 }
+      stripe.mark(shape, top - 1, top + height, color)
     }
     :disc(x, y, radius, opacity) => {
       disc = Disc {
@@ -67,10 +67,10 @@ const small_shape = Shape { width: 9, height: 5, sampling: :yuv420 }
 
 fn covered_noise() -> (Frame, List<u8>) {
   var frame = noise(small_shape)
-  bars = [Drawn.bar(300, 4, 1, 4), Drawn.bar(700, 4, 2, 1)].filter_map(
-    bar => bar.mark(small_shape, :red)
+  stripes = [Drawn.stripe(300, 4, 1, 4), Drawn.stripe(700, 4, 2, 1)].filter_map(
+    stripe => stripe.mark(small_shape, :red)
   )
-  record = cover(edit frame, small_shape, bars)
+  record = cover(edit frame, small_shape, stripes)
   (frame, record)
 }
 

@@ -1,4 +1,5 @@
-// The shapes that are drawn on a frame: bars, discs and labels.
+// The shapes that are drawn on a frame: a streamer's stripe, a flash's disc and the counter's
+// label.
 //
 // A mark is painted a row at a time, and is handed only the samples in its area. So it can't change
 // any that weren't saved first.
@@ -6,15 +7,15 @@ import ./font { Glyph }
 import ./picture { Area, Channel, Plane, Shape }
 import ./sheet { Color }
 
-// A bar's position is measured in these parts of a pixel, and an opacity in parts of the whole.
+// A stripe's position is measured in these parts of a pixel, and an opacity in parts of the whole.
 pub const parts = 256
 
 pub type Opacity = u16 where it <= parts
 pub type Position = i32 where -(1 << 25) <= it <= 1 << 25
 
-// Bars and discs have a black rim, so that they show on a picture of their own color.
-pub type Figure = bar(Bar) | disc(Disc) | label(Label)
-pub data Bar { left: Position, right: Position, rim: Position }
+// Stripes and discs have a black rim, so that they show on a picture of their own color.
+pub type Figure = stripe(Stripe) | disc(Disc) | label(Label)
+pub data Stripe { left: Position, right: Position, rim: Position }
 pub data Disc { x: F32, y: F32, radius: F32, rim: F32, pixel_aspect: F32, opacity: Opacity }
 
 // Characters on a black plate, with a cell between them and around them. `cell` is in pixels.
@@ -44,9 +45,9 @@ fn black(channel: Channel) -> u8 {
   if channel is :luma { 16 } else { 128 }
 }
 
-pub fn Bar.mark(self, shape: Shape, top: Int, bottom: Int, color: Color) -> Mark? {
+pub fn Stripe.mark(self, shape: Shape, top: Int, bottom: Int, color: Color) -> Mark? {
   (left, right) = (Int(@left - @rim).floor_div(parts), Int(@right + @rim).ceil_div(parts))
-  Mark { area: try shape.clip(left, top, right, bottom), figure: :bar(self), color }
+  Mark { area: try shape.clip(left, top, right, bottom), figure: :stripe(self), color }
 }
 
 pub fn Disc.mark(self, shape: Shape, color: Color) -> Mark? {
@@ -76,7 +77,7 @@ pub fn Label.mark(self, shape: Shape, color: Color) -> Mark? {
 pub fn Mark.paint(self, plane: Plane, first: u16, y: Int, edit row: [u8]) {
   pen = Pen { ink: level(@color, plane.channel), black: black(plane.channel) }
   match @figure {
-    :bar(bar) => bar.paint(pen, plane, first, edit row)
+    :stripe(stripe) => stripe.paint(pen, plane, first, edit row)
     :disc(disc) => disc.paint(pen, plane, first, y, edit row)
     :label(label) => label.paint(pen, plane, first, y, edit row)
   }
@@ -94,7 +95,7 @@ inline fn Pen.blend(self, sample: u8, ink: Opacity, rim: Opacity) -> u8 {
 }
 
 // A sample that an edge crosses is covered in proportion, which is what makes the motion smooth.
-fn Bar.paint(self, pen: Pen, plane: Plane, first: u16, edit row: [u8]) {
+fn Stripe.paint(self, pen: Pen, plane: Plane, first: u16, edit row: [u8]) {
   step = parts << plane.x_shift
   for i, edit sample in row {
     from = (first + i) * step

@@ -23,14 +23,15 @@ table shade(sample: u8) -> Str {
   else => "+"
 }
 
-test "a bar on whole pixels is sharp" {
-  mark = Bar { left: 4 * parts, right: 6 * parts, rim: parts }.mark(shape, 0, 2, :red)
+test "a stripe on whole pixels is sharp" {
+  mark = Stripe { left: 4 * parts, right: 6 * parts, rim: parts }.mark(shape, 0, 2, :red)
   expect painted(mark) == [[16, 88, 88, 16], [16, 88, 88, 16]]
   expect painted(mark, :red) == [[114, 223, 114]]
 }
 
-test "a bar between pixels is shared between them" {
-  mark = Bar { left: 4 * parts + 64, right: 6 * parts + 64, rim: parts }.mark(shape, 0, 1, :white)
+test "a stripe between pixels is shared between them" {
+  mark =
+    Stripe { left: 4 * parts + 64, right: 6 * parts + 64, rim: parts }.mark(shape, 0, 1, :white)
   expect painted(mark) == [[37, 180, 235, 71, 79]]
 }
 

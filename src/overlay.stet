@@ -67,7 +67,7 @@ pub fn Overlay.next(edit self) -> List<Mark> {
 
   // Every streamer that's in flight is drawn, in its lane.
   claim shows_just(result, in_flight(@cues.streamers, old @frame), old @frame, @format.shape)
-  claim bars_share_no_row(result)
+  claim stripes_share_no_row(result)
 
   // There's a solid disc on just the frames that have a flash.
   claim result.any(mark => is_solid_disc(mark))
@@ -89,7 +89,7 @@ pub fn Overlay.next(edit self) -> List<Mark> {
     found.push(sizing.streamer_mark(streamer, @frame, @format.shape))
   }
 
-  proof lanes_keep_bars_apart(found, @cues.streamers, @frame, @format.shape)
+  proof lanes_keep_stripes_apart(found, @cues.streamers, @frame, @format.shape)
   @advance()
   found
 }
@@ -163,24 +163,26 @@ spec fn in_flight(streamers: [Streamer], frame: Int) -> [Streamer] {
   streamers.filter(streamer => streamer.flight.first <= frame <= streamer.flight.last)
 }
 
-// Whether the marks end with a bar for each of these streamers, and have no other bar.
+// Whether the marks end with a stripe for each of these streamers, and have no other stripe.
 spec fn shows_just(found: [Mark], streamers: [Streamer], frame: Int, shape: Shape) -> Bool {
-  first_bar = found.size - streamers.size
-  first_bar >= 0 and every i, mark in found {
-    if i < first_bar {
-      mark.figure is not :bar(_)
+  first_stripe = found.size - streamers.size
+  first_stripe >= 0 and every i, mark in found {
+    if i < first_stripe {
+      mark.figure is not :stripe(_)
     } else {
-      sizing.shows(mark, streamers[i - first_bar], frame, shape)
+      sizing.shows(mark, streamers[i - first_stripe], frame, shape)
     }
   }
 }
 
 spec fn is_solid_disc(mark: Mark) -> Bool { mark.figure is :disc(disc) and disc.opacity == parts }
 
-spec fn bars_share_no_row(found: [Mark]) -> Bool {
+spec fn stripes_share_no_row(found: [Mark]) -> Bool {
   every j, later in found {
     every earlier in found[..j] {
-      if earlier.figure is :bar(_) and later.figure is :bar(_) { are_on_other_rows(earlier, later) }
+      if earlier.figure is :stripe(_) and later.figure is :stripe(_) {
+        are_on_other_rows(earlier, later)
+      }
     }
   }
 }
@@ -189,31 +191,31 @@ spec fn are_on_other_rows(a: Mark, b: Mark) -> Bool {
   a.area.bottom <= b.area.top or b.area.bottom <= a.area.top
 }
 
-proof fn lanes_keep_bars_apart(found: [Mark], streamers: [Streamer], frame: Int, shape: Shape) {
+proof fn lanes_keep_stripes_apart(found: [Mark], streamers: [Streamer], frame: Int, shape: Shape) {
   spec flying = in_flight(streamers, frame)
 
   require schedule.have_own_lanes(streamers), shows_just(found, flying, frame, shape)
 
-  claim bars_share_no_row(found)
+  claim stripes_share_no_row(found)
 
   // These all overlap on this frame, so each has a lane of its own.
   prove schedule.have_own_lanes(flying)
-  first_bar = found.size - flying.size
-  prove every j in first_bar..found.size {
-    every i in first_bar..j { are_on_other_rows(found[i], found[j]) }
+  first_stripe = found.size - flying.size
+  prove every j in first_stripe..found.size {
+    every i in first_stripe..j { are_on_other_rows(found[i], found[j]) }
   } by {
-    two_bars_are_apart(
+    two_stripes_are_apart(
       found[i],
-      flying[i - first_bar],
+      flying[i - first_stripe],
       found[j],
-      flying[j - first_bar],
+      flying[j - first_stripe],
       frame,
       shape,
     )
   }
 }
 
-proof fn two_bars_are_apart(
+proof fn two_stripes_are_apart(
   a: Mark,
   of_a: Streamer,
   b: Mark,

@@ -20,9 +20,9 @@ fn watch<T: Owned>(text: Str, frames: Size, look: fn(Mark) -> T?) -> List<List<T
   seen
 }
 
-fn bar_in(mark: Mark) -> (Int, Int, Int)? {
-  :bar(bar) = mark.figure else return none
-  (Int(bar.right), Int(mark.area.top), Int(mark.area.bottom))
+fn stripe_in(mark: Mark) -> (Int, Int, Int)? {
+  :stripe(stripe) = mark.figure else return none
+  (Int(stripe.right), Int(mark.area.top), Int(mark.area.bottom))
 }
 
 fn opacity_in(mark: Mark) -> Int? {
@@ -35,23 +35,23 @@ fn count_in(mark: Mark) -> Text? {
 }
 
 test "a streamer crosses in equal steps, and is gone after its beat" {
-  expect watch("1:2 streamer 3f", 6, mark => bar_in(mark))
+  expect watch("1:2 streamer 3f", 6, mark => stripe_in(mark))
     == [[], [(512, 0, 8)], [(20_821, 0, 8)], [(41_130, 0, 8)], [(240 * parts, 0, 8)], []]
 }
 
 test "a streamer that set off before the reel is already on its way" {
-  expect watch("1:1.25 streamer 2f", 3, mark => bar_in(mark))
+  expect watch("1:1.25 streamer 2f", 3, mark => stripe_in(mark))
     == [[(30_976, 0, 8)], [(240 * parts, 0, 8)], []]
 }
 
 test "a streamer isn't early at the edge of a picture two pixels wide" {
   var overlay = overlay_for("1:1.5 streamer 2f", Shape { width: 2, height: 2, sampling: :gray })
-  expect List.filled_by(3, _ => overlay.next().filter_map(mark => bar_in(mark)))
+  expect List.filled_by(3, _ => overlay.next().filter_map(mark => stripe_in(mark)))
     == [[(256, 0, 2)], [(384, 0, 2)], [(2 * parts, 0, 2)]]
 }
 
 test "streamers that land together are both seen" {
-  expect watch("1 streamer 0f\n1 streamer", 1, mark => bar_in(mark))
+  expect watch("1 streamer 0f\n1 streamer", 1, mark => stripe_in(mark))
     == [[(240 * parts, 0, 4), (240 * parts, 4, 8)]]
 }
 
@@ -74,8 +74,8 @@ test "the counter keeps up with beats that are quicker than frames, and may end 
 
 test "a cue after the last frame is refused" {
   text = each("1:2 streamer", "1:2 flash")
-  _ = watch(text, 5, mark => bar_in(mark))
-  expect watch(text, 4, mark => bar_in(mark)) fails Undrawable.past_the_end(
+  _ = watch(text, 5, mark => stripe_in(mark))
+  expect watch(text, 4, mark => stripe_in(mark)) fails Undrawable.past_the_end(
     Landing { line: 2, .. },
     4,
   )
@@ -120,7 +120,7 @@ test "the counter shows bars and beats past nine" {
 
 test "locked cues are drawn before the music starts" {
   text = "reel 01:00:00:00\nstart 9s\n01:00:00:02 streamer 1f\n01:00:00:03 flash\n01:00:00:00 flash"
-  expect watch(text, 4, mark => bar_in(mark)) == [[], [(512, 0, 8)], [(240 * parts, 0, 8)], []]
+  expect watch(text, 4, mark => stripe_in(mark)) == [[], [(512, 0, 8)], [(240 * parts, 0, 8)], []]
   expect watch(text, 4, mark => opacity_in(mark)) == [[256], [128], [51], [256]]
 }
 

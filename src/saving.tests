@@ -106,15 +106,15 @@ test "neither a flash nor the counter hides a streamer" {
   expect screen_at(0, cues, :full).column(x).all(seen => seen == "red")
 }
 
-// A rim is 1/640 of the picture's width, rounded down, and at least a pixel. At these widths, a bar
-// that's halfway across lies on whole pixels.
-table Snow  | width: Int | height: Int | bar: Int | rim: Int {
-  small     | 96         | 48          | 2        | 1
-  proxy     | 320        | 180         | 2        | 1
-  almost_hd | 1278       | 96          | 10       | 1
-  hd        | 1280       | 720         | 10       | 2
-  full_hd   | 1920       | 1080        | 16       | 3
-  scope     | 1920       | 804         | 16       | 3
+// A rim is 1/640 of the picture's width, rounded down, and at least a pixel. At these widths, a
+// stripe that's halfway across lies on whole pixels.
+table Snow  | width: Int | height: Int | stripe: Int | rim: Int {
+  small     | 96         | 48          | 2           | 1
+  proxy     | 320        | 180         | 2           | 1
+  almost_hd | 1278       | 96          | 10          | 1
+  hd        | 1280       | 720         | 10          | 2
+  full_hd   | 1920       | 1080        | 16          | 3
+  scope     | 1920       | 804         | 16          | 3
 }
 
 const white: u8 = 235
@@ -132,12 +132,12 @@ fn Snow.burned_with(self, cue: Str) -> List<List<u8>> {
   film[header.size..].chunks(frame.size).map(burned => copy burned["FRAME\n".size..])
 }
 
-test "a white bar shows on a white picture, by a black rim on each side" {
+test "a white stripe shows on a white picture, by a black rim on each side" {
   snow = each(Snow.all)
   seen = snow.burned_with("1:2 streamer 2f")
   for frame in 0..3 {
-    left = (snow.width - snow.bar) * frame / 2
-    right = left + snow.bar
+    left = (snow.width - snow.stripe) * frame / 2
+    right = left + snow.stripe
     expected = List.filled_by(snow.width, x => {
       if left - snow.rim <= x < left or right <= x < right + snow.rim { black } else { white }
     })

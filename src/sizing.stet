@@ -1,7 +1,7 @@
 // Decides where in the picture a streamer, a flash or the counter goes, and how large it is.
 import ./font
 import ./lanes { Flight }
-import ./marks { Bar, Disc, Label, Mark, Opacity, parts }
+import ./marks { Disc, Label, Mark, Opacity, Stripe, parts }
 import ./meters { Count }
 import ./picture { Shape, Side }
 import ./reel { Format }
@@ -13,9 +13,9 @@ pub fn streamer_mark(streamer: Streamer, frame: Int, shape: Shape) -> Mark {
 
   thickness = min(max(shape.width / 120, 2), max(shape.width - 1, 1)) * parts
   left = progress(streamer.flight, frame, shape.width * parts - thickness)
-  bar = Bar { left: i32(left), right: i32(left + thickness), rim: i32(rim(shape) * parts) }
+  stripe = Stripe { left: i32(left), right: i32(left + thickness), rim: i32(rim(shape) * parts) }
   (top, bottom) = streamer.lane.rows(u16(shape.height))
-  bar.mark(shape, top, bottom, streamer.color) else panic("a bar is always in the picture")
+  stripe.mark(shape, top, bottom, streamer.color) else panic("a stripe is always in the picture")
 }
 
 // Returns how far a streamer has come on this frame, out of `distance`. It moves at a steady speed,
@@ -70,14 +70,14 @@ fn rim(shape: Shape) -> Int { max(shape.width / 640, 1) }
 // picture that's one pixel wide has nowhere else to put it.
 pub spec fn shows(mark: Mark, streamer: Streamer, frame: Int, shape: Shape) -> Bool {
   opaque
-  :bar(bar) = mark.figure else return false
+  :stripe(stripe) = mark.figure else return false
   (flight, edge) = (streamer.flight, shape.width * parts)
-  (distance, frames) = (edge - (bar.right - bar.left), flight.last - flight.first)
+  (distance, frames) = (edge - (stripe.right - stripe.left), flight.last - flight.first)
   mark.color == streamer.color
     and streamer.lane.count <= lanes.most_lanes(u16(shape.height))
     and (Int(mark.area.top), Int(mark.area.bottom)) == streamer.lane.rows(u16(shape.height))
-    and mark.area.left * parts <= bar.left
-    and bar.left + parts <= bar.right <= mark.area.right * parts
-    and (frames == 0 or 0 <= distance * (frame - flight.first) - bar.left * frames < frames)
-    and (bar.right == edge) == (frame == streamer.landing.frame or shape.width == 1)
+    and mark.area.left * parts <= stripe.left
+    and stripe.left + parts <= stripe.right <= mark.area.right * parts
+    and (frames == 0 or 0 <= distance * (frame - flight.first) - stripe.left * frames < frames)
+    and (stripe.right == edge) == (frame == streamer.landing.frame or shape.width == 1)
 }

@@ -21,7 +21,7 @@ test "a reel with no frames" with scenarios {
   })
 }
 
-test "a bar has its rim on a picture 16 pixels wide" with scenarios {
+test "a stripe has its rim on a picture 16 pixels wide" with scenarios {
   start = "YUV4MPEG2 W16 H2 F24:1 Cmono\n"
   frame = "FRAME\n" + "~".repeat(32)
   with_tool(() => {
