@@ -158,6 +158,8 @@ pub fn Fraction.over(self, other: Fraction) -> Fraction {
 
 // Returns the nearest whole number, or the greater of two that are as near.
 pub fn Fraction.nearest_nat(self) -> Nat {
+  claim -@denominator() < 2 * (result.value() * @denominator() - @numerator()) <= @denominator()
+
   divide(@top.add(@top).add(@bottom), @bottom.add(@bottom)).quotient
 }
 
