@@ -1,22 +1,65 @@
 # streamers
 
-Burns a conductor's streamers, flashes and bar counts into film, from a tempo map. Beats become
-frames by exact fractions, so nothing drifts at rates such as 24000/1001. The covered pixels are
-saved, so you can redraw a revised cue, or take the overlays off, without the original footage.
+When musicians record a film's score, the conductor watches the picture and has to reach certain beats
+just as something happens in it. A *streamer* gives warning of such a beat. It's a stripe that crosses the
+screen from left to right, and reaches the edge on the beat.
+
+This command draws streamers on film, along with round flashes and a counter of bars and beats. You give
+it the film and a *cue sheet*, a text file that lists the tempos and the beats to mark. Drawing these
+overlays into the frames is called *burning*. It works in exact fractions, so nothing drifts, even at a
+rate such as 24000/1001 frames a second. It also saves the pixels that it covers, so you can redraw a
+revised cue, or take the overlays off, without the original footage.
 
 ## Try it
 
-Build it with `stet build -o streamers`. Film is YUV4MPEG2 (.y4m) with 8-bit samples, in 4:2:0, 4:2:2,
-4:4:4 or mono, and any other is refused. This makes ten gray seconds of it, and burns them:
+Build the program with `stet build -o streamers`. This cue sheet is examples/chase.cues. Most of its lines
+give a bar, or a bar and a beat, and then what happens there:
+
+    # A short chase, for ten seconds of film.
+    start 1s
+
+    1      tempo 132
+    1      streamer 1s green   # the music starts
+    1      flash
+
+    3      streamer 3s red     # the door bursts open
+    3      flash
+    3:2.5  streamer            # and slams
+
+    4      meter 6/8
+    4      tempo 3/8=88
+    5:4    streamer 36f yellow
+    5:4    flash
+    6      end
+
+`./streamers plan examples/chase.cues --rate 24000/1001` prints the frame that each cue lands on.
+Streamers that are on screen together each get a *lane*, which is a share of the picture's height.
+
+    place        frame  cue
+    1               24  green streamer from frame 0, in lane 1 of 1
+    1               24  flash
+    3              111  red streamer from frame 39, in lane 1 of 2
+    3              111  flash
+    3:2.5          128  white streamer from frame 80, in lane 2 of 2
+    5:4            204  yellow streamer from frame 168, in lane 1 of 1
+    5:4            204  flash
+
+The film, or *reel*, has to be YUV4MPEG2 (.y4m) with 8-bit samples, in 4:2:0, 4:2:2, 4:4:4 or mono, and
+any other is refused. These commands make ten gray seconds of it, and burn the cues into them. You can
+then play take1/reel.y4m.
 
     python3 -c 'print("YUV4MPEG2 W640 H360 F24000:1001\n" + ("FRAME\n" + "\x7f" * 345600) * 240, end="")' > raw.y4m
-    ./streamers plan examples/chase.cues --rate 24000/1001    # lists each cue's frame and lane
-    ./streamers burn examples/chase.cues raw.y4m -o take1     # play take1/reel.y4m
+    ./streamers burn examples/chase.cues raw.y4m -o take1
+
+If the tempo changes, `redraw` makes a new take from the old one. `remove` takes the overlays off, and
+`cmp` finds no difference from the original.
 
     sed 's/tempo 132/tempo 138/' examples/chase.cues > revised.cues
     ./streamers redraw revised.cues take1 -o take2
     ./streamers remove take2 -o clean
     cmp clean/reel.y4m raw.y4m
+
+## Using the commands
 
 `-o` names a new folder, and nothing is ever overwritten. A burned folder has `reel.y4m`, and
 `covered`, which is about a hundredth of its size in our HD tests. Keep the two together and
@@ -49,6 +92,11 @@ nickname. Any other decimal, any fraction such as 2997/100, and a reel's own hea
 The exit code is 1 if the cues or the film are refused, and 2 for a wrong command line or a file that
 can't be read or written. An HD reel goes about as fast as the disk can copy it, in 30 MB of memory.
 
+The program may read any file that you can. It needs that because `burn` looks for `covered` beside its
+reel, which is a file that no argument names, and no narrower limit in package.stet can allow just that
+one. It may write only to the output that you name, and to $TMPDIR or /tmp. It can't use the network or
+run other programs.
+
 ## A damaged reel
 
 `remove` and `redraw` fail at the first frame whose picture or saved pixels have changed so that it can't
@@ -80,7 +128,7 @@ second triplet of beat one. A time is in seconds, as `2.5s`, or in frames, as `4
 | `4 tempo 3/8=88` | A tempo in another note, here dotted quarters. `4=120` is refused: write `1/4=120` for quarter notes, or `2/1=30` for breves. |
 | `4 meter 6/8` | The meter from this bar on, where 6/8 has six beats. It's 4/4 to begin with. |
 | `4:3 fermata 3s` | Holds this one beat for that long, in `s` or `f`. Then the music goes on in tempo. It draws nothing, and may be past the reel's end. |
-| `3 streamer 3s red` | A bar that crosses the picture and reaches the right edge at this place. It's 2s and white unless you say. The other colors are green, blue and yellow. |
+| `3 streamer 3s red` | A stripe that crosses the picture and reaches the right edge at this place. It's 2s and white unless you say. The other colors are green, blue and yellow. |
 | `3 flash` | A white disc in the middle of the picture. |
 | `01:00:14:06 flash` | A streamer or a flash that's locked to picture. It lands on that frame whatever the music does, even before it starts. |
 | `9 hit 01:00:26:12` | Fits the tempos so that this place sounds at exactly that time. It draws nothing, and may be past the reel's end. |
@@ -157,7 +205,20 @@ typo, and so are one on the music's very start and two at one place. A hit never
 length, so the factor is the one that fits the other beats into the time that's left. If there are no
 others, the fermatas have to fill the time exactly.
 
-## What's proved
+## How far you can trust it
+
+Some of this program is *proved*, which means that the compiler has shown it to be right for every
+possible input. The rest is *tested*, which means that it was right on all the examples that were tried.
+
+It's proved that each cue gets the frame nearest its beat, however long the music is, and that hits and
+fermatas are timed exactly. It's proved that each streamer in flight has a stripe on the frame, and that
+no two stripes share a row. It's also proved that taking the overlays off a frame gives back every byte.
+
+Reading your cue sheet, printing the plan, painting the shapes, and reading and writing the files are
+only tested. As a safeguard, each restored frame is compared with a checksum of the original, so damage
+is reported to you. The three sections below give the details.
+
+### What's proved
 
 The proofs cover the arithmetic between reading and writing. None rules out a crash or running out of
 memory, and they trust the claims of Stet's libraries. `stet prove --list-claims` has the exact words.
@@ -186,11 +247,11 @@ prints, including the tempos to set the click to.
 **What's on each frame.** These are about which shapes are chosen for a frame. Painting them, on the
 right frame of the film, is only tested.
 
-- A frame has a bar for every streamer in flight, and no other bar. Bars go on top of flashes and the
-  counter.
-- Each bar has its streamer's color and its lane's rows, and no two share a row. Which lane it gets, how
-  many lanes there are, and refusing a sheet that needs too many are only tested.
-- A bar follows a steady speed to within 1/256 of a pixel. It's at the right edge on its cue's frame,
+- A frame has a stripe for every streamer in flight, and no other stripe. Stripes go on top of flashes
+  and the counter.
+- Each stripe has its streamer's color and its lane's rows, and no two share a row. Which lane it gets,
+  how many lanes there are, and refusing a sheet that needs too many are only tested.
+- A stripe follows a steady speed to within 1/256 of a pixel. It's at the right edge on its cue's frame,
   and no earlier, unless the picture is one pixel wide. Its width is only tested.
 - There's a solid disc on just the frames that have a flash. Its size, place and color are only tested.
 - The check for cues past the reel's end passes just when there are none. That a burn makes this check,
@@ -214,39 +275,41 @@ match the CRC-64 that was saved for it, or is reported as lost and left just as 
 `remove --salvage` salvages a frame. Naming the lost frames, writing them and the exit code are only
 tested.
 
-## What's checked on every run
+### What's checked on every run
 
 - Each restored frame has to match the original's CRC-64, or the command fails and names the frame.
   That's what catches a damaged file. With `--salvage`, the frame is named and the command goes on.
 - Tempos, hits and cues are in order once they've been sorted, and each shape is inside the picture. The
   proofs rely on both, and the program would stop if either were false.
 
-## What's tested
+### What's tested
 
-- That folders burned in the first format still come off. They're kept in test/archive/, with their
+- Folders that were burned in the first format still come off. They're kept in test/archive/, with their
   originals. The proof only shows that the program agrees with itself, so this is what holds the
   format still.
-- Frames for beats, from a sheet's text, against a plain model. Also the arrivals in the pixels of a
-  three-hour reel, with a new tempo on every beat, against Python's fractions.
+- The frames for beats, from a sheet's text, match a plain model's. The arrivals in the pixels of a
+  three-hour reel, with a new tempo on every beat, match Python's fractions.
 - The whole plan for random spotting lists, up to hours of music with thousands of hits and fermatas,
-  against a plain model in Python. Also every label in twelve minutes of each kind of timecode, and the
-  two sheets above.
-- That a hit after an hour with a tempo on every beat is planned and burned in seconds. Also other long
-  sheets with a hit, for their time and for each tempo's row.
-- That no comment hides a cue, under any mix of line endings, and that a tempo's note and count are
-  each read at their value or refused, however they're written.
-- That each nickname means its rate however it's padded with zeros, and that no rate near it does.
-- In a burned reel's pixels: each color, the flash's roundness at several pixel aspects, and the yellow
-  downbeat. Also the counter's digits, the flash's fading, and that a shape keeps its color where
+  matches a plain model in Python. Every label in twelve minutes of each kind of timecode is tried, and
+  the three sheets above plan as they're shown.
+- A hit after an hour with a tempo on every beat is planned and burned in seconds. Other long sheets with
+  a hit are tested for their time and for each tempo's row.
+- No comment hides a cue, under any mix of line endings. A tempo's note and count are each read at their
+  value or refused, however they're written.
+- Each nickname means its rate however it's padded with zeros, and no rate near it does.
+- A burned reel's pixels show each color, a round flash at several pixel aspects, and the yellow
+  downbeat. The counter's digits and the flash's fading are right, and a shape keeps its color where
   pixels share theirs.
-- The black rims of bars and flashes, in every pixel of a white picture, from 96x48 to 1920x1080.
-- That removing restores every byte of a whole reel, and that a redraw equals a fresh burn. The
-  compression is compared with a plain version.
-- That `--frames` changes no byte of a burn that succeeds, and refuses a reel that's shorter or
-  longer, from a file or a pipe, without waiting for an endless one.
-- That `burn` refuses a burned folder's reel however its path is written, and takes no other file called
+- The black rims of stripes and flashes are right in every pixel of a white picture, from 96x48 to
+  1920x1080.
+- Removing restores every byte of a whole reel, and a redraw equals a fresh burn. The compression is
+  compared with a plain version.
+- `--frames` changes no byte of a burn that succeeds, and refuses a reel that's shorter or longer, from a
+  file or a pipe, without waiting for an endless one.
+- `burn` refuses a burned folder's reel however its path is written, and takes no other file called
   `covered` for its own. Each take in a random run of commands comes off to the clean picture.
-- That `--salvage` writes only the original's frames and those that it names, and gives up on no sound
-  one, with random damage and with each byte of a small folder changed in turn.
-- That damaged files are refused, that nothing is overwritten, and that a kill, a power cut, a failing
-  disk or a second run leaves an output folder whole or absent. Ctrl-C leaves no unfinished one.
+- `redraw` and `remove`, with or without `--salvage`, follow no link out of a burned folder.
+- `--salvage` writes only the original's frames and those that it names, and gives up on no sound one,
+  with random damage and with each byte of a small folder changed in turn.
+- Damaged files are refused, and nothing is overwritten. A kill, a power cut, a failing disk or a second
+  run leaves an output folder whole or absent, and Ctrl-C leaves no unfinished one.
