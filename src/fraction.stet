@@ -177,7 +177,12 @@ pub fn Fraction.nearest_int(self) -> Int? {
   }
 
   proof ratio.rounding_rule(@numerator(), @denominator())
-  Int.of(try @nearest_nat().to_u64())
+  nearest = @nearest_nat()
+
+  // The bound is on the fraction, and the conversion tests the whole number.
+  prove (nearest.value() > Int.max_value())
+    == (2 * @numerator() >= (2 * Int.max_value() + 1) * @denominator())
+  Int.of(try nearest.to_u64())
 }
 
 // Rounds down.

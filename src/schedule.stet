@@ -124,10 +124,12 @@ pub fn Schedule.new(music: Sheet, rate: Rate) -> Schedule {
   cues.launches.sort_by(launch => (launch.flight.first, launch.arrival.order()))
   proof permutation_map(cues.flashes, as_written.flashes, flash => flash.landing.promise(0, none))
   proof permutation_map(cues.launches, as_written.launches, launch => launch.promise())
-  Schedule {
-    streamers: with_lanes(cues.launches),
-    flashes: cues.flashes.map(flash => flash.landing),
-  }
+  flashes = cues.flashes.map(flash => flash.landing)
+
+  // The sorts only reorder the promises, and a flash's is all in its landing.
+  prove flashes.map(flash => flash.promise(0, none))
+    == cues.flashes.map(flash => flash.landing.promise(0, none))
+  Schedule { streamers: with_lanes(cues.launches), flashes }
 }
 
 // Orders cues by their exact arrival, and then by line. Exact times are too large to keep. But only

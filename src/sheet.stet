@@ -268,10 +268,6 @@ fn check_no_repeats(lines: [(Int, Fraction)]) {
   }
 
   for at, (line, beat) in lines {
-    invariant every j in 0..at {
-      every i in 0..j { lines[i].1.value().is_below(lines[j].1.value()) }
-    }
-
     if at > 0 and beat.compare(lines[at - 1].1) == 0 { fail Error.at_line(line, :repeated) }
   }
 }
