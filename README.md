@@ -94,8 +94,8 @@ can't be read or written. An HD reel goes about as fast as the disk can copy it,
 
 The program may read any file that you can. It needs that because `burn` looks for `covered` beside its
 reel, which is a file that no argument names, and no narrower limit in package.stet can allow just that
-one. It may write only to the output that you name, and to $TMPDIR or /tmp. It can't use the network or
-run other programs.
+one. It may write only the output that you name, and files in $TMPDIR or /tmp. It can't use the
+network or run other programs.
 
 ## A damaged reel
 
@@ -211,8 +211,8 @@ Some of this program is *proved*, which means that the compiler has shown it to 
 possible input. The rest is *tested*, which means that it was right on all the examples that were tried.
 
 It's proved that each cue gets the frame nearest its beat, however long the music is, and that hits and
-fermatas are timed exactly. It's proved that each streamer in flight has a stripe on the frame, and that
-no two stripes share a row. It's also proved that taking the overlays off a frame gives back every byte.
+fermatas are timed exactly. It's proved that each streamer in flight is given a stripe, and that no
+two stripes share a row. It's also proved that taking the overlays off a frame gives back every byte.
 
 Reading your cue sheet, printing the plan, painting the shapes, and reading and writing the files are
 only tested. As a safeguard, each restored frame is compared with a checksum of the original, so damage
